@@ -1,0 +1,22 @@
+// The text of requests. README.md describes the protocol.
+import ./name { Name }
+
+// `id` is the sender's name for the request, and begins the reply. `request` is none if the rest of
+// the datagram can't be understood.
+pub data Envelope { id: Name, request: Request? }
+
+pub type Request = show(box: Name)
+
+// Returns none for a datagram that gets no reply.
+pub fn parse(datagram: [u8]) -> Envelope? {
+  words = (try datagram.utf8()).words().list()
+  [id, ..] = words[..] else return none
+  Envelope { id: try name.parse(id), request: parse_request(words[1..]) }
+}
+
+fn parse_request(words: [Str]) -> Request? {
+  match words {
+    ["SHOW", box] => :show(try name.parse(box))
+    else => none
+  }
+}

@@ -1,0 +1,50 @@
+// Receives datagrams, and sends one reply to each request.
+import net
+import tasks
+import ./protocol { Request }
+import ./route
+import ./state { database }
+
+const max_datagram_size = 4_096  // The longest request has under 1,400 bytes.
+
+// While this many are in progress, later datagrams wait in the socket's buffer or are dropped.
+const max_requests_at_once = 64
+
+data Datagram { sender: net.Peer, bytes: List<u8> }
+
+// Returns true if it was canceled, and false if the socket failed.
+pub fn serve(socket: net.Socket) -> Bool {
+  tasks.workers<Datagram>(
+    max_tasks: max_requests_at_once,
+    limits: tasks.request_limits,
+    () => next_datagram(socket),
+    datagram => handle_datagram(socket, datagram),
+  )
+  tasks.is_canceled()
+}
+
+fn next_datagram(socket: net.Socket) -> tasks.Next<Datagram> {
+  var bytes = List<u8>()
+  match Udp.receive(socket, edit bytes, max_datagram_size) {
+    :ok(_, sender) => :ok(Datagram { sender, bytes })
+    :refused | :timed_out => :not_yet
+    :closed | :canceled | :malformed => :done
+  }
+}
+
+fn handle_datagram(socket: net.Socket, datagram: Datagram) {
+  envelope = protocol.parse(datagram.bytes) else return
+  reply = respond(envelope.request else return)
+
+  // If the reply is lost, the phone asks again.
+  _ = Udp.reply(socket, datagram.sender, "{envelope.id} {reply}\n")
+}
+
+fn respond(request: Request) -> Text {
+  match request {
+    :show(box) => {
+      found = database.state().boxes.get(box) else return "ERR unknown_box"
+      "BOX {box} {route.format(found.route)}"
+    }
+  }
+}

@@ -1,0 +1,17 @@
+// The stored data.
+import server/saved_state
+import server/store
+import ./name { Name }
+import ./route { Route }
+
+pub data Lunchbox { route: Route }
+
+pub type State { pub readonly boxes: store.Table<Name, Lunchbox> = store.Table() }
+
+pub State is store.Tables
+
+pub const database = saved_state.Database<State>.new()
+
+pub State is saved_state.Stored {
+  fn rules(_before: State, _after: State, edit _tx: saved_state.Tx) {}
+}
