@@ -15,6 +15,35 @@ pub data Stop { place: Name, arrives: Minute, leaves: Minute }
 
 pub type Route = List<Stop> where 1 <= it.size <= max_stops
 
+// ## Meeting
+
+pub fn Stop.covers(self, minute: Minute) -> Bool {
+  // The minute comes no longer after the arrival than the departure does.
+  claim result
+    == ((minute - @arrives).floor_mod(minutes_per_day)
+      <= (@leaves - @arrives).floor_mod(minutes_per_day))
+
+  if @arrives <= @leaves {
+    @arrives <= minute <= @leaves
+  } else {
+    minute >= @arrives or minute <= @leaves
+  }
+}
+
+// Two stays overlap if one of them begins during the other.
+pub fn Stop.overlaps(self, other: Stop) -> Bool {
+  claim result == any minute in 0..minutes_per_day { @covers(minute) and other.covers(minute) }
+
+  @covers(other.arrives) or other.covers(@arrives)
+}
+
+// Whether boxes on these routes are ever at the same place at the same time.
+pub fn meet(a: Route, b: Route) -> Bool {
+  a.any(mine => b.any(theirs => mine.place == theirs.place and mine.overlaps(theirs)))
+}
+
+// ## Text
+
 // Reads words such as "dadar@10:05-10:20".
 pub fn parse(words: [Str]) -> Route? {
   var stops = List<Stop>()
