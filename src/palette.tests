@@ -1,0 +1,58 @@
+const sample = """
+  colors red orange yellow  # plainest first
+  symbols dot ring
+
+  symbols star
+  alike red orange
+  alike orange yellow
+  alike dot ring
+  alike red-star yellow-dot
+  """
+
+test "every color is tried with a simpler symbol before the next symbol" {
+  expect parse("colors red blue\nsymbols dot star").marks
+    == ["red-dot", "blue-dot", "red-star", "blue-star"]
+}
+
+test "marks look alike if their colors and their symbols both do" {
+  expect parse(sample).marks_like("red-dot") == ["red-dot", "orange-dot", "red-ring", "orange-ring"]
+}
+
+test "a look-alike of a look-alike can be told apart" {
+  expect not parse(sample).resembles("red-dot", "yellow-dot")
+}
+
+test "whole marks can be listed, and resemble each other both ways" {
+  palette = parse(sample)
+  expect palette.resembles("red-star", "yellow-dot") and palette.resembles("yellow-dot", "red-star")
+  expect not palette.resembles("red-star", "yellow-ring")
+}
+
+test "everything on one line looks alike" {
+  palette = parse("colors a b c\nsymbols x\nalike a b c")
+  expect palette.marks_like(each("a-x", "b-x", "c-x")).sorted() == ["a-x", "b-x", "c-x"]
+}
+
+test "a look-alike that's misspelled, alone or of another kind is refused" {
+  line = each("red bleu", "red", "red dot", "red-dot blue", "red-dot blue-dto", "")
+  expect parse("colors red blue\nsymbols dot\nalike {line}") fails :bad_look_alikes(3)
+}
+
+expect parse("colours red") fails :unknown_line(1)
+expect parse("colors {each("Red", "dark-red", "a".repeat(16))}") fails :bad_word(1)
+expect parse("colors orange\nsymbols orange") fails :repeated_word(2)
+expect parse(each("", "colors red", "symbols dot")) fails :no_marks
+
+fn distinct_words(prefix: Str, count: Size) -> Text {
+  List.filled_by(count, i => "{prefix}{"a".repeat(i / 7)}{"b".repeat(i % 7)}").join(" ")
+}
+
+test "a palette has at most 1,024 marks" {
+  colors = "colors {distinct_words("c", 32)}\n"
+  expect parse("{colors}symbols {distinct_words("s", 32)}").marks.size == 1_024
+  expect parse("{colors}symbols {distinct_words("s", 33)}") fails :too_many_marks
+}
+
+const shipped: [u8] = embed "../palette.txt"
+
+expect parse(shipped.utf8_lossy()).marks.size == 240
