@@ -1,19 +1,37 @@
-// lidmarks --listen HOST:PORT --data FOLDER
+// lidmarks --listen HOST:PORT --data FOLDER --palette FILE
 //
 // A UDP server that issues marks for lunchbox lids. README.md describes the protocol.
 import cli
+import io
 import net
 import serving
 import system
 import tasks
 import server/config
+import server/rules
 import server/saved_state
+import ./lids
+import ./palette { Palette }
 import ./server
 import ./state { database }
 
 data Options is cli.Cli {
   listen: net.Address,  // where phones send their requests
   data: cli.File,       // the folder that holds the saved data
+  palette: cli.File,    // the colors, the symbols and their look-alikes
+}
+
+fn read_palette(file: Path) -> Frozen<Palette> {
+  Frozen.of(palette.parse(io.read_text(file)) catch e {
+    fail config.exit_error(2, "can't read the palette: {e}")
+  })
+}
+
+fn adopt_palette(listed: Frozen<Palette>) {
+  if database.state().lids.palette == listed { return }
+  database.change(rules.no_caller(), (state, _) => state.lids.adopt(listed)) catch lids.Misfit(e) {
+    fail config.exit_error(2, "can't change the palette: {e}")
+  }
 }
 
 fn serve_until_stopped(address: net.Address) {
@@ -30,7 +48,9 @@ fn serve_until_stopped(address: net.Address) {
 fn main() {
   system.private_file_modes()  // The routes say where customers live and work.
   options = cli.read<Options>("lidmarks")
+  listed = read_palette(options.palette.path())
   with saved_state.Store = database.open_in(options.data.path()) {
+    adopt_palette(listed)
     database.upkeep().run(() => serve_until_stopped(options.listen))
   }
 }

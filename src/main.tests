@@ -1,10 +1,20 @@
 // These tests run the real main on a simulated network, disk and clock.
-import server/scenarios { checkpoint, send_sigterm, udp_connect_to, write_bytes }
+import tasks
+import server/scenarios {
+  checkpoint, power_loss, run_command, write_file, send_sigterm, start, udp_connect_to, write_bytes,
+}
 
 with scenarios
 
+const arguments = "--listen 127.0.0.1:8090 --data data --palette palette.txt"
+
 fn with_server(scenario: fn()) {
-  scenarios.run(main, settings: ["--listen", "127.0.0.1:8090", "--data", "data"], scenario)
+  scenarios.run(
+    main,
+    settings: arguments.words().list(),
+    files: [("palette.txt", "colors red blue\nsymbols dot")],
+    scenario,
+  )
 }
 
 // Sends a datagram from the named phone. Returns the reply, which is empty if there wasn't one.
@@ -15,6 +25,43 @@ fn send(phone: Str, request: Str) -> Text {
 
 test "a box that hasn't joined is unknown" {
   with_server(() => { expect send("asha", "1 SHOW a") == "1 ERR unknown_box" })
+}
+
+test "marks that were given survive a power failure" {
+  with_server(() => {
+    expect send("asha", "1 JOIN A Dadar@10:00-10:30") == "1 MARK a red-dot"
+
+    power_loss()
+    start([])
+    expect send("asha", "2 SHOW a") == "2 BOX a red-dot dadar@10:00-10:30"
+    expect send("asha", "3 JOIN b dadar@10:20-10:40") == "3 MARK b blue-dot"
+  })
+}
+
+test "boxes that join at once get different marks" {
+  with_server(() => {
+    replies = simulate(only: [], () => {
+      tasks.map(["asha", "babu", "chand"], phone => send(phone, "1 JOIN {phone} dadar@10:00-10:30"))
+    })
+
+    last_words = replies.map(reply => reply.cut_last(' ').1 else "")
+    expect last_words.sorted() == ["blue-dot", "no_mark", "red-dot"]
+  })
+}
+
+test "the server doesn't start with a palette that would confuse two painted lids" {
+  with_server(() => {
+    for box in ["a", "b"] { _ = send("asha", "{box} JOIN {box} dadar@10:00-10:30") }
+    send_sigterm()
+
+    write_file("palette.txt", "colors red blue\nsymbols dot\nalike red blue")
+    refused = run_command(arguments)
+    expect refused.exit_code == 2 and refused.stderr.contains("their marks would look alike")
+
+    write_file("palette.txt", "colors red blue\nsymbols dot star")
+    start([])
+    expect send("asha", "c JOIN c dadar@10:00-10:30") == "c MARK c red-star"
+  })
 }
 
 test "an idle server stops at once" {

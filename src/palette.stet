@@ -1,4 +1,6 @@
 // The marks that may be painted, and which of them look alike.
+import server/store
+
 const max_word_size = 15
 const max_marks = 1_024
 
@@ -9,6 +11,8 @@ pub type Palette {
   pub readonly marks: List<Mark> = [],         // simplest first
   look_alikes: Map<Mark, List<Mark>> = Map(),  // for each mark, the others that it resembles
 } where is_mutual(look_alikes)
+
+pub Palette is store.Row
 
 fn is_mutual(look_alikes: Map<Mark, List<Mark>>) -> Bool {
   look_alikes.all((mark, others) => {

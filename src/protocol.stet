@@ -1,11 +1,12 @@
 // The text of requests. README.md describes the protocol.
 import ./name { Name }
+import ./route { Route }
 
 // `id` is the sender's name for the request, and begins the reply. `request` is none if the rest of
 // the datagram can't be understood.
 pub data Envelope { id: Name, request: Request? }
 
-pub type Request = show(box: Name)
+pub type Request = show(box: Name) | join(box: Name, route: Route)
 
 // Returns none for a datagram that gets no reply.
 pub fn parse(datagram: [u8]) -> Envelope? {
@@ -17,6 +18,7 @@ pub fn parse(datagram: [u8]) -> Envelope? {
 fn parse_request(words: [Str]) -> Request? {
   match words {
     ["SHOW", box] => :show(try name.parse(box))
+    ["JOIN", box, ..] => :join(try name.parse(box), try route.parse(words[2..]))
     else => none
   }
 }

@@ -1,7 +1,10 @@
 // Receives datagrams, and sends one reply to each request.
+import error
 import net
 import tasks
+import server/rules
 import ./protocol { Request }
+import ./refusal { Refusal }
 import ./route
 import ./state { database }
 
@@ -34,7 +37,15 @@ fn next_datagram(socket: net.Socket) -> tasks.Next<Datagram> {
 
 fn handle_datagram(socket: net.Socket, datagram: Datagram) {
   envelope = protocol.parse(datagram.bytes) else return
-  reply = respond(envelope.request else return)
+  reply = respond(envelope.request else return) catch e {
+    match e {
+      Refusal(reason) => "ERR {reason.name}"
+      error.Error(failure) => {
+        Log.line("can't save a change: {failure}")
+        "RETRY not_saved"
+      }
+    }
+  }
 
   // If the reply is lost, the phone asks again.
   _ = Udp.reply(socket, datagram.sender, "{envelope.id} {reply}\n")
@@ -43,8 +54,12 @@ fn handle_datagram(socket: net.Socket, datagram: Datagram) {
 fn respond(request: Request) -> Text {
   match request {
     :show(box) => {
-      found = database.state().boxes.get(box) else return "ERR unknown_box"
-      "BOX {box} {route.format(found.route)}"
+      found = database.state().lids.boxes.get(box) else fail Refusal.unknown_box
+      "BOX {box} {found.mark} {route.format(found.route)}"
+    }
+    :join(box, journey) => {
+      joined = database.change(rules.no_caller(), (state, _) => state.lids.join(box, journey))
+      "MARK {box} {joined.mark}"
     }
   }
 }

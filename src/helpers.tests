@@ -1,0 +1,17 @@
+// Short ways for tests to write routes and palettes.
+import ./lids { Lids }
+import ./palette { Palette }
+import ./route { Route }
+
+pub fn route_of(text: Str) -> Route { route.parse(text.words().list()) else panic("not a route") }
+
+pub fn palette_of(text: Str) -> Frozen<Palette> {
+  Frozen.of(palette.parse(text) catch _ { panic("not a palette") })
+}
+
+// Returns no boxes, and a palette of these colors with the one symbol "dot".
+pub fn empty_lids(colors: Str, alike: Str = "") -> Lids {
+  var lids = Lids()
+  lids.adopt(palette_of("colors {colors}\nsymbols dot\n{alike}")) catch _ { panic("no boxes") }
+  lids
+}

@@ -1,0 +1,83 @@
+// Every box's route and mark. Only this module can change them, and it never lets two boxes that
+// meet have marks that resemble each other.
+import server/store
+import ./name { Name }
+import ./palette { Mark, Palette }
+import ./refusal { Refusal }
+import ./route { Route }
+
+pub data Lunchbox { route: Route, mark: Mark }
+
+data BoxIndexes { place_and_mark: store.Index<(Name, Mark)> }
+
+BoxIndexes is store.Indexes<Name, Lunchbox> {
+  fn add_keys(edit self, _name: Name, box: Lunchbox) {
+    for stop in box.route { @place_and_mark.add((stop.place, box.mark)) }
+  }
+}
+
+pub type Lids {
+  pub readonly palette: Frozen<Palette> = Frozen.of(Palette.empty()),
+  pub readonly boxes: store.Table<Name, Lunchbox, store.InMemory, BoxIndexes> = store.Table(),
+}
+
+pub Lids is store.Tables
+
+pub fn Lids.new() -> Lids { Lids {} }
+
+// ## Finding marks
+
+// Returns a box that would be confused with one that had this route and mark.
+pub fn Lids.find_clash(self, journey: Route, mark: Mark, ignoring: [Name]) -> Name? {
+  for look_alike in @palette.marks_like(mark) {
+    for stop in journey {
+      for row in @boxes.all_with_key(it => it.place_and_mark, (stop.place, look_alike)) {
+        if route.meet(journey, row.value().route) and not ignoring.has(row.key()) {
+          return row.key()
+        }
+      }
+    }
+  }
+
+  none
+}
+
+// Returns the simplest mark that the named box could have on this route.
+pub fn Lids.free_mark(self, box: Name, journey: Route) -> Mark? {
+  @palette.marks.first_where(mark => @find_clash(journey, mark, [box]) is none)
+}
+
+// ## Changes
+
+pub fn Lids.join(edit self, box: Name, journey: Route) -> Lunchbox fails Refusal {
+  if @boxes.has(box) { fail :exists }
+  mark = @free_mark(box, journey) else fail :no_mark
+  joined = Lunchbox { route: journey, mark }
+  @boxes.insert(box, joined)
+  joined
+}
+
+// ## Changing the palette
+
+pub type Misfit = unlisted_mark(box: Name, mark: Mark) | clash(box: Name, other: Name)
+
+pub Misfit is Shown {
+  fn text(self) -> LogLine {
+    match self {
+      :unlisted_mark(box, mark) => "box {box} has the mark {mark}, which isn't in it"
+      :clash(box, other) => "boxes {box} and {other} meet, and their marks would look alike"
+    }
+  }
+}
+
+// Fails, and changes nothing, if the lids that are already painted don't suit the new palette.
+pub fn Lids.adopt(edit self, palette: Frozen<Palette>) fails Misfit {
+  var draft = copy self
+  draft.palette = palette
+  for (name, box) in @boxes.all().to_list() {
+    if not palette.marks.has(box.mark) { fail :unlisted_mark(name, box.mark) }
+    if draft.find_clash(box.route, box.mark, [name]) is some(other) { fail :clash(name, other) }
+  }
+
+  @palette = palette
+}

@@ -1,0 +1,35 @@
+import ./helpers { empty_lids, palette_of, route_of }
+
+// Returns the new box's mark.
+fn Lids.add(edit self, box: Name, stops: Str) -> Mark { @join(box, route_of(stops)).mark }
+
+test "a box gets the simplest mark that resembles none that it meets" {
+  var lids = empty_lids("red orange blue", "alike red orange")
+  expect lids.add("a", "dadar@10:00-10:30") == "red-dot"
+  expect lids.add("b", "fort@09:00-09:10 dadar@10:30-10:40") == "blue-dot"
+  expect lids.add("c", "dadar@10:15-10:35") fails :no_mark
+  expect lids.add("a", "fort@12:00-12:10") fails :exists
+}
+
+test "a mark is used again at another place, or at another time" {
+  var lids = empty_lids("red")
+  expect lids.add("a", "dadar@10:00-10:30 dadar@15:00-15:30") == "red-dot"
+  expect lids.add("b", "fort@10:00-10:30") == "red-dot"
+  expect lids.add("c", "dadar@10:31-14:59") == "red-dot"
+  expect lids.add("d", "dadar@15:30-16:00") fails :no_mark
+}
+
+test "a new palette has to suit the lids that are already painted" {
+  var lids = empty_lids("red blue")
+  for box in ["a", "b"] { _ = lids.add(box, "dadar@10:00-10:30") }
+
+  expect lids.adopt(palette_of("colors red\nsymbols dot")) fails :unlisted_mark("b", "blue-dot")
+  expect lids.adopt(palette_of("colors red blue\nsymbols dot\nalike red blue")) fails :clash(
+    "a",
+    "b",
+  )
+  expect lids.palette.marks == ["red-dot", "blue-dot"]
+
+  lids.adopt(palette_of("colors pink green blue red\nsymbols dot\nalike red pink"))
+  expect lids.add("c", "dadar@10:00-10:30") == "green-dot"
+}

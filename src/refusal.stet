@@ -1,0 +1,5 @@
+// Why a request is refused. A case's name is the word that follows ERR in the reply.
+pub type Refusal =
+  | unknown_box  // No box has that name.
+  | exists       // A box already has that name.
+  | no_mark      // No mark is free.
