@@ -1,4 +1,4 @@
-// lidmarks --listen HOST:PORT --data FOLDER --palette FILE
+// lidmarks --listen HOST:PORT --data FOLDER --palette FILE --carriers FILE
 //
 // A UDP server that issues marks for lunchbox lids. README.md describes the protocol.
 import cli
@@ -19,6 +19,7 @@ data Options is cli.Cli {
   listen: net.Address,  // where phones send their requests
   data: cli.File,       // the folder that holds the saved data
   palette: cli.File,    // the colors, the symbols and their look-alikes
+  carriers: cli.File,   // each carrier's name and token
 }
 
 fn read_palette(file: Path) -> Frozen<Palette> {
@@ -34,12 +35,12 @@ fn adopt_palette(listed: Frozen<Palette>) {
   }
 }
 
-fn serve_until_stopped(address: net.Address) {
+fn serve_until_stopped(address: net.Address, carriers: config.Tokens) {
   _serving = serving.begin()
   socket = net.listen_udp(address.host, address.port)
   Console.line("listening on {address}")
   was_told_to_stop =
-    tasks.cancel_when(() => server.serve(socket), () => { _ = Signal.wait_for_term() })
+    tasks.cancel_when(() => server.serve(socket, carriers), () => { _ = Signal.wait_for_term() })
   if not was_told_to_stop { fail config.exit_error(1, "the socket failed") }
 }
 
@@ -49,8 +50,9 @@ fn main() {
   system.private_file_modes()  // The routes say where customers live and work.
   options = cli.read<Options>("lidmarks")
   listed = read_palette(options.palette.path())
+  carriers = config.tokens_from_file(options.carriers.path())
   with saved_state.Store = database.open_in(options.data.path()) {
     adopt_palette(listed)
-    database.upkeep().run(() => serve_until_stopped(options.listen))
+    database.upkeep().run(() => serve_until_stopped(options.listen, carriers))
   }
 }

@@ -1,26 +1,62 @@
 // These tests run the real main on a simulated network, disk and clock.
 import tasks
 import server/scenarios {
-  checkpoint, power_loss, run_command, write_file, send_sigterm, start, udp_connect_to, write_bytes,
+  checkpoint, power_loss, run_command, write_file, send_sigterm, start, udp_connect_to, wait,
+  write_bytes,
 }
 
 with scenarios
 
-const arguments = "--listen 127.0.0.1:8090 --data data --palette palette.txt"
+const arguments = "--listen 127.0.0.1:8090 --data data --palette palette.txt --carriers carriers"
+const carriers: List<Text> = ["asha", "babu", "chand"]
+
+fn token_of(carrier: Str) -> Text { "{carrier}-0123456789abcdef" }
 
 fn with_server(scenario: fn()) {
+  tokens = carriers.map(carrier => "{carrier} 0 {token_of(carrier)}\n").join("")
   scenarios.run(
     main,
     settings: arguments.words().list(),
-    files: [("palette.txt", "colors red blue\nsymbols dot")],
+    files: [("palette.txt", "colors red blue\nsymbols dot"), ("carriers", tokens)],
     scenario,
   )
 }
 
-// Sends a datagram from the named phone. Returns the reply, which is empty if there wasn't one.
-fn send(phone: Str, request: Str) -> Text {
+// Returns the reply, which is empty if there wasn't one.
+fn send_bytes(phone: Str, datagram: [u8]) -> Text {
   udp_connect_to(phone, 8090)
-  write_bytes(phone, request, 10s).bytes().utf8_lossy().trim_end()
+  write_bytes(phone, datagram, 10s).bytes().utf8_lossy().trim_end()
+}
+
+fn send(carrier: Str, request: Str) -> Text { send_bytes(carrier, "{token_of(carrier)} {request}") }
+
+test "a stranger gets no reply, and changes nothing" {
+  with_server(() => {
+    expect send("stranger", "1 JOIN a dadar@10:00-10:30") == ""
+    expect send_bytes("stranger", "1 JOIN a dadar@10:00-10:30") == ""
+    expect send_bytes("stranger", [0xff, 0, 1]) == ""
+    expect send("asha", "1 SHOW a") == "1 ERR unknown_box"
+  })
+}
+
+test "a carrier is told when a request is malformed" {
+  with_server(() => {
+    for request in ["", "PAINT a", "JOIN a", "JOIN a dadar@10:00", "SHOW a b", "SHOW a:b"] {
+      expect send("asha", "1 {request}") == "1 ERR malformed"
+    }
+  })
+}
+
+test "a carrier who sends too fast is slowed, and the others aren't" {
+  with_server(() => {
+    replies = List.filled_by(200, _ => send("asha", "1 SHOW a"))
+    expect replies[..120].all(reply => reply == "1 ERR unknown_box")
+    expect replies.has("1 RETRY too_fast")
+    expect send("babu", "1 SHOW a") == "1 ERR unknown_box"
+
+    wait(1s)
+    expect send("asha", "1 SHOW a") == "1 ERR unknown_box"
+  })
 }
 
 test "a box that hasn't joined is unknown" {
@@ -41,7 +77,7 @@ test "marks that were given survive a power failure" {
 test "boxes that join at once get different marks" {
   with_server(() => {
     replies = simulate(only: [], () => {
-      tasks.map(["asha", "babu", "chand"], phone => send(phone, "1 JOIN {phone} dadar@10:00-10:30"))
+      tasks.map(carriers, phone => send(phone, "1 JOIN {phone} dadar@10:00-10:30"))
     })
 
     last_words = replies.map(reply => reply.cut_last(' ').1 else "")

@@ -2,17 +2,17 @@
 import ./name { Name }
 import ./route { Route }
 
-// `id` is the sender's name for the request, and begins the reply. `request` is none if the rest of
-// the datagram can't be understood.
-pub data Envelope { id: Name, request: Request? }
+// `token` says which carrier sent it. `id` is their name for the request, and begins the reply.
+// `request` is none if the rest of the datagram can't be understood.
+pub data Envelope { token: Text, id: Name, request: Request? }
 
 pub type Request = show(box: Name) | join(box: Name, route: Route)
 
 // Returns none for a datagram that gets no reply.
 pub fn parse(datagram: [u8]) -> Envelope? {
   words = (try datagram.utf8()).words().list()
-  [id, ..] = words[..] else return none
-  Envelope { id: try name.parse(id), request: parse_request(words[1..]) }
+  [token, id, ..] = words[..] else return none
+  Envelope { token, id: try name.parse(id), request: parse_request(words[2..]) }
 }
 
 fn parse_request(words: [Str]) -> Request? {

@@ -2,6 +2,9 @@
 import error
 import net
 import tasks
+import server/auth
+import server/config { Tokens }
+import server/rate
 import server/rules
 import ./protocol { Request }
 import ./refusal { Refusal }
@@ -13,15 +16,17 @@ const max_datagram_size = 4_096  // The longest request has under 1,400 bytes.
 // While this many are in progress, later datagrams wait in the socket's buffer or are dropped.
 const max_requests_at_once = 64
 
+const carrier_rate = rate.Rate { name: "requests", n: 120, per: 1m, burst: 120 }
+
 data Datagram { sender: net.Peer, bytes: List<u8> }
 
 // Returns true if it was canceled, and false if the socket failed.
-pub fn serve(socket: net.Socket) -> Bool {
+pub fn serve(socket: net.Socket, carriers: Tokens) -> Bool {
   tasks.workers<Datagram>(
     max_tasks: max_requests_at_once,
     limits: tasks.request_limits,
     () => next_datagram(socket),
-    datagram => handle_datagram(socket, datagram),
+    datagram => handle_datagram(socket, carriers, datagram),
   )
   tasks.is_canceled()
 }
@@ -35,9 +40,20 @@ fn next_datagram(socket: net.Socket) -> tasks.Next<Datagram> {
   }
 }
 
-fn handle_datagram(socket: net.Socket, datagram: Datagram) {
+// A datagram without a carrier's token gets no reply. Its address may be forged, to aim our replies
+// at someone else, or at another server that would answer them.
+fn handle_datagram(socket: net.Socket, carriers: Tokens, datagram: Datagram) {
   envelope = protocol.parse(datagram.bytes) else return
-  reply = respond(envelope.request else return) catch e {
+  carrier = auth.verify_token_text(envelope.token, carriers)?.id else return
+  reply = reply_to(carrier, envelope.request)
+
+  // If the reply is lost, the phone asks again.
+  _ = Udp.reply(socket, datagram.sender, "{envelope.id} {reply}\n")
+}
+
+fn reply_to(carrier: Str, request: Request?) -> Text {
+  if not rate.spend(carrier_rate, carrier, 1) { return "RETRY too_fast" }
+  respond(request else return "ERR malformed") catch e {
     match e {
       Refusal(reason) => "ERR {reason.name}"
       error.Error(failure) => {
@@ -46,9 +62,6 @@ fn handle_datagram(socket: net.Socket, datagram: Datagram) {
       }
     }
   }
-
-  // If the reply is lost, the phone asks again.
-  _ = Udp.reply(socket, datagram.sender, "{envelope.id} {reply}\n")
 }
 
 fn respond(request: Request) -> Text {
