@@ -30,7 +30,7 @@ fn read_palette(file: Path) -> Frozen<Palette> {
 
 fn adopt_palette(listed: Frozen<Palette>) {
   if database.state().lids.palette == listed { return }
-  database.change(rules.no_caller(), (state, _) => state.lids.adopt(listed)) catch lids.Misfit(e) {
+  database.change(rules.no_caller(), (state, _) => state.adopt(listed)) catch lids.Misfit(e) {
     fail config.exit_error(2, "can't change the palette: {e}")
   }
 }

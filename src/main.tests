@@ -1,8 +1,8 @@
 // These tests run the real main on a simulated network, disk and clock.
 import tasks
 import server/scenarios {
-  checkpoint, power_loss, run_command, write_file, send_sigterm, start, udp_connect_to, wait,
-  write_bytes,
+  checkpoint, power_loss, run_command, write_file, send_sigterm, set_disk_fault, start,
+  udp_connect_to, wait, write_bytes,
 }
 
 with scenarios
@@ -82,6 +82,59 @@ test "boxes that join at once get different marks" {
 
     last_words = replies.map(reply => reply.cut_last(' ').1 else "")
     expect last_words.sorted() == ["blue-dot", "no_mark", "red-dot"]
+  })
+}
+
+test "a repeated request gets its first answer, even after a power failure" {
+  with_server(() => {
+    expect send("asha", "1 JOIN a dadar@10:00-10:30") == "1 MARK a red-dot"
+    expect send("asha", "1 JOIN a dadar@10:00-10:30") == "1 MARK a red-dot"
+
+    power_loss()
+    start([])
+    expect send("asha", "1 JOIN a dadar@10:00-10:30") == "1 MARK a red-dot"
+    expect send("asha", "2 JOIN a dadar@10:00-10:30") == "2 ERR exists"
+  })
+}
+
+test "an id stands for one request of one carrier" {
+  with_server(() => {
+    expect send("asha", "1 JOIN a dadar@10:00-10:30") == "1 MARK a red-dot"
+    expect send("asha", "1 JOIN b dadar@10:00-10:30") == "1 ERR id_reused"
+    expect send("babu", "1 JOIN b dadar@10:00-10:30") == "1 MARK b blue-dot"
+  })
+}
+
+test "copies of a request that arrive at once get the same mark" {
+  with_server(() => {
+    datagram = "{token_of("asha")} 1 JOIN a dadar@10:00-10:30"
+    replies = simulate(only: [], () => tasks.map_index(3, i => send_bytes("copy-{i}", datagram)))
+    expect replies.all(reply => reply == "1 MARK a red-dot")
+  })
+}
+
+test "a mark that can't be saved isn't given, and earlier answers still are" {
+  with_server(() => {
+    expect send("asha", "1 JOIN a dadar@10:00-10:30") == "1 MARK a red-dot"
+    set_disk_fault(:full)
+    expect send("asha", "2 JOIN b dadar@10:00-10:30") == "2 RETRY unavailable"
+    expect send("asha", "3 SHOW b") == "3 ERR unknown_box"
+    expect send("asha", "1 JOIN a dadar@10:00-10:30") == "1 MARK a red-dot"
+
+    set_disk_fault(:ok)
+    expect send("asha", "2 JOIN b dadar@10:00-10:30") == "2 MARK b blue-dot"
+  })
+}
+
+// This runs many times, with a crash, a power loss or a bad disk at each write and sync in turn.
+test "whatever fails, a mark that was given is kept, and a retry gets it" {
+  with_server(() => {
+    reply = simulate(() => send("asha", "1 JOIN a dadar@10:00-10:30"))
+
+    was_saved = send("babu", "1 SHOW a") != "1 ERR unknown_box"
+    expect reply is "" | "1 RETRY unavailable" or (reply == "1 MARK a red-dot" and was_saved)
+    expect send("asha", "1 JOIN a dadar@10:00-10:30") == "1 MARK a red-dot"
+    expect send("babu", "2 JOIN b dadar@10:00-10:30") == "2 MARK b blue-dot"
   })
 }
 

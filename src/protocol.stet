@@ -1,12 +1,14 @@
-// The text of requests. README.md describes the protocol.
+// The text of requests and replies. README.md describes the protocol.
+import ./commands { Answer, Command }
+import ./lids { Lunchbox }
 import ./name { Name }
-import ./route { Route }
+import ./route
 
 // `token` says which carrier sent it. `id` is their name for the request, and begins the reply.
 // `request` is none if the rest of the datagram can't be understood.
 pub data Envelope { token: Text, id: Name, request: Request? }
 
-pub type Request = show(box: Name) | join(box: Name, route: Route)
+pub type Request = show(box: Name) | command(Command)
 
 // Returns none for a datagram that gets no reply.
 pub fn parse(datagram: [u8]) -> Envelope? {
@@ -18,7 +20,24 @@ pub fn parse(datagram: [u8]) -> Envelope? {
 fn parse_request(words: [Str]) -> Request? {
   match words {
     ["SHOW", box] => :show(try name.parse(box))
+    else => :command(try parse_command(words))
+  }
+}
+
+fn parse_command(words: [Str]) -> Command? {
+  match words {
     ["JOIN", box, ..] => :join(try name.parse(box), try route.parse(words[2..]))
     else => none
   }
+}
+
+pub fn format_answer(answer: Answer) -> Text {
+  match answer {
+    :marked(box, mark) => "MARK {box} {mark}"
+    :refused(reason) => "ERR {reason.name}"
+  }
+}
+
+pub fn format_box(name: Name, box: Lunchbox) -> Text {
+  "BOX {name} {box.mark} {route.format(box.route)}"
 }

@@ -3,3 +3,5 @@ pub type Refusal =
   | unknown_box  // No box has that name.
   | exists       // A box already has that name.
   | no_mark      // No mark is free.
+  | id_reused    // The carrier has used this id for a different request.
+  | quota        // The carrier has made as many requests as are kept for one.

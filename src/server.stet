@@ -1,5 +1,4 @@
 // Receives datagrams, and sends one reply to each request.
-import error
 import net
 import tasks
 import server/auth
@@ -7,9 +6,7 @@ import server/config { Tokens }
 import server/rate
 import server/rules
 import ./protocol { Request }
-import ./refusal { Refusal }
-import ./route
-import ./state { database }
+import ./state { database, RequestKey }
 
 const max_datagram_size = 4_096  // The longest request has under 1,400 bytes.
 
@@ -45,34 +42,32 @@ fn next_datagram(socket: net.Socket) -> tasks.Next<Datagram> {
 fn handle_datagram(socket: net.Socket, carriers: Tokens, datagram: Datagram) {
   envelope = protocol.parse(datagram.bytes) else return
   carrier = auth.verify_token_text(envelope.token, carriers)?.id else return
-  reply = reply_to(carrier, envelope.request)
+  reply = reply_to((carrier, envelope.id), envelope.request)
 
   // If the reply is lost, the phone asks again.
   _ = Udp.reply(socket, datagram.sender, "{envelope.id} {reply}\n")
 }
 
-fn reply_to(carrier: Str, request: Request?) -> Text {
-  if not rate.spend(carrier_rate, carrier, 1) { return "RETRY too_fast" }
-  respond(request else return "ERR malformed") catch e {
-    match e {
-      Refusal(reason) => "ERR {reason.name}"
-      error.Error(failure) => {
-        Log.line("can't save a change: {failure}")
-        "RETRY not_saved"
-      }
-    }
+fn reply_to(key: RequestKey, request: Request?) -> Text {
+  if not rate.spend(carrier_rate, key.0, 1) { return "RETRY too_fast" }
+  respond(key, request else return "ERR malformed") catch e {
+    // The change may have been saved all the same. If so, the next try gets its answer.
+    Log.line("can't save a change: {e}")
+    "RETRY unavailable"
   }
 }
 
-fn respond(request: Request) -> Text {
+// A change is answered only once it's on disk, and SHOW sees only what's on disk.
+fn respond(key: RequestKey, request: Request) -> Text {
   match request {
     :show(box) => {
-      found = database.state().lids.boxes.get(box) else fail Refusal.unknown_box
-      "BOX {box} {found.mark} {route.format(found.route)}"
+      found = database.state().lids.boxes.get(box)
+        else return protocol.format_answer(:refused(:unknown_box))
+      protocol.format_box(box, found)
     }
-    :join(box, journey) => {
-      joined = database.change(rules.no_caller(), (state, _) => state.lids.join(box, journey))
-      "MARK {box} {joined.mark}"
+    :command(command) => {
+      answer = database.change(rules.no_caller(), (state, _) => state.handle(key, command))
+      protocol.format_answer(answer)
     }
   }
 }

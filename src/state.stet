@@ -1,9 +1,23 @@
 // The stored data, and the rules that every change to it has to follow.
 import server/saved_state
 import server/store
+import ./commands { Answer, Command }
 import ./lids { Lids }
+import ./name { Name }
+import ./palette { Palette }
 
-pub type State { pub lids: Lids = Lids() }
+// Answers are kept for good, so this stops one carrier from filling the store.
+const max_requests_per_carrier = 100_000
+
+// A carrier, and their id for a request.
+pub type RequestKey = (Text, Name)
+
+data Answered { command: Command, answer: Answer }
+
+pub type State {
+  pub readonly lids: Lids = Lids(),
+  answers: store.Table<RequestKey, Answered> = store.Table(),
+}
 
 pub State is store.Tables
 
@@ -18,5 +32,23 @@ pub State is saved_state.Stored {
     })
 
     tx.guard_rule("boxes that meet can be told apart", has_no_clash)
+
+    answers_are_fixed = after.answers.all_old_rows(before.answers, _ => false)
+    tx.guard_rule("an answer is never changed or forgotten", answers_are_fixed)
   }
 }
+
+// Runs a command, unless it has been answered before. A refusal is kept too, or a late copy of the
+// request could succeed after the carrier was told that it hadn't.
+pub fn State.handle(edit self, key: RequestKey, command: Command) -> Answer {
+  if @answers.get(key) is some(earlier) {
+    return if earlier.command == command { earlier.answer } else { :refused(:id_reused) }
+  }
+
+  if @answers.count_under(key.0) >= max_requests_per_carrier { return :refused(:quota) }
+  answer = commands.run(edit @lids, command)
+  @answers.insert(key, Answered { command, answer })
+  answer
+}
+
+pub fn State.adopt(edit self, palette: Frozen<Palette>) { @lids.adopt(palette) }
