@@ -6,7 +6,11 @@ import ./palette { Mark, Palette }
 import ./refusal { Refusal }
 import ./route { Route }
 
-pub data Lunchbox { route: Route, mark: Mark }
+// Each change to a box gives it a version that no box has had before. So a request that was held
+// up can't match a box that has changed since, even one that has left and joined again.
+pub type Version = Int where it >= 0
+
+pub data Lunchbox { route: Route, mark: Mark, version: Version }
 
 data BoxIndexes { place_and_mark: store.Index<(Name, Mark)> }
 
@@ -19,6 +23,7 @@ BoxIndexes is store.Indexes<Name, Lunchbox> {
 pub type Lids {
   pub readonly palette: Frozen<Palette> = Frozen.of(Palette.empty()),
   pub readonly boxes: store.Table<Name, Lunchbox, store.InMemory, BoxIndexes> = store.Table(),
+  last_version: Version = 0,
 }
 
 pub Lids is store.Tables
@@ -52,9 +57,32 @@ pub fn Lids.free_mark(self, box: Name, journey: Route) -> Mark? {
 pub fn Lids.join(edit self, box: Name, journey: Route) -> Lunchbox fails Refusal {
   if @boxes.has(box) { fail :exists }
   mark = @free_mark(box, journey) else fail :no_mark
-  joined = Lunchbox { route: journey, mark }
-  @boxes.insert(box, joined)
-  joined
+  @put(box, journey, mark)
+}
+
+// Gives a box a new route, if it can keep its mark there.
+pub fn Lids.move(edit self, box: Name, version: Version, journey: Route) -> Lunchbox fails Refusal {
+  mark = @box_at(box, version).mark
+  if @find_clash(journey, mark, [box]) is not none { fail :no_mark }
+  @put(box, journey, mark)
+}
+
+pub fn Lids.leave(edit self, box: Name, version: Version) fails Refusal {
+  _ = @box_at(box, version)
+  @boxes.remove(box)
+}
+
+fn Lids.box_at(self, box: Name, version: Version) -> Lunchbox fails Refusal {
+  found = @boxes.get(box) else fail :unknown_box
+  if found.version != version { fail :changed }
+  found
+}
+
+fn Lids.put(edit self, box: Name, journey: Route, mark: Mark) -> Lunchbox {
+  @last_version += 1
+  placed = Lunchbox { route: journey, mark, version: @last_version }
+  @boxes.put(box, placed)
+  placed
 }
 
 // ## Changing the palette

@@ -19,6 +19,24 @@ test "a mark is used again at another place, or at another time" {
   expect lids.add("d", "dadar@15:30-16:00") fails :no_mark
 }
 
+test "a box that moves keeps its mark, and frees it on its old route" {
+  var lids = empty_lids("red blue")
+  for box in ["a", "b"] { _ = lids.add(box, "dadar@10:00-10:30") }
+
+  expect lids.move("b", 2, route_of("dadar@10:05-10:35")).mark == "blue-dot"
+  expect lids.move("b", 3, route_of("fort@10:00-10:30")).mark == "blue-dot"
+  expect lids.add("c", "dadar@10:00-10:30") == "blue-dot"
+  expect lids.move("b", 4, route_of("dadar@10:00-10:30")) fails :no_mark
+}
+
+test "an old version doesn't match a box that has left and joined again" {
+  var lids = empty_lids("red")
+  _ = lids.add("a", "dadar@10:00-10:30")
+  lids.leave("a", 1)
+  expect lids.add("a", "dadar@10:00-10:30") == "red-dot"
+  expect lids.leave("a", 1) fails :changed
+}
+
 test "a new palette has to suit the lids that are already painted" {
   var lids = empty_lids("red blue")
   for box in ["a", "b"] { _ = lids.add(box, "dadar@10:00-10:30") }

@@ -44,6 +44,10 @@ test "a carrier is told when a request is malformed" {
     for request in ["", "PAINT a", "JOIN a", "JOIN a dadar@10:00", "SHOW a b", "SHOW a:b"] {
       expect send("asha", "1 {request}") == "1 ERR malformed"
     }
+
+    for request in ["MOVE a dadar@10:00-10:30", "LEAVE a -1", "LEAVE a {"9".repeat(30)}"] {
+      expect send("asha", "1 {request}") == "1 ERR malformed"
+    }
   })
 }
 
@@ -65,12 +69,12 @@ test "a box that hasn't joined is unknown" {
 
 test "marks that were given survive a power failure" {
   with_server(() => {
-    expect send("asha", "1 JOIN A Dadar@10:00-10:30") == "1 MARK a red-dot"
+    expect send("asha", "1 JOIN A Dadar@10:00-10:30") == "1 MARK a red-dot 1"
 
     power_loss()
     start([])
-    expect send("asha", "2 SHOW a") == "2 BOX a red-dot dadar@10:00-10:30"
-    expect send("asha", "3 JOIN b dadar@10:20-10:40") == "3 MARK b blue-dot"
+    expect send("asha", "2 SHOW a") == "2 BOX a red-dot 1 dadar@10:00-10:30"
+    expect send("asha", "3 JOIN b dadar@10:20-10:40") == "3 MARK b blue-dot 2"
   })
 }
 
@@ -80,28 +84,48 @@ test "boxes that join at once get different marks" {
       tasks.map(carriers, phone => send(phone, "1 JOIN {phone} dadar@10:00-10:30"))
     })
 
-    last_words = replies.map(reply => reply.cut_last(' ').1 else "")
-    expect last_words.sorted() == ["blue-dot", "no_mark", "red-dot"]
+    marks = replies.filter_map(reply => reply.words().get(3))
+    expect marks.sorted() == ["blue-dot", "red-dot"] and replies.has("1 ERR no_mark")
   })
 }
 
 test "a repeated request gets its first answer, even after a power failure" {
   with_server(() => {
-    expect send("asha", "1 JOIN a dadar@10:00-10:30") == "1 MARK a red-dot"
-    expect send("asha", "1 JOIN a dadar@10:00-10:30") == "1 MARK a red-dot"
+    expect send("asha", "1 JOIN a dadar@10:00-10:30") == "1 MARK a red-dot 1"
+    expect send("asha", "1 JOIN a dadar@10:00-10:30") == "1 MARK a red-dot 1"
 
     power_loss()
     start([])
-    expect send("asha", "1 JOIN a dadar@10:00-10:30") == "1 MARK a red-dot"
+    expect send("asha", "1 JOIN a dadar@10:00-10:30") == "1 MARK a red-dot 1"
     expect send("asha", "2 JOIN a dadar@10:00-10:30") == "2 ERR exists"
+  })
+}
+
+test "a late copy of a request that was refused is refused again" {
+  with_server(() => {
+    expect send("asha", "1 LEAVE a 1") == "1 ERR unknown_box"
+    expect send("asha", "2 JOIN a dadar@10:00-10:30") == "2 MARK a red-dot 1"
+    expect send("asha", "1 LEAVE a 1") == "1 ERR unknown_box"
+    expect send("asha", "3 LEAVE a 1") == "3 LEFT a"
+    expect send("asha", "2 JOIN a dadar@10:00-10:30") == "2 MARK a red-dot 1"
+    expect send("asha", "4 SHOW a") == "4 ERR unknown_box"
+  })
+}
+
+test "a move that was held up doesn't undo a newer one" {
+  with_server(() => {
+    expect send("asha", "1 JOIN a dadar@10:00-10:30") == "1 MARK a red-dot 1"
+    expect send("babu", "1 MOVE a 1 fort@11:00-11:30") == "1 MARK a red-dot 2"
+    expect send("asha", "2 MOVE a 1 kurla@09:00-09:30") == "2 ERR changed"
+    expect send("asha", "3 SHOW a") == "3 BOX a red-dot 2 fort@11:00-11:30"
   })
 }
 
 test "an id stands for one request of one carrier" {
   with_server(() => {
-    expect send("asha", "1 JOIN a dadar@10:00-10:30") == "1 MARK a red-dot"
+    expect send("asha", "1 JOIN a dadar@10:00-10:30") == "1 MARK a red-dot 1"
     expect send("asha", "1 JOIN b dadar@10:00-10:30") == "1 ERR id_reused"
-    expect send("babu", "1 JOIN b dadar@10:00-10:30") == "1 MARK b blue-dot"
+    expect send("babu", "1 JOIN b dadar@10:00-10:30") == "1 MARK b blue-dot 2"
   })
 }
 
@@ -109,20 +133,20 @@ test "copies of a request that arrive at once get the same mark" {
   with_server(() => {
     datagram = "{token_of("asha")} 1 JOIN a dadar@10:00-10:30"
     replies = simulate(only: [], () => tasks.map_index(3, i => send_bytes("copy-{i}", datagram)))
-    expect replies.all(reply => reply == "1 MARK a red-dot")
+    expect replies.all(reply => reply == "1 MARK a red-dot 1")
   })
 }
 
 test "a mark that can't be saved isn't given, and earlier answers still are" {
   with_server(() => {
-    expect send("asha", "1 JOIN a dadar@10:00-10:30") == "1 MARK a red-dot"
+    expect send("asha", "1 JOIN a dadar@10:00-10:30") == "1 MARK a red-dot 1"
     set_disk_fault(:full)
     expect send("asha", "2 JOIN b dadar@10:00-10:30") == "2 RETRY unavailable"
     expect send("asha", "3 SHOW b") == "3 ERR unknown_box"
-    expect send("asha", "1 JOIN a dadar@10:00-10:30") == "1 MARK a red-dot"
+    expect send("asha", "1 JOIN a dadar@10:00-10:30") == "1 MARK a red-dot 1"
 
     set_disk_fault(:ok)
-    expect send("asha", "2 JOIN b dadar@10:00-10:30") == "2 MARK b blue-dot"
+    expect send("asha", "2 JOIN b dadar@10:00-10:30") == "2 MARK b blue-dot 2"
   })
 }
 
@@ -132,9 +156,9 @@ test "whatever fails, a mark that was given is kept, and a retry gets it" {
     reply = simulate(() => send("asha", "1 JOIN a dadar@10:00-10:30"))
 
     was_saved = send("babu", "1 SHOW a") != "1 ERR unknown_box"
-    expect reply is "" | "1 RETRY unavailable" or (reply == "1 MARK a red-dot" and was_saved)
-    expect send("asha", "1 JOIN a dadar@10:00-10:30") == "1 MARK a red-dot"
-    expect send("babu", "2 JOIN b dadar@10:00-10:30") == "2 MARK b blue-dot"
+    expect reply is "" | "1 RETRY unavailable" or (reply == "1 MARK a red-dot 1" and was_saved)
+    expect send("asha", "1 JOIN a dadar@10:00-10:30") == "1 MARK a red-dot 1"
+    expect send("babu", "2 JOIN b dadar@10:00-10:30") == "2 MARK b blue-dot 2"
   })
 }
 
@@ -149,7 +173,7 @@ test "the server doesn't start with a palette that would confuse two painted lid
 
     write_file("palette.txt", "colors red blue\nsymbols dot star")
     start([])
-    expect send("asha", "c JOIN c dadar@10:00-10:30") == "c MARK c red-star"
+    expect send("asha", "c JOIN c dadar@10:00-10:30") == "c MARK c red-star 3"
   })
 }
 

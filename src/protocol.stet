@@ -1,6 +1,6 @@
 // The text of requests and replies. README.md describes the protocol.
 import ./commands { Answer, Command }
-import ./lids { Lunchbox }
+import ./lids { Lunchbox, Version }
 import ./name { Name }
 import ./route
 
@@ -27,17 +27,23 @@ fn parse_request(words: [Str]) -> Request? {
 fn parse_command(words: [Str]) -> Command? {
   match words {
     ["JOIN", box, ..] => :join(try name.parse(box), try route.parse(words[2..]))
+    ["MOVE", box, version, ..] =>
+      :move(try name.parse(box), try parse_version(version), try route.parse(words[3..]))
+    ["LEAVE", box, version] => :leave(try name.parse(box), try parse_version(version))
     else => none
   }
 }
 
+fn parse_version(word: Str) -> Version? { Version.of(try word.parse_digits(10)) }
+
 pub fn format_answer(answer: Answer) -> Text {
   match answer {
-    :marked(box, mark) => "MARK {box} {mark}"
+    :marked(box, mark, version) => "MARK {box} {mark} {version}"
+    :left(box) => "LEFT {box}"
     :refused(reason) => "ERR {reason.name}"
   }
 }
 
 pub fn format_box(name: Name, box: Lunchbox) -> Text {
-  "BOX {name} {box.mark} {route.format(box.route)}"
+  "BOX {name} {box.mark} {box.version} {route.format(box.route)}"
 }

@@ -2,6 +2,7 @@
 pub type Refusal =
   | unknown_box  // No box has that name.
   | exists       // A box already has that name.
+  | changed      // The box has changed since the version that the request names.
   | no_mark      // No mark is free.
   | id_reused    // The carrier has used this id for a different request.
   | quota        // The carrier has made as many requests as are kept for one.
