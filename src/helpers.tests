@@ -15,3 +15,14 @@ pub fn empty_lids(colors: Str, alike: Str = "") -> Lids {
   lids.adopt(palette_of("colors {colors}\nsymbols dot\n{alike}")) catch _ { panic("no boxes") }
   lids
 }
+
+// Returns boxes that joined in this order, each given as its name and then its stops.
+pub fn lids_with(colors: Str, boxes: [Str], alike: Str = "") -> Lids {
+  var lids = empty_lids(colors, alike)
+  for line in boxes {
+    (box, stops) = line.cut(' ')
+    _ = lids.join(box, route_of(stops else "")) catch _ { panic("a box couldn't join") }
+  }
+
+  lids
+}

@@ -52,6 +52,11 @@ pub fn Lids.free_mark(self, box: Name, journey: Route) -> Mark? {
   @palette.marks.first_where(mark => @find_clash(journey, mark, [box]) is none)
 }
 
+// Returns every box that stops at a place, at any time.
+pub fn Lids.boxes_at(self, place: Name) -> List<(Name, Lunchbox)> {
+  @boxes.all_by(it => it.place_and_mark).under(place).to_list()
+}
+
 // ## Changes
 
 pub fn Lids.join(edit self, box: Name, journey: Route) -> Lunchbox fails Refusal {

@@ -1,0 +1,203 @@
+// Searches for the fewest lids to repaint, when no mark is free for a box.
+//
+// Giving the box a mark displaces the boxes that it meets whose marks resemble that one. Each of
+// them then needs a new mark, which may displace others in turn. The search tries every such chain
+// with one other lid, then with two, and so on.
+import ./lids { Lids }
+import ./name { Name }
+import ./palette { Mark }
+import ./proposal { Change, Proposal, max_other_lids }
+import ./route { Route, Stop }
+
+// Other changes wait for the search, and where there's no room it could go on for hours. So it
+// gives up after this many steps. They're counted, not timed, so that a result can be repeated.
+const max_steps = 10_000_000
+const steps_per_row = 20  // Reading a box from the store costs about this many.
+
+type BoxIndex = Size   // a position in Search.boxes
+type MarkIndex = Size  // a position in the palette
+
+const newcomer: BoxIndex = 0  // the box that's joining or moving
+
+// `mark` is the one that it has now, which is none for a box that's joining.
+data KnownBox { name: Name, route: Route, mark: MarkIndex? }
+data Visit { box: BoxIndex, stop: Stop }
+
+// The boxes that one box meets.
+data Neighbors {
+  boxes: Set<BoxIndex>,
+  blocking: List<List<BoxIndex>>,  // for each mark, those whose own resembles it
+  free_marks: List<MarkIndex>,     // the marks that none of them blocks
+}
+
+type Search {
+  lids: read Lids,
+  steps_left: Int,
+  mark_indexes: Map<Mark, MarkIndex>,
+  marks_like: List<List<MarkIndex>>,
+
+  // These are read from the store as they're needed.
+  boxes: List<KnownBox> = [],
+  box_indexes: Map<Name, BoxIndex> = Map(),
+  visits: Map<Name, Frozen<List<Visit>>> = Map(),
+  neighbors: Map<BoxIndex, Frozen<Neighbors>> = Map(),
+
+  // The boxes that need a mark, and the marks that have been chosen for the first few of them.
+  chain: List<BoxIndex> = [newcomer],
+  chosen: List<MarkIndex> = [],
+}
+
+// Returns none if it finds no way to put the box on this route. Where it makes no difference to the
+// other lids, a box that's moving keeps its own mark.
+pub fn search(lids: Lids, box: Name, journey: Route, steps: Int = max_steps) -> Proposal? {
+  var state = Search(lids, steps)
+  _ = state.index_of(box, journey, lids.boxes.get(box)?.mark)
+  for other_lids in 0..=max_other_lids {
+    if state.complete_chain(1 + other_lids) { return state.proposal() }
+  }
+
+  none
+}
+
+fn Search.new(lids: read Lids, steps: Int) -> Search {
+  var mark_indexes = Map<Mark, MarkIndex>()
+  for index, mark in lids.palette.marks { mark_indexes[mark] = index }
+
+  marks_like = lids.palette.marks.map(mark => {
+    lids.palette.marks_like(mark).map(other => mark_indexes[other])
+  })
+
+  Search { lids, steps_left: steps, mark_indexes, marks_like }
+}
+
+// ## Trying chains
+
+// Chooses marks for the rest of the chain, and lets that grow to `limit` boxes. If it can't, it
+// returns false and leaves the chain as it was.
+fn Search.complete_chain(edit self, limit: Size) -> Bool {
+  box = @chain.get(@chosen.size) else return true
+  neighbors = @neighbors_of(box)
+  ruled_out = @marks_ruled_out(box)
+  @steps_left -= ruled_out.size
+  size_before = @chain.size
+  for mark in @marks_to_try(box, neighbors, size_before < limit) {
+    @steps_left -= 1
+    if @steps_left < 0 { return false }
+    if neighbors.blocking[mark].size >= limit or ruled_out.has(mark) { continue }
+
+    for other in neighbors.blocking[mark] { @chain.push_unique(other) }
+    @chosen.push(mark)
+    if @chain.size <= limit and @complete_chain(limit) { return true }
+    _ = @chosen.pop()
+    @chain.truncate(size_before)
+  }
+
+  false
+}
+
+// Returns the marks that resemble one that's been chosen for a box which this one meets.
+fn Search.marks_ruled_out(self, box: BoxIndex) -> List<MarkIndex> {
+  var ruled_out = List<MarkIndex>()
+  for position, mark in @chosen {
+    if @neighbors[@chain[position]].boxes.has(box) { ruled_out.extend(@marks_like[mark]) }
+  }
+
+  ruled_out
+}
+
+fn Search.marks_to_try(
+  self,
+  box: BoxIndex,
+  neighbors: Neighbors,
+  can_displace: Bool,
+) -> List<MarkIndex> {
+  var marks = List<MarkIndex>()
+  if box == newcomer and @boxes[box].mark is some(own) { marks.push(own) }
+  if can_displace {
+    return marks + List.filled_by(@marks_like.size, mark => MarkIndex(mark))
+  }
+
+  // Then only a mark that's free will do, or one that a box in the chain is about to free.
+  marks.extend(neighbors.free_marks)
+  for other in @chain[1..] {
+    if @boxes[other].mark is some(freed) { marks.extend(@marks_like[freed]) }
+  }
+
+  marks
+}
+
+fn Search.proposal(self) -> Proposal {
+  List.filled_by(@chain.size, position => {
+    box = @boxes[@chain[position]]
+    Change {
+      box: box.name,
+      before: @lids.boxes.get(box.name),
+      route: box.route,
+      mark: @lids.palette.marks[@chosen[position]],
+    }
+  })
+}
+
+// ## Reading the neighborhood
+
+fn Search.neighbors_of(edit self, box: BoxIndex) -> Frozen<Neighbors> {
+  if @neighbors.get(box) is some(known) { return known }
+
+  var blocking = List.filled(@marks_like.size, List<BoxIndex>())
+  boxes = @boxes_met_by(box)
+  for other in boxes {
+    worn = @boxes[other].mark else panic("only the newcomer can have no mark")
+    for mark in @marks_like[worn] { blocking[mark].push(other) }
+    @steps_left -= @marks_like[worn].size
+  }
+
+  var free_marks = List<MarkIndex>()
+  for mark, in_the_way in blocking {
+    if in_the_way.is_empty() { free_marks.push(mark) }
+  }
+
+  @steps_left -= blocking.size
+  neighbors = Frozen.of(Neighbors { boxes, blocking, free_marks })
+  @neighbors[box] = neighbors
+  neighbors
+}
+
+fn Search.boxes_met_by(edit self, box: BoxIndex) -> Set<BoxIndex> {
+  var met = Set<BoxIndex>()
+  for stop in copy @boxes[box].route {
+    visits = @visits_to(stop.place)
+    for visit in visits.value {
+      if visit.box != box and visit.stop.overlaps(stop) { _ = met.add(visit.box) }
+    }
+
+    @steps_left -= visits.size
+  }
+
+  met
+}
+
+// This leaves out the newcomer, since the route that the store has for it is its old one.
+fn Search.visits_to(edit self, place: Name) -> Frozen<List<Visit>> {
+  if @visits.get(place) is some(known) { return known }
+
+  var found = List<Visit>()
+  for (name, lunchbox) in @lids.boxes_at(place) {
+    @steps_left -= steps_per_row
+    box = @index_of(name, lunchbox.route, lunchbox.mark)
+    for stop in lunchbox.route {
+      if stop.place == place and box != newcomer { found.push(Visit { box, stop }) }
+    }
+  }
+
+  visits = Frozen.of(found)
+  @visits[place] = visits
+  visits
+}
+
+fn Search.index_of(edit self, name: Name, journey: Route, mark: Mark?) -> BoxIndex {
+  if @box_indexes.get(name) is some(known) { return known }
+  index = @boxes.size
+  @boxes.push(KnownBox { name, route: journey, mark: mark.map(worn => @mark_indexes[worn]) })
+  @box_indexes[name] = index
+  index
+}
