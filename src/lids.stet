@@ -3,6 +3,7 @@
 import server/store
 import ./name { Name }
 import ./palette { Mark, Palette }
+import ./proposal { Change, Proposal }
 import ./refusal { Refusal }
 import ./route { Route }
 
@@ -75,6 +76,30 @@ pub fn Lids.move(edit self, box: Name, version: Version, journey: Route) -> Lunc
 pub fn Lids.leave(edit self, box: Name, version: Version) fails Refusal {
   _ = @box_at(box, version)
   @boxes.remove(box)
+}
+
+// Makes all of a proposal's changes or none, and returns the box that joined or moved. It trusts
+// nothing about the proposal, since other boxes may have come and gone since that was made.
+pub fn Lids.apply(edit self, changes: Proposal) -> Lunchbox fails Refusal {
+  if not @allows(changes) { fail :outdated }
+  for change in changes { _ = @put(change.box, change.route, change.mark) }
+
+  @boxes.get(changes[0].box) else panic("it was just put there")
+}
+
+fn Lids.allows(self, changes: [Change]) -> Bool {
+  changing = changes.map(change => change.box)
+  suits_the_rest = changes.all(change => {
+    @boxes.get(change.box) == change.before
+      and @palette.marks.has(change.mark)
+      and @find_clash(change.route, change.mark, changing) is none
+  })
+
+  suit_each_other = changes.all(a => changes.all(b => {
+    a.box == b.box or not (route.meet(a.route, b.route) and @palette.resembles(a.mark, b.mark))
+  }))
+
+  suits_the_rest and suit_each_other
 }
 
 fn Lids.box_at(self, box: Name, version: Version) -> Lunchbox fails Refusal {

@@ -37,6 +37,19 @@ test "an old version doesn't match a box that has left and joined again" {
   expect lids.leave("a", 1) fails :changed
 }
 
+test "a proposal is checked against the palette that's in use when it's confirmed" {
+  var lids = empty_lids("red blue")
+  _ = lids.add("a", "dadar@10:00-10:30")
+  journey = route_of("dadar@10:00-10:30")
+  changes: Proposal = [
+    Change { box: "b", before: none, route: journey, mark: "red-dot" },
+    Change { box: "a", before: lids.boxes.get("a"), route: journey, mark: "blue-dot" },
+  ]
+  lids.adopt(palette_of("symbols dot\ncolors {each("red green", "red blue\nalike red blue")}"))
+  expect lids.apply(changes) fails :outdated
+  expect lids.boxes.size() == 1
+}
+
 test "a new palette has to suit the lids that are already painted" {
   var lids = empty_lids("red blue")
   for box in ["a", "b"] { _ = lids.add(box, "dadar@10:00-10:30") }

@@ -162,6 +162,108 @@ test "whatever fails, a mark that was given is kept, and a retry gets it" {
   })
 }
 
+// Leaves red-dot at dadar and blue-dot at fort, and Asha with a proposal for a box that meets both.
+fn make_proposal() {
+  expect send("babu", "1 JOIN a dadar@10:00-10:30") == "1 MARK a red-dot 1"
+  expect send("babu", "2 JOIN b fort@11:00-11:10") == "2 MARK b red-dot 2"
+  expect send("babu", "3 JOIN c fort@11:10-11:30") == "3 MARK c blue-dot 3"
+  expect send("asha", crossing) == "p PROPOSAL d red-dot a:red-dot:blue-dot"
+}
+
+const crossing = "p JOIN d dadar@10:00-10:30 fort@11:20-11:30"
+const confirmed = "p CONFIRMED d red-dot 4 a:red-dot:blue-dot"
+
+test "nothing changes until a proposal is confirmed, and then only once" {
+  with_server(() => {
+    make_proposal()
+    expect send("asha", "s SHOW a") == "s BOX a red-dot 1 dadar@10:00-10:30"
+    expect send("asha", "s SHOW d") == "s ERR unknown_box"
+
+    for _ in 0..2 { expect send("asha", "p CONFIRM") == confirmed }
+    expect send("asha", "s SHOW a") == "s BOX a blue-dot 5 dadar@10:00-10:30"
+    expect send("asha", "s SHOW d") == "s BOX d red-dot 4 dadar@10:00-10:30 fort@11:20-11:30"
+  })
+}
+
+test "a repeated request gets its first mark after the lid is repainted" {
+  with_server(() => {
+    make_proposal()
+    expect send("asha", "p CONFIRM") == confirmed
+    expect send("babu", "1 JOIN a dadar@10:00-10:30") == "1 MARK a red-dot 1"
+    expect send("asha", crossing) == "p PROPOSAL d red-dot a:red-dot:blue-dot"
+  })
+}
+
+test "a carrier can confirm only a proposal that they were given" {
+  with_server(() => {
+    make_proposal()
+    for id in ["p", "1"] {
+      expect send("babu", "{id} CONFIRM") == "{id} ERR no_proposal"
+    }
+  })
+}
+
+test "a proposal is outdated once one of its boxes changes, or another is in its way" {
+  with_server(() => {
+    make_proposal()
+    change = each(
+      "MOVE a 1 kurla@09:00-09:10",
+      "LEAVE a 1",
+      "JOIN d kurla@09:00-09:10",
+      "JOIN e dadar@10:30-10:40",
+    )
+    _ = send("chand", "1 {change}")
+    expect send("asha", "p CONFIRM") == "p ERR outdated"
+
+    _ = send("chand", "2 LEAVE e 4")
+    expect send("asha", "p CONFIRM") == "p ERR outdated"
+  })
+}
+
+test "a proposal isn't outdated by a box that has nothing to do with it" {
+  with_server(() => {
+    make_proposal()
+    expect send("chand", "1 JOIN e kurla@09:00-09:10") == "1 MARK e red-dot 4"
+    expect send("asha", "p CONFIRM") == "p CONFIRMED d red-dot 5 a:red-dot:blue-dot"
+  })
+}
+
+test "a move that needs a new mark waits for confirmation too" {
+  with_server(() => {
+    expect send("asha", "1 JOIN a dadar@10:00-10:30") == "1 MARK a red-dot 1"
+    expect send("asha", "2 JOIN b fort@11:00-11:10") == "2 MARK b red-dot 2"
+    expect send("asha", "3 MOVE b 2 dadar@10:00-10:10")
+      == "3 PROPOSAL b blue-dot b:red-dot:blue-dot"
+    expect send("asha", "s SHOW b") == "s BOX b red-dot 2 fort@11:00-11:10"
+    expect send("asha", "3 CONFIRM") == "3 CONFIRMED b blue-dot 3 b:red-dot:blue-dot"
+    expect send("asha", "s SHOW b") == "s BOX b blue-dot 3 dadar@10:00-10:10"
+  })
+}
+
+test "of a confirmation and a join that want the same mark at once, only one gets it" {
+  with_server(() => {
+    make_proposal()
+    replies = simulate(only: [], () => {
+      tasks.all(() => send("asha", "p CONFIRM"), () => send("chand", "1 JOIN e dadar@10:30-10:40"))
+    })
+
+    expect replies == (confirmed, "1 ERR no_mark")
+      or replies == ("p ERR outdated", "1 MARK e blue-dot 4")
+  })
+}
+
+test "whatever fails, a proposal is carried out whole or not at all" {
+  with_server(() => {
+    make_proposal()
+    reply = simulate(() => send("asha", "p CONFIRM"))
+
+    has_joined = send("babu", "s SHOW d") != "s ERR unknown_box"
+    expect send("babu", "s SHOW a").contains("blue-dot") == has_joined
+    expect reply is "" | "p RETRY unavailable" or (reply == confirmed and has_joined)
+    expect send("asha", "p CONFIRM") == confirmed
+  })
+}
+
 test "the server doesn't start with a palette that would confuse two painted lids" {
   with_server(() => {
     for box in ["a", "b"] { _ = send("asha", "{box} JOIN {box} dadar@10:00-10:30") }

@@ -2,13 +2,14 @@
 import ./commands { Answer, Command }
 import ./lids { Lunchbox, Version }
 import ./name { Name }
+import ./proposal { Proposal }
 import ./route
 
 // `token` says which carrier sent it. `id` is their name for the request, and begins the reply.
 // `request` is none if the rest of the datagram can't be understood.
 pub data Envelope { token: Text, id: Name, request: Request? }
 
-pub type Request = show(box: Name) | command(Command)
+pub type Request = show(box: Name) | command(Command) | confirm
 
 // Returns none for a datagram that gets no reply.
 pub fn parse(datagram: [u8]) -> Envelope? {
@@ -20,6 +21,7 @@ pub fn parse(datagram: [u8]) -> Envelope? {
 fn parse_request(words: [Str]) -> Request? {
   match words {
     ["SHOW", box] => :show(try name.parse(box))
+    ["CONFIRM"] => :confirm
     else => :command(try parse_command(words))
   }
 }
@@ -40,8 +42,23 @@ pub fn format_answer(answer: Answer) -> Text {
   match answer {
     :marked(box, mark, version) => "MARK {box} {mark} {version}"
     :left(box) => "LEFT {box}"
+    :proposed(changes) => "PROPOSAL {changes[0].box} {changes[0].mark}{format_repaints(changes)}"
+    :confirmed(changes, version) =>
+      "CONFIRMED {changes[0].box} {changes[0].mark} {version}{format_repaints(changes)}"
     :refused(reason) => "ERR {reason.name}"
   }
+}
+
+// Lists each lid whose mark changes, as " box:old:new".
+fn format_repaints(changes: Proposal) -> Text {
+  var text = ""
+  for change in changes {
+    if change.before is some(before) and before.mark != change.mark {
+      text.add(" {change.box}:{before.mark}:{change.mark}")
+    }
+  }
+
+  text
 }
 
 pub fn format_box(name: Name, box: Lunchbox) -> Text {

@@ -3,6 +3,8 @@ pub type Refusal =
   | unknown_box  // No box has that name.
   | exists       // A box already has that name.
   | changed      // The box has changed since the version that the request names.
-  | no_mark      // No mark is free.
+  | no_mark      // No mark is free, and no small set of lids to repaint was found.
+  | no_proposal  // The carrier wasn't given a proposal under this id.
+  | outdated     // Something has changed that the proposal depended on.
   | id_reused    // The carrier has used this id for a different request.
   | quota        // The carrier has made as many requests as are kept for one.

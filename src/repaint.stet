@@ -52,7 +52,7 @@ type Search {
 pub fn search(lids: Lids, box: Name, journey: Route, steps: Int = max_steps) -> Proposal? {
   var state = Search(lids, steps)
   _ = state.index_of(box, journey, lids.boxes.get(box)?.mark)
-  for other_lids in 0..=max_other_lids {
+  for other_lids in 1..=max_other_lids {
     if state.complete_chain(1 + other_lids) { return state.proposal() }
   }
 

@@ -69,5 +69,8 @@ fn respond(key: RequestKey, request: Request) -> Text {
       answer = database.change(rules.no_caller(), (state, _) => state.handle(key, command))
       protocol.format_answer(answer)
     }
+    :confirm => {
+      protocol.format_answer(database.change(rules.no_caller(), (state, _) => state.confirm(key)))
+    }
   }
 }

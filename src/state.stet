@@ -17,6 +17,7 @@ data Answered { command: Command, answer: Answer }
 pub type State {
   pub readonly lids: Lids = Lids(),
   answers: store.Table<RequestKey, Answered> = store.Table(),
+  confirmations: store.Table<RequestKey, Answer> = store.Table(),  // under the proposal's key
 }
 
 pub State is store.Tables
@@ -34,6 +35,7 @@ pub State is saved_state.Stored {
     tx.guard_rule("boxes that meet can be told apart", has_no_clash)
 
     answers_are_fixed = after.answers.all_old_rows(before.answers, _ => false)
+      and after.confirmations.all_old_rows(before.confirmations, _ => false)
     tx.guard_rule("an answer is never changed or forgotten", answers_are_fixed)
   }
 }
@@ -48,6 +50,16 @@ pub fn State.handle(edit self, key: RequestKey, command: Command) -> Answer {
   if @answers.count_under(key.0) >= max_requests_per_carrier { return :refused(:quota) }
   answer = commands.run(edit @lids, command)
   @answers.insert(key, Answered { command, answer })
+  answer
+}
+
+// Confirms the proposal that was the answer to a request, unless that has been tried before.
+pub fn State.confirm(edit self, key: RequestKey) -> Answer {
+  if @confirmations.get(key) is some(earlier) { return earlier }
+
+  some(:proposed(changes)) = @answers.get(key)?.answer else return :refused(:no_proposal)
+  answer = commands.confirm(edit @lids, changes)
+  @confirmations.insert(key, answer)
   answer
 }
 
