@@ -1,0 +1,156 @@
+#!/usr/bin/env python3
+"""Runs the built server on real sockets, with the largest requests and a city's worth of boxes.
+
+PROGRAM is the server's path, and PORT is a free port. BOXES sets the size of the city. It writes
+its files in the current folder, which should be empty.
+"""
+import collections
+import itertools
+import os
+import random
+import socket
+import subprocess
+import time
+
+PORT = int(os.environ["PORT"])
+BOXES = int(os.environ.get("BOXES", 10_000))
+CARRIERS = 5_000
+IN_FLIGHT = 32
+
+# The largest palette, with the longest names. Its first two colors look alike.
+WORDS = ["".join(pair) for pair in itertools.product("abcdefgh", repeat=2)]
+COLORS = [word + "c" * 13 for word in WORDS[:16]]
+SYMBOLS = [word + "s" * 13 for word in WORDS]
+DISTINCT_MARKS = 15 * 64
+
+phone = socket.socket(socket.AF_INET, socket.SOCK_DGRAM)
+phone.connect(("127.0.0.1", PORT))
+phone.settimeout(2)
+ids = itertools.count()
+
+
+def token(carrier):
+    return f"{carrier % CARRIERS:032}"
+
+
+def start():
+    options = f"--listen 127.0.0.1:{PORT} --data data --palette palette --carriers carriers"
+    server = subprocess.Popen([os.environ["PROGRAM"], *options.split()], stdout=subprocess.PIPE)
+    assert server.stdout.readline().startswith(b"listening")
+    return server
+
+
+def exchange(requests):
+    """Sends each (id, request) until it's answered, as a phone does. Returns the replies' words."""
+    unsent, waiting, replies, silences = collections.deque(requests), {}, {}, 0
+    while unsent or waiting:
+        while unsent and len(waiting) < IN_FLIGHT:
+            number, request = unsent.popleft()
+            waiting[number] = f"{token(number)} {number:032} {request}".encode()
+            phone.send(waiting[number])
+        try:
+            datagram = phone.recv(65_536)
+        except socket.timeout:
+            silences += 1
+            assert silences < 15, "the server has stopped answering"
+            for again in waiting.values():
+                phone.send(again)
+            continue
+        silences = 0
+        assert len(datagram) <= 1_232, "a reply may be fragmented"
+        number, *words = datagram.decode().split()
+        if waiting.pop(int(number), None):
+            replies[int(number)] = words
+    return [replies[number] for number, _ in requests]
+
+
+def numbered(requests):
+    return [(next(ids), request) for request in requests]
+
+
+def timed(label, requests):
+    began = time.monotonic()
+    replies = exchange(requests)
+    kinds = dict(collections.Counter(words[0] for words in replies))
+    print(f"{label}: {time.monotonic() - began:.2f} s, {kinds}", flush=True)
+    return replies
+
+
+def stop_text(place, arrives, leaves):
+    return f"{place}@{arrives // 60:02}:{arrives % 60:02}-{leaves // 60:02}:{leaves % 60:02}"
+
+
+def check_longest_routes():
+    """Fills 24 places, so that the next box's search has to run until it gives up."""
+    route = " ".join(stop_text(f"{place:032}", 0, 1_439) for place in range(24))
+    joins = numbered(f"JOIN {box:032} {route}" for box in range(DISTINCT_MARKS))
+    assert len({words[2] for words in timed("longest routes", joins)}) == DISTINCT_MARKS
+    assert timed("no room", numbered([f"JOIN extra {route}"])) == [["ERR", "no_mark"]]
+    [shown] = exchange(numbered([f"SHOW {0:032}"]))
+    assert " ".join(shown[4:]) == route
+
+
+def check_proposal():
+    """Uses half of the marks at each of two places, and then sends a box through both."""
+    half = DISTINCT_MARKS // 2
+    exchange(numbered(f"JOIN w{box} west@10:00-10:10" for box in range(half)))
+    exchange(numbered(f"JOIN s{box} east@10:00-10:10" for box in range(half)))
+    exchange(numbered(f"JOIN e{box} east@10:10-10:20" for box in range(half)))
+    [(number, _)] = join = numbered(["JOIN both west@10:00-10:10 east@10:20-10:30"])
+    [proposal] = timed("a proposal", join)
+    assert proposal[0] == "PROPOSAL" and len(proposal) == 4, proposal
+    [confirmed] = exchange([(number, "CONFIRM")])
+    assert confirmed[0] == "CONFIRMED" and confirmed[4:] == proposal[3:], confirmed
+
+
+def city_routes():
+    """Each box has three stops on its way to work, and the same three on its way home."""
+    rng = random.Random(1890)
+    for _ in range(BOXES):
+        places = [f"{kind}{rng.randrange(BOXES // share)}" for kind, share in
+                  [("street", 40), ("station", 1_000), ("office", 100)]]
+        starts = [hour * 60 + rng.randrange(40) for hour in [9, 10, 11, 14, 15, 16]]
+        yield [(place, at, at + 15) for place, at in zip(places + places[::-1], starts)]
+
+
+def check_readable(routes, marks):
+    stays = collections.defaultdict(list)
+    for route, mark in zip(routes, marks):
+        for place, arrives, leaves in route:
+            stays[place, mark.replace(COLORS[1], COLORS[0])].append((arrives, leaves))
+    for where, times in stays.items():
+        times.sort()
+        assert all(a[1] < b[0] for a, b in zip(times, times[1:])), where
+
+
+with open("palette", "w") as file:
+    print("colors", *COLORS, "\nsymbols", *SYMBOLS, "\nalike", *COLORS[:2], file=file)
+with open("carriers", "w") as file:
+    file.writelines(f"carrier{carrier} 0 {token(carrier)}\n" for carrier in range(CARRIERS))
+
+server = start()
+try:
+    phone.send(b"x" * 65_000)
+    check_longest_routes()
+    check_proposal()
+
+    routes = list(city_routes())
+    joins = numbered(
+        f"JOIN b{box} {' '.join(stop_text(*stop) for stop in route)}"
+        for box, route in enumerate(routes)
+    )
+    answers = timed("the city joins", joins)
+    assert all(words[0] == "MARK" for words in answers)
+    check_readable(routes, [words[2] for words in answers])
+
+    server.kill()
+    server.wait()
+    server = start()
+    assert timed("repeats after a kill", joins) == answers
+    shown = timed("shows", numbered(f"SHOW b{box}" for box in range(BOXES)))
+    assert [words[1:4] for words in shown] == [words[1:] for words in answers]
+
+    server.terminate()
+    assert server.wait(30) == 0
+finally:
+    server.kill()
