@@ -17,6 +17,12 @@ data BoxIndexes { place_and_mark: store.Index<(Name, Mark)> }
 
 BoxIndexes is store.Indexes<Name, Lunchbox> {
   fn add_keys(edit self, _name: Name, box: Lunchbox) {
+    claim every key: (Name, Mark) {
+      @place_and_mark.has(key)
+        == ((old @place_and_mark).has(key)
+          or (key.1 == box.mark and box.route.any(stop => stop.place == key.0)))
+    }
+
     for stop in box.route { @place_and_mark.add((stop.place, box.mark)) }
   }
 }
@@ -31,17 +37,67 @@ pub Lids is store.Tables
 
 pub fn Lids.new() -> Lids { Lids {} }
 
+// ## The rule
+
+// Whether the named box could be confused with one that had this route and mark.
+pub spec fn Lids.clashes(self, name: Name, journey: Route, mark: Mark) -> Bool {
+  @boxes.row(name) is some(box)
+    and route.meet(journey, box.route)
+    and @palette.resembles(mark, box.mark)
+}
+
+// Whether no other box stands in the way of the named one having this route and mark.
+pub spec fn Lids.is_free(self, name: Name, journey: Route, mark: Mark) -> Bool {
+  every other: Name { other == name or not @clashes(other, journey, mark) }
+}
+
+// No two boxes that meet have the same mark or look-alikes.
+pub spec fn Lids.are_readable(self) -> Bool {
+  every name: Name {
+    if @boxes.row(name) is some(box) { @is_free(name, box.route, box.mark) }
+  }
+}
+
 // ## Finding marks
 
 // Returns a box that would be confused with one that had this route and mark.
 pub fn Lids.find_clash(self, journey: Route, mark: Mark, ignoring: [Name]) -> Name? {
+  claim if result is some(found) { @clashes(found, journey, mark) and not ignoring.has(found) }
+  claim if result is none {
+    every other: Name { ignoring.has(other) or not @clashes(other, journey, mark) }
+  }
+
   for look_alike in @palette.marks_like(mark) {
-    for stop in journey {
-      for row in @boxes.all_with_key(it => it.place_and_mark, (stop.place, look_alike)) {
-        if route.meet(journey, row.value().route) and not ignoring.has(row.key()) {
-          return row.key()
+    if @find_wearer(journey, look_alike, ignoring) is some(found) { return found }
+  }
+
+  none
+}
+
+// Whether the named box has exactly this mark, and meets this route.
+spec fn Lids.wears(self, name: Name, journey: Route, mark: Mark) -> Bool {
+  @boxes.row(name) is some(box) and box.mark == mark and route.meet(journey, box.route)
+}
+
+fn Lids.find_wearer(self, journey: Route, mark: Mark, ignoring: [Name]) -> Name? {
+  claim if result is some(found) { @wears(found, journey, mark) and not ignoring.has(found) }
+  claim if result is none {
+    every other: Name { ignoring.has(other) or not @wears(other, journey, mark) }
+  }
+
+  for at, stop in journey {
+    invariant every other: Name {
+      every i in 0..at {
+        if @wears(other, journey, mark)
+            and @boxes.row(other) is some(box)
+            and box.route.any(theirs => theirs.place == journey[i].place) {
+          ignoring.has(other)
         }
       }
+    }
+
+    for row in @boxes.all_with_key(it => it.place_and_mark, (stop.place, mark)) {
+      if route.meet(journey, row.value().route) and not ignoring.has(row.key()) { return row.key() }
     }
   }
 

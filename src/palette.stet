@@ -27,6 +27,10 @@ pub fn Palette.resembles(self, a: Mark, b: Mark) -> Bool {
   a == b or (@look_alikes.get(a) is some(others) and others.has(b))
 }
 
+pub proof fn resemblance_is_mutual(palette: Palette, a: Mark, b: Mark) {
+  claim palette.resembles(a, b) == palette.resembles(b, a)
+}
+
 // Returns the mark itself and its look-alikes.
 pub fn Palette.marks_like(self, mark: Mark) -> List<Mark> {
   claim every other: Mark { result.has(other) == @resembles(mark, other) }

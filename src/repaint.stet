@@ -74,6 +74,7 @@ fn Search.new(lids: read Lids, steps: Int) -> Search {
 
 // Chooses marks for the rest of the chain, and lets that grow to `limit` boxes. If it can't, it
 // returns false and leaves the chain as it was.
+// allow(may-not-terminate): each call chooses one more mark, and there are at most `limit` to choose.
 fn Search.complete_chain(edit self, limit: Size) -> Bool {
   box = @chain.get(@chosen.size) else return true
   neighbors = @neighbors_of(box)

@@ -39,6 +39,13 @@ pub fn Stop.overlaps(self, other: Stop) -> Bool {
 
 // Whether boxes on these routes are ever at the same place at the same time.
 pub fn meet(a: Route, b: Route) -> Bool {
+  claim result == any mine in a {
+    any theirs in b {
+      mine.place == theirs.place
+        and any minute in 0..minutes_per_day { mine.covers(minute) and theirs.covers(minute) }
+    }
+  }
+
   a.any(mine => b.any(theirs => mine.place == theirs.place and mine.overlaps(theirs)))
 }
 
