@@ -106,6 +106,11 @@ fn Lids.find_wearer(self, journey: Route, mark: Mark, ignoring: [Name]) -> Name?
 
 // Returns the simplest mark that the named box could have on this route.
 pub fn Lids.free_mark(self, box: Name, journey: Route) -> Mark? {
+  claim if result is some(mark) { @is_free(box, journey, mark) }
+  claim if result is none {
+    every mark in @palette.marks { not @is_free(box, journey, mark) }
+  }
+
   @palette.marks.first_where(mark => @find_clash(journey, mark, [box]) is none)
 }
 
@@ -117,6 +122,8 @@ pub fn Lids.boxes_at(self, place: Name) -> List<(Name, Lunchbox)> {
 // ## Changes
 
 pub fn Lids.join(edit self, box: Name, journey: Route) -> Lunchbox fails Refusal {
+  claim if (old self).are_readable() { @are_readable() }
+
   if @boxes.has(box) { fail :exists }
   mark = @free_mark(box, journey) else fail :no_mark
   @put(box, journey, mark)
@@ -124,12 +131,16 @@ pub fn Lids.join(edit self, box: Name, journey: Route) -> Lunchbox fails Refusal
 
 // Gives a box a new route, if it can keep its mark there.
 pub fn Lids.move(edit self, box: Name, version: Version, journey: Route) -> Lunchbox fails Refusal {
+  claim if (old self).are_readable() { @are_readable() }
+
   mark = @box_at(box, version).mark
   if @find_clash(journey, mark, [box]) is not none { fail :no_mark }
   @put(box, journey, mark)
 }
 
 pub fn Lids.leave(edit self, box: Name, version: Version) fails Refusal {
+  claim if (old self).are_readable() { @are_readable() }
+
   _ = @box_at(box, version)
   @boxes.remove(box)
 }
@@ -137,10 +148,32 @@ pub fn Lids.leave(edit self, box: Name, version: Version) fails Refusal {
 // Makes all of a proposal's changes or none, and returns the box that joined or moved. It trusts
 // nothing about the proposal, since other boxes may have come and gone since that was made.
 pub fn Lids.apply(edit self, changes: Proposal) -> Lunchbox fails Refusal {
+  claim if (old self).are_readable() { @are_readable() }
+  claim if succeeds { @has_made(changes, old self) } else { identical(self, old self) }
+
   if not @allows(changes) { fail :outdated }
-  for change in changes { _ = @put(change.box, change.route, change.mark) }
+  for done, change in changes {
+    invariant @has_made(changes[..done], old self)
+
+    _ = @put(change.box, change.route, change.mark)
+  }
 
   @boxes.get(changes[0].box) else panic("it was just put there")
+}
+
+// Whether each box that's listed has the route and mark that are listed, and the rest are as
+// before.
+pub spec fn Lids.has_made(self, changes: [Change], before: Lids) -> Bool {
+  identical(@palette, before.palette) and every name: Name {
+    if changes.any(change => change.box == name) {
+      @boxes.row(name) is some(box)
+        and changes.any(
+          change => change.box == name and change.route == box.route and change.mark == box.mark
+        )
+    } else {
+      identical(@boxes.row(name), before.boxes.row(name))
+    }
+  }
 }
 
 fn Lids.allows(self, changes: [Change]) -> Bool {
@@ -186,6 +219,9 @@ pub Misfit is Shown {
 
 // Fails, and changes nothing, if the lids that are already painted don't suit the new palette.
 pub fn Lids.adopt(edit self, palette: Frozen<Palette>) fails Misfit {
+  claim if succeeds { @are_readable() }
+  claim if fails { identical(self, old self) }
+
   var draft = copy self
   draft.palette = palette
   for (name, box) in @boxes.all().to_list() {

@@ -24,6 +24,8 @@ pub State is store.Tables
 
 pub fn State.new() -> State { State {} }
 
+pub proof fn starts_readable() { claim State {}.lids.are_readable() }
+
 pub const database = saved_state.Database<State>.new()
 
 pub State is saved_state.Stored {
@@ -35,6 +37,7 @@ pub State is saved_state.Stored {
     })
 
     tx.guard_rule("boxes that meet can be told apart", has_no_clash)
+    proved require if before.lids.are_readable() { after.lids.are_readable() }
 
     answers_are_fixed = after.answers.all_old_rows(before.answers, _ => false)
       and after.confirmations.all_old_rows(before.confirmations, _ => false)
