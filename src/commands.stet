@@ -20,6 +20,34 @@ pub type Answer =
   | refused(Refusal)
 
 pub fn run(edit lids: Lids, command: Command) -> Answer {
+  claim lids.has_same_marks(old lids)
+
+  // Only an answer that reports a change comes with one, and a mark that's given is the stored one.
+  claim match result {
+    :marked(name, mark, version) =>
+      lids.boxes.row(name) is some(box) and box.mark == mark and box.version == version
+    :left(name) => lids.boxes.row(name) is none
+    :proposed(_) | :refused(_) => identical(lids, old lids)
+    :confirmed(..) => false
+  }
+
+  // A new box gets a mark whenever one is free.
+  claim if command is :join(box, journey) {
+    (result is :marked(..))
+      == ((old lids).boxes.row(box) is none and (old lids).has_free_mark(box, journey))
+  }
+
+  // While a mark is free, a box that's moving isn't turned away and no other lid is repainted.
+  claim if command is :move(box, _, journey) and (old lids).has_free_mark(box, journey) {
+    result is not :refused(:no_mark)
+      and if result is :proposed(changes) { changes.size == 1 and changes[0].box == box }
+  }
+
+  // A request for another version of a box changes nothing.
+  claim if command is :move(box, version, _) | :leave(box, version) {
+    (old lids).boxes.row(box)?.version == some(version) or result is :refused(_)
+  }
+
   try_to_run(edit lids, command) catch reason { :refused(reason) }
 }
 

@@ -58,6 +58,19 @@ pub spec fn Lids.are_readable(self) -> Bool {
   }
 }
 
+// Whether every box that was there before, and still is, has the same mark.
+pub spec fn Lids.has_same_marks(self, before: Lids) -> Bool {
+  every name: Name {
+    if before.boxes.row(name) is some(was) and @boxes.row(name) is some(now) {
+      now.mark == was.mark
+    }
+  }
+}
+
+pub spec fn Lids.has_free_mark(self, name: Name, journey: Route) -> Bool {
+  any mark in @palette.marks { @is_free(name, journey, mark) }
+}
+
 // ## Finding marks
 
 // Returns a box that would be confused with one that had this route and mark.
@@ -107,9 +120,7 @@ fn Lids.find_wearer(self, journey: Route, mark: Mark, ignoring: [Name]) -> Name?
 // Returns the simplest mark that the named box could have on this route.
 pub fn Lids.free_mark(self, box: Name, journey: Route) -> Mark? {
   claim if result is some(mark) { @is_free(box, journey, mark) }
-  claim if result is none {
-    every mark in @palette.marks { not @is_free(box, journey, mark) }
-  }
+  claim (result is not none) == @has_free_mark(box, journey)
 
   @palette.marks.first_where(mark => @find_clash(journey, mark, [box]) is none)
 }

@@ -39,15 +39,34 @@ pub State is saved_state.Stored {
     tx.guard_rule("boxes that meet can be told apart", has_no_clash)
     proved require if before.lids.are_readable() { after.lids.are_readable() }
 
+    keeps_marks = after.lids.boxes.all_changes(before.lids.boxes, (_, was, now) => {
+      was is none or now is none or was?.mark == now?.mark
+    })
+
+    is_confirming = after.confirmations.size() > before.confirmations.size()
+    kept_marks = tx.keeps_rule("only a confirmation changes a mark", keeps_marks or is_confirming)
+    proved require kept_marks
+
     answers_are_fixed = after.answers.all_old_rows(before.answers, _ => false)
       and after.confirmations.all_old_rows(before.confirmations, _ => false)
-    tx.guard_rule("an answer is never changed or forgotten", answers_are_fixed)
+    kept_answers = tx.keeps_rule("an answer is never changed or forgotten", answers_are_fixed)
+    proved require kept_answers
   }
 }
 
 // Runs a command, unless it has been answered before. A refusal is kept too, or a late copy of the
 // request could succeed after the carrier was told that it hadn't.
 pub fn State.handle(edit self, key: RequestKey, command: Command) -> Answer {
+  // A repeat gets the first answer, and changes nothing.
+  claim if (old @answers).row(key) is some(earlier) {
+    identical(self, old self) and (earlier.command != command or result == earlier.answer)
+  }
+
+  // So that it can, a first answer is always kept.
+  claim if (old @answers).row(key) is none and result is not :refused(:quota) {
+    @answers.row(key) is some(kept) and kept.command == command and kept.answer == result
+  }
+
   if @answers.get(key) is some(earlier) {
     return if earlier.command == command { earlier.answer } else { :refused(:id_reused) }
   }
@@ -60,6 +79,21 @@ pub fn State.handle(edit self, key: RequestKey, command: Command) -> Answer {
 
 // Confirms the proposal that was the answer to a request, unless that has been tried before.
 pub fn State.confirm(edit self, key: RequestKey) -> Answer {
+  claim if (old @confirmations).row(key) is some(earlier) {
+    identical(self, old self) and result == earlier
+  }
+
+  claim result is :refused(:no_proposal) or @confirmations.row(key) == some(result)
+
+  // If any box changes, it's just as this carrier was told in the proposal and is told now.
+  claim if (old @confirmations).row(key) is none and result is :confirmed(changes, _) {
+    @answers.row(key)?.answer is some(:proposed(offered))
+      and offered == changes
+      and @lids.has_made(changes, old @lids)
+  } else {
+    identical(@lids, old @lids)
+  }
+
   if @confirmations.get(key) is some(earlier) { return earlier }
 
   some(:proposed(changes)) = @answers.get(key)?.answer else return :refused(:no_proposal)
