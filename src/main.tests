@@ -286,3 +286,19 @@ test "an idle server stops at once" {
     expect since.exit_codes() == [0] and checkpoint().at - since.at < 1000
   })
 }
+
+test "a shutdown answers a request that's being saved" {
+  with_server(() => {
+    expect send("asha", "1 JOIN a dadar@10:00-10:30") == "1 MARK a red-dot 1"
+    set_disk_fault(:slow(1s))
+    since = checkpoint()
+    (reply, _) = tasks.all(
+      () => send("asha", "2 JOIN b dadar@10:00-10:30"),
+      () => {
+        wait(100ms)
+        send_sigterm()
+      },
+    )
+    expect reply == "2 MARK b blue-dot 2" and since.exit_codes() == [0]
+  })
+}

@@ -13,6 +13,9 @@ const max_datagram_size = 4_096  // The longest request has under 1,400 bytes.
 // While this many are in progress, later datagrams wait in the socket's buffer or are dropped.
 const max_requests_at_once = 64
 
+// A shutdown waits this long for a request that has begun, too.
+const request_timeout = 10s
+
 const carrier_rate = rate.Rate { name: "requests", n: 120, per: 1m, burst: 120 }
 
 data Datagram { sender: net.Peer, bytes: List<u8> }
@@ -23,7 +26,10 @@ pub fn serve(socket: net.Socket, carriers: Tokens) -> Bool {
     max_tasks: max_requests_at_once,
     limits: tasks.request_limits,
     () => next_datagram(socket),
-    datagram => handle_datagram(socket, carriers, datagram),
+    datagram => tasks.uncanceled(
+      request_timeout,
+      () => handle_datagram(socket, carriers, datagram),
+    ),
   )
   tasks.is_canceled()
 }
