@@ -1,9 +1,11 @@
 # Notes
 
 ## Open questions about the spec
-- **Who lists the colors, symbols and look-alikes?** The spec doesn't say, so the operator does, in a palette file.
+- **Who lists the colors, symbols and look-alikes?** The spec doesn't say, so the operator does, in a palette file. The one in palette.txt is a guess that carriers should look over. It tells about 108 boxes apart at one place and time, so a large station has to be named as several sorting places, such as its crates.
 - **Does a move change the box's own mark?** "Existing marks change only when a proposal is confirmed" is taken to cover that lid too. A move that needs a new mark gets a proposal, even if a mark is free.
-- **Who may change a box?** Any listed carrier may change any box, since boxes pass from hand to hand.
+- **Who repaints the lids, and when?** The carrier who confirms is taken to get them all repainted before their next journey. The new marks count from the confirmation, the old ones can be given out at once, and no other phone is told.
+- **Is there a list of sorting places?** None is given, so any name is a place. Carriers have to agree on the names, since two spellings are two places, whose boxes may get the same mark.
+- **Who may change a box?** Any listed carrier may see or change any box, since boxes pass from hand to hand.
 
 ## Rules that must always hold
 1. Two boxes that are at the same sorting place at the same time never carry the same mark, or a listed look-alike.
@@ -12,3 +14,16 @@
 4. Nobody is asked to repaint another lid while a mark is free, and a proposal never asks for more than a few.
 5. What the server has told me is still true after a crash or a power cut.
 6. A request that was held up on the way never undoes a newer change.
+
+## Other rules
+- A route is the same every day.
+- A stop includes its first and last minutes, so a box that arrives at 10:30 meets one that leaves at 10:30. No margin is added for lateness.
+- A stop that ends earlier in the day than it begins lasts over midnight.
+- Two marks look alike if their colors are the same or listed together and so are their symbols, or if the whole marks are listed together. A look-alike of a look-alike doesn't count.
+- A repeated request gets its first mark even if the lid has been repainted or the box has left since. SHOW gives the current one.
+- A box that's waiting for its move to be confirmed stays on its old route.
+- A proposal doesn't expire. It's outdated for good if, when it's confirmed, one of its boxes has changed or one of its marks can no longer be used.
+- Where two proposals repaint as many other lids, one in which the moving box keeps its mark is preferred.
+- Requests and answers are kept for good, including the routes of boxes that have left.
+- A palette has at most 1,024 marks, and a color's or a symbol's name has at most 15 small letters.
+- The server won't start with a palette that drops a mark in use, or makes two boxes that meet look alike. It names such a box, which has to LEAVE under the old palette and JOIN under the new.
