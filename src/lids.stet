@@ -98,17 +98,7 @@ fn Lids.find_wearer(self, journey: Route, mark: Mark, ignoring: [Name]) -> Name?
     every other: Name { ignoring.has(other) or not @wears(other, journey, mark) }
   }
 
-  for at, stop in journey {
-    invariant every other: Name {
-      every i in 0..at {
-        if @wears(other, journey, mark)
-            and @boxes.row(other) is some(box)
-            and box.route.any(theirs => theirs.place == journey[i].place) {
-          ignoring.has(other)
-        }
-      }
-    }
-
+  for stop in journey {
     for row in @boxes.all_with_key(it => it.place_and_mark, (stop.place, mark)) {
       if route.meet(journey, row.value().route) and not ignoring.has(row.key()) { return row.key() }
     }
