@@ -59,13 +59,23 @@ pub State is saved_state.Stored {
 pub fn State.handle(edit self, key: RequestKey, command: Command) -> Answer {
   // A repeat gets the first answer, and changes nothing.
   claim if (old @answers).row(key) is some(earlier) {
-    identical(self, old self) and (earlier.command != command or result == earlier.answer)
+    identical(self, old self)
+      and result == if earlier.command == command { earlier.answer } else { :refused(:id_reused) }
   }
 
-  // So that it can, a first answer is always kept.
-  claim if (old @answers).row(key) is none and result is not :refused(:quota) {
+  // Within the carrier's quota, a new request is run, and its answer is kept.
+  spec is_new = (old @answers).row(key) is none
+  spec has_room = (old @answers).count_under(key.0) < max_requests_per_carrier
+
+  claim if is_new and has_room {
     @answers.row(key) is some(kept) and kept.command == command and kept.answer == result
   }
+
+  claim if is_new and has_room {
+    any commands.run(_, given) returned answer { given == command and answer == result }
+  }
+
+  claim if is_new and not has_room { identical(self, old self) and result is :refused(:quota) }
 
   if @answers.get(key) is some(earlier) {
     return if earlier.command == command { earlier.answer } else { :refused(:id_reused) }
