@@ -1,6 +1,7 @@
 # Notes
 
 ## Open questions about the spec
+- **May a plain JOIN use the name of a box that has left?** The server can't tell that from a JOIN that was held up while the box joined and left, so to keep rule 6 it's refused. The phone has to send REJOIN, with the version at which the box left, and should ask its carrier first.
 - **Who lists the colors, symbols and look-alikes?** The spec doesn't say, so the operator does, in a palette file. The one in palette.txt is a guess that carriers should look over. It tells about 108 boxes apart at one place and time, so a large station has to be named as several sorting places, such as its crates.
 - **Does a move change the box's own mark?** "Existing marks change only when a proposal is confirmed" is taken to cover that lid too. A move that needs a new mark gets a proposal, even if a mark is free.
 - **Who repaints the lids, and when?** The carrier who confirms is taken to get them all repainted before their next journey. The new marks count from the confirmation, the old ones can be given out at once, and no other phone is told.
@@ -26,4 +27,4 @@
 - Where two proposals repaint as many other lids, one in which the moving box keeps its mark is preferred.
 - Requests and answers are kept for good, including the routes of boxes that have left.
 - A palette has at most 1,024 marks, and a color's or a symbol's name has at most 15 small letters.
-- The server won't start with a palette that drops a mark in use, or makes two boxes that meet look alike. It names such a box, which has to LEAVE under the old palette and JOIN under the new.
+- The server won't start with a palette that drops a mark in use, or makes two boxes that meet look alike. It names such a box, which has to LEAVE under the old palette and REJOIN under the new.

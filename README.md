@@ -24,7 +24,7 @@ kill $!
 Nothing is encrypted, so phones should reach the server over a VPN or a private mobile network.
 
 ## The protocol
-A request is one datagram of words, `TOKEN ID REQUEST`, and its reply is `ID REPLY`. The phone picks a new id for each JOIN, MOVE or LEAVE, and never uses it for another. **It sends the same datagram again until it gets a reply other than `RETRY`.**
+A request is one datagram of words, `TOKEN ID REQUEST`, and its reply is `ID REPLY`. The phone picks a new id for each JOIN, MOVE, LEAVE or REJOIN, and never uses it for another. **It sends the same datagram again until it gets a reply other than `RETRY`.**
 
 | Request | Reply |
 |-|-|
@@ -32,7 +32,8 @@ A request is one datagram of words, `TOKEN ID REQUEST`, and its reply is `ID REP
 | `MOVE box version stop…` | The same. `MARK` means that the box keeps its mark |
 | `CONFIRM`, with the id that got the proposal | `CONFIRMED box mark version repaint…` |
 | `LEAVE box version` | `LEFT box` |
-| `SHOW box` | `BOX box mark version stop…` |
+| `REJOIN box version stop…` | As for JOIN. It brings back a box that left at that version |
+| `SHOW box` | `BOX box mark version stop…`, or `GONE box version` if it has left |
 
 - A stop is `place@HH:MM-HH:MM`, and a route has 1 to 24 of them. Include the way home.
 - A repaint is `box:old-mark:new-mark`. A proposal changes nothing and reserves nothing, so paint only after `CONFIRMED`.
@@ -44,10 +45,11 @@ A request is one datagram of words, `TOKEN ID REQUEST`, and its reply is `ID REP
 |-|-|
 | `ERR malformed` | The request can't be understood |
 | `ERR exists`, `ERR unknown_box` | A box already has that name, or none has |
+| `ERR has_left` | A box of that name has left, perhaps since this JOIN was sent. If it's really coming back, send REJOIN |
 | `ERR changed` | That isn't the box's current version, which `SHOW` gives |
 | `ERR no_mark` | No mark is free, and no way was found to free one by repainting up to four other lids |
 | `ERR no_proposal` | This carrier got no proposal under that id |
-| `ERR outdated` | The proposal no longer fits. Send the JOIN or MOVE again with a new id |
+| `ERR outdated` | The proposal no longer fits. Send its request again with a new id |
 | `ERR id_reused` | This carrier has used that id for a different request |
 | `ERR quota` | This carrier has used 100,000 ids, and needs a new name in the carriers file |
 | `RETRY too_fast` | This carrier is sending over 120 requests a minute |
@@ -58,7 +60,7 @@ These take the store's library on trust, and are about requests once they've bee
 - No change leaves two boxes that are at one place in the same minute with the same mark, or with marks that the palette has as look-alikes. Reading the palette from its file is only tested.
 - An existing mark changes only in a confirmation. That changes just the boxes in the proposal which that carrier was given, to the routes and marks that it lists.
 - A repeated JOIN, MOVE, LEAVE or CONFIRM changes nothing and gets its first answer, which is never changed or forgotten. The exceptions are `quota` and `no_proposal`, which aren't kept.
-- A JOIN under an unused name and a new id gets a mark whenever one is free, unless the carrier is at their quota. While one is free, a MOVE never gets `no_mark` or asks for another lid to be repainted.
+- A JOIN under a name that no box has had and a new id gets a mark whenever one is free, unless the carrier is at their quota. While one is free, a MOVE never gets `no_mark` or asks for another lid to be repainted.
 - A MOVE or LEAVE that doesn't name the box's current version changes no box. That a version is never used again is only tested.
 
 That a proposal has at most four other lids is checked at run time.

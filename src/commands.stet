@@ -11,6 +11,7 @@ pub type Command =
   | join(box: Name, route: Route)
   | move(box: Name, version: Version, route: Route)
   | leave(box: Name, version: Version)
+  | rejoin(box: Name, version: Version, route: Route)
 
 pub type Answer =
   | marked(box: Name, mark: Mark, version: Version)
@@ -34,7 +35,9 @@ pub fn run(edit lids: Lids, command: Command) -> Answer {
   // A new box gets a mark whenever one is free.
   claim if command is :join(box, journey) {
     (result is :marked(..))
-      == ((old lids).boxes.row(box) is none and (old lids).has_free_mark(box, journey))
+      == ((old lids).boxes.row(box) is none
+        and (old lids).departures.row(box) is none
+        and (old lids).has_free_mark(box, journey))
   }
 
   // While a mark is free, a box that's moving isn't turned away and no other lid is repainted.
@@ -53,9 +56,8 @@ pub fn run(edit lids: Lids, command: Command) -> Answer {
 
 fn try_to_run(edit lids: Lids, command: Command) -> Answer fails Refusal {
   match command {
-    :join(box, journey) => {
-      marked(box, lids.join(box, journey) catch :no_mark { return propose(lids, box, journey) })
-    }
+    :join(box, journey) => join(edit lids, box, journey, none)
+    :rejoin(box, version, journey) => join(edit lids, box, journey, version)
     :move(box, version, journey) => {
       moved = lids.move(box, version, journey) catch :no_mark { return propose(lids, box, journey) }
       marked(box, moved)
@@ -65,6 +67,11 @@ fn try_to_run(edit lids: Lids, command: Command) -> Answer fails Refusal {
       :left(box)
     }
   }
+}
+
+fn join(edit lids: Lids, box: Name, journey: Route, left_at: Version?) -> Answer fails Refusal {
+  joined = lids.join(box, journey, left_at) catch :no_mark { return propose(lids, box, journey) }
+  marked(box, joined)
 }
 
 fn propose(lids: Lids, box: Name, journey: Route) -> Answer fails Refusal {

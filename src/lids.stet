@@ -31,6 +31,9 @@ pub type Lids {
   pub readonly palette: Frozen<Palette> = Frozen.of(Palette.empty()),
   pub readonly boxes: store.Table<Name, Lunchbox, store.InMemory, BoxIndexes> = store.Table(),
   last_version: Version = 0,
+
+  // Each box that has left and hasn't come back, and the version that it had when it left.
+  pub readonly departures: store.Table<Name, Version> = store.Table(),
 }
 
 pub Lids is store.Tables
@@ -122,10 +125,20 @@ pub fn Lids.boxes_at(self, place: Name) -> List<(Name, Lunchbox)> {
 
 // ## Changes
 
-pub fn Lids.join(edit self, box: Name, journey: Route) -> Lunchbox fails Refusal {
+// A box that has left comes back only if `left_at` is the version that it had then. Otherwise a
+// request that was sent before it left could undo that.
+pub fn Lids.join(edit self, box: Name, journey: Route, left_at: Version? = none) -> Lunchbox
+    fails Refusal {
   claim if (old self).are_readable() { @are_readable() }
 
   if @boxes.has(box) { fail :exists }
+  match (@departures.get(box), left_at) {
+    (none, none) => {}
+    (none, some(_)) => fail :unknown_box
+    (some(_), none) => fail :has_left
+    (some(actual), some(named)) => if actual != named { fail :changed }
+  }
+
   mark = @free_mark(box, journey) else fail :no_mark
   @put(box, journey, mark)
 }
@@ -144,6 +157,7 @@ pub fn Lids.leave(edit self, box: Name, version: Version) fails Refusal {
 
   _ = @box_at(box, version)
   @boxes.remove(box)
+  @departures.put(box, version)
 }
 
 // Makes all of a proposal's changes or none, and returns the box that joined or moved. It trusts
@@ -202,6 +216,7 @@ fn Lids.put(edit self, box: Name, journey: Route, mark: Mark) -> Lunchbox {
   @last_version += 1
   placed = Lunchbox { route: journey, mark, version: @last_version }
   @boxes.put(box, placed)
+  @departures.remove(box)
   placed
 }
 

@@ -33,8 +33,22 @@ test "an old version doesn't match a box that has left and joined again" {
   var lids = empty_lids("red")
   _ = lids.add("a", "dadar@10:00-10:30")
   lids.leave("a", 1)
-  expect lids.add("a", "dadar@10:00-10:30") == "red-dot"
+  expect lids.join("a", route_of("dadar@10:00-10:30"), left_at: 1).mark == "red-dot"
   expect lids.leave("a", 1) fails :changed
+}
+
+test "a box comes back only at the version that it last left at" {
+  var lids = empty_lids("red")
+  journey = route_of("dadar@10:00-10:30")
+  expect lids.join("a", journey, left_at: 1) fails :unknown_box
+  for version in 1..=2 {
+    expect lids.join("a", journey, lids.departures.get("a")).version == version
+    expect lids.join("a", journey, left_at: version) fails :exists
+    lids.leave("a", version)
+  }
+
+  expect lids.join("a", journey) fails :has_left
+  expect lids.join("a", journey, left_at: each(1, 3)) fails :changed
 }
 
 test "a proposal is checked against the palette that's in use when it's confirmed" {

@@ -48,6 +48,10 @@ test "a carrier is told when a request is malformed" {
     for request in ["MOVE a dadar@10:00-10:30", "LEAVE a -1", "LEAVE a {"9".repeat(30)}"] {
       expect send("asha", "1 {request}") == "1 ERR malformed"
     }
+
+    for request in ["REJOIN a dadar@10:00-10:30", "REJOIN a 1"] {
+      expect send("asha", "1 {request}") == "1 ERR malformed"
+    }
   })
 }
 
@@ -108,7 +112,7 @@ test "a late copy of a request that was refused is refused again" {
     expect send("asha", "1 LEAVE a 1") == "1 ERR unknown_box"
     expect send("asha", "3 LEAVE a 1") == "3 LEFT a"
     expect send("asha", "2 JOIN a dadar@10:00-10:30") == "2 MARK a red-dot 1"
-    expect send("asha", "4 SHOW a") == "4 ERR unknown_box"
+    expect send("asha", "4 SHOW a") == "4 GONE a 1"
   })
 }
 
@@ -118,6 +122,31 @@ test "a move that was held up doesn't undo a newer one" {
     expect send("babu", "1 MOVE a 1 fort@11:00-11:30") == "1 MARK a red-dot 2"
     expect send("asha", "2 MOVE a 1 kurla@09:00-09:30") == "2 ERR changed"
     expect send("asha", "3 SHOW a") == "3 BOX a red-dot 2 fort@11:00-11:30"
+  })
+}
+
+test "a join that was held up doesn't bring back a box that has left" {
+  with_server(() => {
+    expect send("babu", "1 JOIN a dadar@10:00-10:30") == "1 MARK a red-dot 1"
+    expect send("babu", "2 LEAVE a 1") == "2 LEFT a"
+
+    power_loss()
+    start([])
+    expect send("asha", "1 JOIN a dadar@10:00-10:30") == "1 ERR has_left"
+    expect send("asha", "s SHOW a") == "s GONE a 1"
+  })
+}
+
+test "a box that has left can rejoin, but not by a request that was held up" {
+  with_server(() => {
+    expect send("babu", "1 JOIN a dadar@10:00-10:30") == "1 MARK a red-dot 1"
+    expect send("babu", "2 LEAVE a 1") == "2 LEFT a"
+    expect send("babu", "3 REJOIN a 1 fort@11:00-11:30") == "3 MARK a red-dot 2"
+    expect send("babu", "s SHOW a") == "s BOX a red-dot 2 fort@11:00-11:30"
+    expect send("babu", "4 LEAVE a 2") == "4 LEFT a"
+
+    expect send("asha", "1 REJOIN a 1 fort@11:00-11:30") == "1 ERR changed"
+    expect send("asha", "s SHOW a") == "s GONE a 2"
   })
 }
 

@@ -92,6 +92,7 @@ data Offer { id: Int, changes: List<(Size, Lid?, Lid)> }
 type Run {
   state: State = State(),
   world: World = List.filled(box_count, none),
+  left_at: Map<Size, Int> = Map(),
   last_version: Int = 0,
   offers: List<Offer> = [],
   history: List<(Text, Text)> = [],
@@ -117,13 +118,18 @@ fn Run.send(edit self, request: Str) -> Text {
 fn Run.paint(edit self, box: Size, lid: Lid) {
   @last_version += 1
   @world[box] = Lid { ..lid, version: @last_version }
+  @left_at.swap_remove(box)
 }
 
-// Sends a JOIN or a MOVE, whichever the box needs.
+// Returns the start of a JOIN, a REJOIN or a MOVE, whichever the box needs.
+fn Run.command_to_place(self, box: Size) -> Text {
+  if @world[box] is some(lid) { return "MOVE {box} {lid.version}" }
+  if @left_at.get(box) is some(version) { "REJOIN {box} {version}" } else { "JOIN {box}" }
+}
+
 fn Run.place(edit self, id: Int, box: Size, stays: List<Stay>) {
   before = @world[box]
-  command = if before is some(lid) { "MOVE {box} {lid.version}" } else { "JOIN {box}" }
-  reply = @send("{id} {command} {text_of(stays)}")
+  reply = @send("{id} {@command_to_place(box)} {text_of(stays)}")
 
   options = List.filled_by(marks.size, mark => Lid { stays, mark, version: 0 })
   free = options.filter(lid => is_readable(with_lid(@world, box, lid)))
@@ -188,8 +194,9 @@ fn Run.confirm(edit self, offer: Offer) {
 fn Run.take_step(edit self, id: Int, edit rng: random.Rng) {
   box: Size = rng.below(box_count)
   choice = rng.below(10)
-  if choice == 0 and @world[box] is some(lid) {
-    expect @send("{id} LEAVE {box} {lid.version}") == "LEFT {box}"
+  if choice == 0 and @world[box]?.version is some(version) {
+    expect @send("{id} LEAVE {box} {version}") == "LEFT {box}"
+    @left_at[box] = version
     @world[box] = none
   } else if choice == 1 and rng.choice(@history) is some((request, reply)) {
     expect @reply_to(request) == reply
@@ -204,10 +211,15 @@ fn Run.take_step(edit self, id: Int, edit rng: random.Rng) {
   }
 }
 
+fn Run.shown(self, box: Size) -> Text {
+  if @left_at.get(box) is some(version) { return "GONE {box} {version}" }
+  lid = @world[box] else return "ERR unknown_box"
+  "BOX {box} {marks[lid.mark]} {lid.version} {text_of(lid.stays)}"
+}
+
 fn Run.expect_same_boxes(self) {
-  for box, lid in @world {
-    stored = @state.lids.boxes.get("{box}").map(found => protocol.format_box("{box}", found))
-    expect stored == lid.map(it => "BOX {box} {marks[it.mark]} {it.version} {text_of(it.stays)}")
+  for box in 0..box_count {
+    expect protocol.format_box(@state.lids, "{box}") == @shown(box)
   }
 }
 

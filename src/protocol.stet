@@ -1,6 +1,6 @@
 // The text of requests and replies. README.md describes the protocol.
 import ./commands { Answer, Command }
-import ./lids { Lunchbox, Version }
+import ./lids { Lids, Version }
 import ./name { Name }
 import ./proposal { Proposal }
 import ./route
@@ -31,6 +31,8 @@ fn parse_command(words: [Str]) -> Command? {
     ["JOIN", box, ..] => :join(try name.parse(box), try route.parse(words[2..]))
     ["MOVE", box, version, ..] =>
       :move(try name.parse(box), try parse_version(version), try route.parse(words[3..]))
+    ["REJOIN", box, version, ..] =>
+      :rejoin(try name.parse(box), try parse_version(version), try route.parse(words[3..]))
     ["LEAVE", box, version] => :leave(try name.parse(box), try parse_version(version))
     else => none
   }
@@ -61,6 +63,9 @@ fn format_repaints(changes: Proposal) -> Text {
   text
 }
 
-pub fn format_box(name: Name, box: Lunchbox) -> Text {
+// Returns the reply to SHOW.
+pub fn format_box(lids: Lids, name: Name) -> Text {
+  if lids.departures.get(name) is some(version) { return "GONE {name} {version}" }
+  box = lids.boxes.get(name) else return format_answer(:refused(:unknown_box))
   "BOX {name} {box.mark} {box.version} {route.format(box.route)}"
 }

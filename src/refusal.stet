@@ -2,6 +2,7 @@
 pub type Refusal =
   | unknown_box  // No box has that name.
   | exists       // A box already has that name.
+  | has_left     // A box of that name has left, and the request doesn't say that it knows that.
   | changed      // The box has changed since the version that the request names.
   | no_mark      // No mark is free, and no small set of lids to repaint was found.
   | no_proposal  // The carrier wasn't given a proposal under this id.

@@ -66,11 +66,7 @@ fn reply_to(key: RequestKey, request: Request?) -> Text {
 // A change is answered only once it's on disk, and SHOW sees only what's on disk.
 fn respond(key: RequestKey, request: Request) -> Text {
   match request {
-    :show(box) => {
-      found = database.state().lids.boxes.get(box)
-        else return protocol.format_answer(:refused(:unknown_box))
-      protocol.format_box(box, found)
-    }
+    :show(box) => protocol.format_box(database.state().lids, box)
     :command(command) => {
       answer = database.change(rules.no_caller(), (state, _) => state.handle(key, command))
       protocol.format_answer(answer)
