@@ -23,7 +23,7 @@
 - Two marks look alike if their colors are the same or listed together and so are their symbols, or if the whole marks are listed together. A look-alike of a look-alike doesn't count.
 - A repeated request gets its first mark even if the lid has been repainted or the box has left since. SHOW gives the current one.
 - A box that's waiting for its move to be confirmed stays on its old route.
-- A proposal doesn't expire. It's outdated for good if, when it's confirmed, one of its boxes has changed or one of its marks can no longer be used.
+- A proposal doesn't expire. It's outdated for good if, when it's confirmed, one of its boxes has changed, or has joined and left, or one of its marks can no longer be used.
 - Where two proposals repaint as many other lids, one in which the moving box keeps its mark is preferred.
 - Requests and answers are kept for good, including the routes of boxes that have left.
 - A palette has at most 1,024 marks, and a color's or a symbol's name has at most 15 small letters.

@@ -2,7 +2,7 @@
 import ./lids { Lids, Lunchbox, Version }
 import ./name { Name }
 import ./palette { Mark }
-import ./proposal { Change, Proposal }
+import ./proposal { Proposal }
 import ./refusal { Refusal }
 import ./repaint
 import ./route { Route }
@@ -77,7 +77,7 @@ fn join(edit lids: Lids, box: Name, journey: Route, left_at: Version?) -> Answer
 fn propose(lids: Lids, box: Name, journey: Route) -> Answer fails Refusal {
   // A box that's moving may only need its own lid repainted.
   if lids.free_mark(box, journey) is some(mark) {
-    return :proposed([Change { box, before: lids.boxes.get(box), route: journey, mark }])
+    return :proposed([lids.change_for(box, journey, mark)])
   }
 
   :proposed(repaint.search(lids, box, journey) else fail :no_mark)

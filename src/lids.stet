@@ -123,6 +123,11 @@ pub fn Lids.boxes_at(self, place: Name) -> List<(Name, Lunchbox)> {
   @boxes.all_by(it => it.place_and_mark).under(place).to_list()
 }
 
+// Returns a change that gives a box this route and mark, and only applies to the box as it is now.
+pub fn Lids.change_for(self, box: Name, journey: Route, mark: Mark) -> Change {
+  Change { box, before: @boxes.get(box), route: journey, mark, left_at: @departures.get(box) }
+}
+
 // ## Changes
 
 // A box that has left comes back only if `left_at` is the version that it had then. Otherwise a
@@ -195,6 +200,7 @@ fn Lids.allows(self, changes: [Change]) -> Bool {
   changing = changes.map(change => change.box)
   suits_the_rest = changes.all(change => {
     @boxes.get(change.box) == change.before
+      and @departures.get(change.box) == change.left_at
       and @palette.marks.has(change.mark)
       and @find_clash(change.route, change.mark, changing) is none
   })

@@ -249,6 +249,34 @@ test "a proposal is outdated once one of its boxes changes, or another is in its
   })
 }
 
+test "a confirmation that was held up doesn't bring back a box that has left" {
+  with_server(() => {
+    make_proposal()
+    expect send("chand", "1 JOIN d kurla@09:00-09:10") == "1 MARK d red-dot 4"
+    expect send("chand", "2 LEAVE d 4") == "2 LEFT d"
+    expect send("asha", "p CONFIRM") == "p ERR outdated"
+    expect send("asha", "s SHOW d") == "s GONE d 4"
+  })
+}
+
+test "a proposal for a box that rejoins holds until that box has come and gone again" {
+  with_server(() => {
+    make_proposal()
+    expect send("chand", "1 JOIN d kurla@09:00-09:10") == "1 MARK d red-dot 4"
+    expect send("chand", "2 LEAVE d 4") == "2 LEFT d"
+    expect send("asha", "q REJOIN d 4 dadar@10:00-10:30 fort@11:20-11:30")
+      == "q PROPOSAL d red-dot a:red-dot:blue-dot"
+
+    if each(false, true) {
+      expect send("chand", "3 REJOIN d 4 kurla@09:00-09:10") == "3 MARK d red-dot 5"
+      expect send("chand", "4 LEAVE d 5") == "4 LEFT d"
+      expect send("asha", "q CONFIRM") == "q ERR outdated"
+    } else {
+      expect send("asha", "q CONFIRM") == "q CONFIRMED d red-dot 5 a:red-dot:blue-dot"
+    }
+  })
+}
+
 test "a proposal isn't outdated by a box that has nothing to do with it" {
   with_server(() => {
     make_proposal()

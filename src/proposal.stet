@@ -1,5 +1,5 @@
 // A set of changes that would make room for a box. It changes nothing until it's confirmed.
-import ./lids { Lunchbox }
+import ./lids { Lunchbox, Version }
 import ./name { Name }
 import ./palette { Mark }
 import ./route { Route }
@@ -7,8 +7,13 @@ import ./route { Route }
 // The most lids that a proposal repaints, apart from that of the box that's joining or moving.
 pub const max_other_lids = 4
 
-// `before` is the box as it was when the change was proposed, or none if it's joining.
-pub data Change { box: Name, before: Lunchbox?, route: Route, mark: Mark }
+pub data Change {
+  box: Name,
+  before: Lunchbox?,  // the box as it was when the change was proposed, or none if it's joining
+  route: Route,
+  mark: Mark,
+  left_at: Version? = none,  // if it's rejoining, the version at which it left
+}
 
 // The first change is to the box that's joining or moving. The others only change marks.
 pub type Proposal = List<Change> where 1 <= it.size <= 1 + max_other_lids

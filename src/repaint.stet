@@ -6,7 +6,7 @@
 import ./lids { Lids }
 import ./name { Name }
 import ./palette { Mark }
-import ./proposal { Change, Proposal, max_other_lids }
+import ./proposal { Proposal, max_other_lids }
 import ./route { Route, Stop }
 
 // Other changes wait for the search, and where there's no room it could go on for hours. So it
@@ -130,12 +130,7 @@ fn Search.marks_to_try(
 fn Search.proposal(self) -> Proposal {
   List.filled_by(@chain.size, position => {
     box = @boxes[@chain[position]]
-    Change {
-      box: box.name,
-      before: @lids.boxes.get(box.name),
-      route: box.route,
-      mark: @lids.palette.marks[@chosen[position]],
-    }
+    @lids.change_for(box.name, box.route, @lids.palette.marks[@chosen[position]])
   })
 }
 
