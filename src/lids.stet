@@ -165,6 +165,15 @@ pub fn Lids.leave(edit self, box: Name, version: Version) fails Refusal {
   @departures.put(box, version)
 }
 
+// Records that a box once left at this version, unless something newer is known of it.
+pub fn Lids.recall_departure(edit self, box: Name, version: Version) {
+  require version <= @last_version
+
+  if not @boxes.has(box) and (@departures.get(box) else -1) < version {
+    @departures.put(box, version)
+  }
+}
+
 // Makes all of a proposal's changes or none, and returns the box that joined or moved. It trusts
 // nothing about the proposal, since other boxes may have come and gone since that was made.
 pub fn Lids.apply(edit self, changes: Proposal) -> Lunchbox fails Refusal {

@@ -35,6 +35,12 @@ fn adopt_palette(listed: Frozen<Palette>) {
   }
 }
 
+// Once any departure has been recorded, they all have.
+fn recall_departures() {
+  if database.state().lids.departures.size() > 0 { return }
+  database.change(rules.no_caller(), (state, _) => state.recall_departures())
+}
+
 fn serve_until_stopped(address: net.Address, carriers: config.Tokens) {
   _serving = serving.begin()
   socket = net.listen_udp(address.host, address.port)
@@ -53,6 +59,7 @@ fn main() {
   carriers = config.tokens_from_file(options.carriers.path())
   with saved_state.Store = database.open_in(options.data.path()) {
     adopt_palette(listed)
+    recall_departures()
     database.upkeep().run(() => serve_until_stopped(options.listen, carriers))
   }
 }

@@ -336,6 +336,16 @@ test "the server doesn't start with a palette that would confuse two painted lid
   })
 }
 
+test "the server starts on a full disk, and gives its earlier answers" {
+  with_server(() => {
+    expect send("asha", "1 JOIN a dadar@10:00-10:30") == "1 MARK a red-dot 1"
+    send_sigterm()
+    set_disk_fault(:full)
+    start([])
+    expect send("asha", "1 JOIN a dadar@10:00-10:30") == "1 MARK a red-dot 1"
+  })
+}
+
 test "an idle server stops at once" {
   with_server(() => {
     since = checkpoint()

@@ -113,3 +113,12 @@ pub fn State.confirm(edit self, key: RequestKey) -> Answer {
 }
 
 pub fn State.adopt(edit self, palette: Frozen<Palette>) { @lids.adopt(palette) }
+
+// The first builds didn't record departures, but they kept the answer to every LEAVE.
+pub fn State.recall_departures(edit self) {
+  for row in @answers.all() {
+    if row.value() is Answered { command: :leave(box, version), answer: :left(_) } {
+      @lids.recall_departure(box, version)
+    }
+  }
+}
