@@ -20,17 +20,46 @@ pub type Answer =
   | confirmed(Proposal, version: Version)
   | refused(Refusal)
 
-pub fn run(edit lids: Lids, command: Command) -> Answer {
-  claim lids.has_same_marks(old lids)
+// ## What a command has to do
 
-  // Only an answer that reports a change comes with one, and a mark that's given is the stored one.
-  claim match result {
-    :marked(name, mark, version) =>
-      lids.boxes.row(name) is some(box) and box.mark == mark and box.version == version
-    :left(name) => lids.boxes.row(name) is none
-    :proposed(_) | :refused(_) => identical(lids, old lids)
+pub spec fn Command.box(self) -> Name {
+  match self {
+    :join(box, _) | :move(box, _, _) | :leave(box, _) | :rejoin(box, _, _) => box
+  }
+}
+
+spec fn Command.asks_for(self, journey: Route) -> Bool {
+  match self {
+    :join(_, sent) | :move(_, _, sent) | :rejoin(_, _, sent) => sent == journey
+    :leave(..) => false
+  }
+}
+
+// Whether the answer is about the box and the route that were sent, and reports all that changed.
+pub spec fn is_truthful(answer: Answer, command: Command, before: Lids, after: Lids) -> Bool {
+  match answer {
+    :marked(name, mark, version) => name == command.box()
+      and after.differs_only_at(before, name)
+      and after.departures.row(name) is none
+      and after.boxes.row(name) is some(box)
+      and command.asks_for(box.route)
+      and box.mark == mark
+      and box.version == version
+    :left(name) => command is :leave(named, version)
+      and name == named
+      and after.differs_only_at(before, name)
+      and after.departures.row(name) == some(version)
+      and after.boxes.row(name) is none
+    :proposed(_) | :refused(_) => identical(after, before)
     :confirmed(..) => false
   }
+}
+
+// ## Running commands
+
+pub fn run(edit lids: Lids, command: Command) -> Answer {
+  claim lids.has_same_marks(old lids)
+  claim is_truthful(result, command, old lids, lids)
 
   // A new box gets a mark whenever one is free.
   claim if command is :join(box, journey) {

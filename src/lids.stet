@@ -70,6 +70,17 @@ pub spec fn Lids.has_same_marks(self, before: Lids) -> Bool {
   }
 }
 
+// Whether the named box has the same route, mark and version as before, or is absent as it was.
+pub spec fn Lids.has_same_box(self, before: Lids, name: Name) -> Bool {
+  identical(@boxes.row(name), before.boxes.row(name))
+    and @departures.row(name) == before.departures.row(name)
+}
+
+pub spec fn Lids.differs_only_at(self, before: Lids, name: Name) -> Bool {
+  identical(@palette, before.palette)
+    and every other: Name { other == name or @has_same_box(before, other) }
+}
+
 pub spec fn Lids.has_free_mark(self, name: Name, journey: Route) -> Bool {
   any mark in @palette.marks { @is_free(name, journey, mark) }
 }
@@ -195,12 +206,13 @@ pub fn Lids.apply(edit self, changes: Proposal) -> Lunchbox fails Refusal {
 pub spec fn Lids.has_made(self, changes: [Change], before: Lids) -> Bool {
   identical(@palette, before.palette) and every name: Name {
     if changes.any(change => change.box == name) {
-      @boxes.row(name) is some(box)
+      @departures.row(name) is none
+        and @boxes.row(name) is some(box)
         and changes.any(
           change => change.box == name and change.route == box.route and change.mark == box.mark
         )
     } else {
-      identical(@boxes.row(name), before.boxes.row(name))
+      @has_same_box(before, name)
     }
   }
 }
@@ -250,7 +262,10 @@ pub Misfit is Shown {
 
 // Fails, and changes nothing, if the lids that are already painted don't suit the new palette.
 pub fn Lids.adopt(edit self, palette: Frozen<Palette>) fails Misfit {
-  claim if succeeds { @are_readable() }
+  claim if succeeds {
+    @are_readable() and identical(self, Lids { ..old self, palette })
+  }
+
   claim if fails { identical(self, old self) }
 
   var draft = copy self

@@ -71,6 +71,7 @@ pub fn State.handle(edit self, key: RequestKey, command: Command) -> Answer {
     @answers.row(key) is some(kept) and kept.command == command and kept.answer == result
   }
 
+  claim if is_new and has_room { commands.is_truthful(result, command, old @lids, @lids) }
   claim if is_new and has_room {
     any commands.run(_, given) returned answer { given == command and answer == result }
   }
@@ -112,7 +113,12 @@ pub fn State.confirm(edit self, key: RequestKey) -> Answer {
   answer
 }
 
-pub fn State.adopt(edit self, palette: Frozen<Palette>) { @lids.adopt(palette) }
+pub fn State.adopt(edit self, palette: Frozen<Palette>) {
+  claim if succeeds { identical(@lids.palette, palette) }
+  claim every name: Name { @lids.has_same_box(old @lids, name) }
+
+  @lids.adopt(palette)
+}
 
 // The first builds didn't record departures, but they kept the answer to every LEAVE.
 pub fn State.recall_departures(edit self) {
