@@ -50,7 +50,10 @@ pub spec fn is_truthful(answer: Answer, command: Command, before: Lids, after: L
       and after.differs_only_at(before, name)
       and after.departures.row(name) == some(version)
       and after.boxes.row(name) is none
-    :proposed(_) | :refused(_) => identical(after, before)
+    :proposed(changes) => identical(after, before)
+      and command.asks_for(changes[0].route)
+      and before.is_proposal_for(changes, command.box(), changes[0].route)
+    :refused(_) => identical(after, before)
     :confirmed(..) => false
   }
 }

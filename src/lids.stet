@@ -81,6 +81,20 @@ pub spec fn Lids.differs_only_at(self, before: Lids, name: Name) -> Bool {
     and every other: Name { other == name or @has_same_box(before, other) }
 }
 
+// Whether a change was made for its box as that is now.
+pub spec fn Lids.is_as_described(self, change: Change) -> Bool {
+  @boxes.row(change.box) == change.before and @departures.row(change.box) == change.left_at
+}
+
+// Whether a proposal is to put this box on this route, and only to repaint the others that it
+// lists. Their old marks, which the carrier is shown, have to be the ones that they have.
+pub spec fn Lids.is_proposal_for(self, changes: Proposal, name: Name, journey: Route) -> Bool {
+  changes[0].box == name
+    and changes[0].route == journey
+    and proposal.only_repaints_others(changes)
+    and every change in changes { @is_as_described(change) }
+}
+
 pub spec fn Lids.has_free_mark(self, name: Name, journey: Route) -> Bool {
   any mark in @palette.marks { @is_free(name, journey, mark) }
 }

@@ -15,5 +15,12 @@ pub data Change {
   left_at: Version? = none,  // if it's rejoining, the version at which it left
 }
 
-// The first change is to the box that's joining or moving. The others only change marks.
+// The first change is to the box that's joining or moving.
 pub type Proposal = List<Change> where 1 <= it.size <= 1 + max_other_lids
+
+// Whether the changes after the first are to boxes that exist, and leave them on their routes.
+pub fn only_repaints_others(changes: Proposal) -> Bool {
+  every i in 1..changes.size {
+    changes[i].before is some(was) and changes[i].route == was.route
+  }
+}

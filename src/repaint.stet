@@ -6,7 +6,7 @@
 import ./lids { Lids }
 import ./name { Name }
 import ./palette { Mark }
-import ./proposal { Proposal, max_other_lids }
+import ./proposal { Change, Proposal, max_other_lids }
 import ./route { Route, Stop }
 
 // Other changes wait for the search, and where there's no room it could go on for hours. So it
@@ -50,13 +50,30 @@ type Search {
 // Returns none if it finds no way to put the box on this route. Where it makes no difference to the
 // other lids, a box that's moving keeps its own mark.
 pub fn search(lids: Lids, box: Name, journey: Route, steps: Int = max_steps) -> Proposal? {
+  claim if result is some(changes) { lids.is_proposal_for(changes, box, journey) }
+
   var state = Search(lids, steps)
   _ = state.index_of(box, journey, lids.boxes.get(box)?.mark)
   for other_lids in 1..=max_other_lids {
-    if state.complete_chain(1 + other_lids) { return state.proposal() }
+    if state.complete_chain(1 + other_lids) {
+      return proposal_for(lids, box, journey, state.chosen_marks())
+    }
   }
 
   none
+}
+
+// This takes only names and marks from the search, so that a mistake there can't change a route.
+fn proposal_for(lids: Lids, box: Name, journey: Route, chosen: [(Name, Mark)]) -> Proposal {
+  claim lids.is_proposal_for(result, box, journey)
+
+  var changes: List<Change> = [lids.change_for(box, journey, chosen[0].1)]
+  for (other, mark) in chosen[1..] {
+    displaced = lids.boxes.get(other) else panic("only a box that's stored can be displaced")
+    changes.push(lids.change_for(other, displaced.route, mark))
+  }
+
+  changes
 }
 
 fn Search.new(lids: read Lids, steps: Int) -> Search {
@@ -127,10 +144,10 @@ fn Search.marks_to_try(
   marks
 }
 
-fn Search.proposal(self) -> Proposal {
+// Returns each box in the chain with its new mark, starting with the newcomer.
+fn Search.chosen_marks(self) -> List<(Name, Mark)> {
   List.filled_by(@chain.size, position => {
-    box = @boxes[@chain[position]]
-    @lids.change_for(box.name, box.route, @lids.palette.marks[@chosen[position]])
+    (@boxes[@chain[position]].name, @lids.palette.marks[@chosen[position]])
   })
 }
 
