@@ -53,6 +53,7 @@ pub spec fn is_truthful(answer: Answer, command: Command, before: Lids, after: L
     :proposed(changes) => identical(after, before)
       and command.asks_for(changes[0].route)
       and before.is_proposal_for(changes, command.box(), changes[0].route)
+      and before.fits(changes)
     :refused(_) => identical(after, before)
     :confirmed(..) => false
   }
@@ -112,7 +113,12 @@ fn propose(lids: Lids, box: Name, journey: Route) -> Answer fails Refusal {
     return :proposed([lids.change_for(box, journey, mark)])
   }
 
-  :proposed(repaint.search(lids, box, journey) else fail :no_mark)
+  changes = repaint.search(lids, box, journey) else fail :no_mark
+  if not lids.allows(changes) {
+    panic("the search found a proposal that couldn't be confirmed")
+  }
+
+  :proposed(changes)
 }
 
 pub fn confirm(edit lids: Lids, changes: Proposal) -> Answer {

@@ -95,6 +95,29 @@ pub spec fn Lids.is_proposal_for(self, changes: Proposal, name: Name, journey: R
     and every change in changes { @is_as_described(change) }
 }
 
+// Whether a proposal is well formed, none of its boxes has changed, and its marks can all be used.
+pub spec fn Lids.fits(self, changes: Proposal) -> Bool {
+  proposal.only_repaints_others(changes)
+    and proposal.lists_each_box_once(changes)
+    and every change in changes {
+      @is_as_described(change)
+        and @palette.marks.has(change.mark)
+        and @confuses_none(change, changes)
+    }
+}
+
+// Whether a changed box could be told from each box that it meets, once all the changes were made.
+spec fn Lids.confuses_none(self, change: Change, changes: [Change]) -> Bool {
+  suits_the_rest = every name: Name {
+    changes.any(other => other.box == name) or not @clashes(name, change.route, change.mark)
+  }
+
+  suits_the_rest and every other in changes {
+    other.box == change.box
+      or not (route.meet(change.route, other.route) and @palette.resembles(change.mark, other.mark))
+  }
+}
+
 pub spec fn Lids.has_free_mark(self, name: Name, journey: Route) -> Bool {
   any mark in @palette.marks { @is_free(name, journey, mark) }
 }
@@ -203,6 +226,8 @@ pub fn Lids.recall_departure(edit self, box: Name, version: Version) {
 // nothing about the proposal, since other boxes may have come and gone since that was made.
 pub fn Lids.apply(edit self, changes: Proposal) -> Lunchbox fails Refusal {
   claim if (old self).are_readable() { @are_readable() }
+  claim if (old self).fits(changes) { succeeds } else { fails :outdated }
+  claim if succeeds { @boxes.row(changes[0].box) == some(result) }
   claim if succeeds { @has_made(changes, old self) } else { identical(self, old self) }
 
   if not @allows(changes) { fail :outdated }
@@ -231,7 +256,20 @@ pub spec fn Lids.has_made(self, changes: [Change], before: Lids) -> Bool {
   }
 }
 
-fn Lids.allows(self, changes: [Change]) -> Bool {
+// A proposal for boxes that haven't changed is never refused if its outcome would be readable.
+pub proof fn a_harmless_proposal_fits(changes: Proposal, before: Lids, after: Lids) {
+  require before.is_proposal_for(changes, changes[0].box, changes[0].route)
+  require proposal.lists_each_box_once(changes)
+  require every change in changes { before.palette.marks.has(change.mark) }
+  require after.has_made(changes, before) and after.are_readable()
+
+  claim before.fits(changes)
+}
+
+pub fn Lids.allows(self, changes: Proposal) -> Bool {
+  claim result == @fits(changes)
+
+  is_well_formed = proposal.only_repaints_others(changes) and proposal.lists_each_box_once(changes)
   changing = changes.map(change => change.box)
   suits_the_rest = changes.all(change => {
     @boxes.get(change.box) == change.before
@@ -244,7 +282,7 @@ fn Lids.allows(self, changes: [Change]) -> Bool {
     a.box == b.box or not (route.meet(a.route, b.route) and @palette.resembles(a.mark, b.mark))
   }))
 
-  suits_the_rest and suit_each_other
+  is_well_formed and suits_the_rest and suit_each_other
 }
 
 fn Lids.box_at(self, box: Name, version: Version) -> Lunchbox fails Refusal {

@@ -64,6 +64,19 @@ test "a proposal is checked against the palette that's in use when it's confirme
   expect lids.boxes.size() == 1
 }
 
+test "a proposal can't move or add a second box, or list one twice" {
+  var lids = empty_lids("red blue")
+  _ = lids.add("a", "dadar@10:00-10:30")
+  elsewhere = route_of("fort@10:00-10:30")
+  first = lids.change_for("b", route_of("kurla@10:00-10:30"), "red-dot")
+  expect lids.apply([first, lids.change_for(each("a", "c"), elsewhere, "blue-dot")]) fails :outdated
+
+  move = lids.change_for("a", elsewhere, "blue-dot")
+  stay = lids.change_for("a", route_of("dadar@10:00-10:30"), "blue-dot")
+  expect lids.apply([move, stay]) fails :outdated
+  expect lids.apply([first, stay]).version == 2
+}
+
 test "a new palette has to suit the lids that are already painted" {
   var lids = empty_lids("red blue")
   for box in ["a", "b"] { _ = lids.add(box, "dadar@10:00-10:30") }

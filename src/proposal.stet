@@ -24,3 +24,9 @@ pub fn only_repaints_others(changes: Proposal) -> Bool {
     changes[i].before is some(was) and changes[i].route == was.route
   }
 }
+
+pub fn lists_each_box_once(changes: Proposal) -> Bool {
+  every i in 0..changes.size {
+    every j in 0..i { changes[i].box != changes[j].box }
+  }
+}

@@ -2,7 +2,7 @@
 import server/saved_state
 import server/store
 import ./commands { Answer, Command }
-import ./lids { Lids }
+import ./lids { Lids, Lunchbox }
 import ./name { Name }
 import ./palette { Palette }
 
@@ -103,6 +103,29 @@ pub fn State.confirm(edit self, key: RequestKey) -> Answer {
       and @lids.has_made(changes, old @lids)
   } else {
     identical(@lids, old @lids)
+  }
+
+  // A proposal is accepted if it still fits, and only then.
+  claim if (old @confirmations).row(key) is none {
+    match (old @answers).row(key)?.answer {
+      some(:proposed(changes)) => if (old @lids).fits(changes) {
+        result is :confirmed(..)
+      } else {
+        result is :refused(:outdated)
+      }
+      else => result is :refused(:no_proposal)
+    }
+  }
+
+  // The box that was asked about is stored as the answer says, and no other box comes, goes or
+  // moves.
+  claim if (old @confirmations).row(key) is none and result is :confirmed(changes, version) {
+    @lids.boxes.row(changes[0].box)
+        == some(Lunchbox { route: changes[0].route, mark: changes[0].mark, version })
+      and every other: Name {
+        other == changes[0].box
+          or @lids.boxes.row(other)?.route == (old @lids).boxes.row(other)?.route
+      }
   }
 
   if @confirmations.get(key) is some(earlier) { return earlier }
