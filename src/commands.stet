@@ -59,30 +59,48 @@ pub spec fn is_truthful(answer: Answer, command: Command, before: Lids, after: L
   }
 }
 
+// Whether a command was written for its box as that is now.
+pub spec fn Command.is_current(self, lids: Lids) -> Bool {
+  match self {
+    :join(box, _) => lids.boxes.row(box) is none and lids.departures.row(box) is none
+    :rejoin(box, version, _) =>
+      lids.boxes.row(box) is none and lids.departures.row(box) == some(version)
+    :move(box, version, _) | :leave(box, version) => lids.boxes.row(box)?.version == some(version)
+  }
+}
+
+// Whether a command gets what it's owed. A server that refused everything would be truthful.
+pub spec fn is_due(answer: Answer, command: Command, lids: Lids) -> Bool {
+  if not command.is_current(lids) {
+    return answer is :refused(:unknown_box | :exists | :has_left | :changed)
+  }
+
+  match command {
+    :leave(..) => answer is :left(_)
+    :join(box, journey) | :rejoin(box, _, journey) => if lids.has_free_mark(box, journey) {
+      answer is :marked(_, mark, _) and lids.is_simplest(box, journey, mark)
+    } else {
+      answer is :proposed(_) | :refused(:no_mark)
+    }
+    :move(box, _, journey) => if lids.boxes.row(box) is some(own)
+        and lids.is_free(box, journey, own.mark) {
+      answer is :marked(_, mark, _) and mark == own.mark
+    } else if lids.has_free_mark(box, journey) {
+      answer is :proposed(changes)
+        and changes.size == 1
+        and lids.is_simplest(box, journey, changes[0].mark)
+    } else {
+      answer is :proposed(_) | :refused(:no_mark)
+    }
+  }
+}
+
 // ## Running commands
 
 pub fn run(edit lids: Lids, command: Command) -> Answer {
   claim lids.has_same_marks(old lids)
   claim is_truthful(result, command, old lids, lids)
-
-  // A new box gets a mark whenever one is free.
-  claim if command is :join(box, journey) {
-    (result is :marked(..))
-      == ((old lids).boxes.row(box) is none
-        and (old lids).departures.row(box) is none
-        and (old lids).has_free_mark(box, journey))
-  }
-
-  // While a mark is free, a box that's moving isn't turned away and no other lid is repainted.
-  claim if command is :move(box, _, journey) and (old lids).has_free_mark(box, journey) {
-    result is not :refused(:no_mark)
-      and if result is :proposed(changes) { changes.size == 1 and changes[0].box == box }
-  }
-
-  // A request for another version of a box changes nothing.
-  claim if command is :move(box, version, _) | :leave(box, version) {
-    (old lids).boxes.row(box)?.version == some(version) or result is :refused(_)
-  }
+  claim is_due(result, command, old lids)
 
   try_to_run(edit lids, command) catch reason { :refused(reason) }
 }

@@ -122,6 +122,14 @@ pub spec fn Lids.has_free_mark(self, name: Name, journey: Route) -> Bool {
   any mark in @palette.marks { @is_free(name, journey, mark) }
 }
 
+// Whether a mark is free, and none that comes before it in the palette is.
+pub spec fn Lids.is_simplest(self, name: Name, journey: Route, mark: Mark) -> Bool {
+  @is_free(name, journey, mark) and any at in 0..@palette.marks.size {
+    @palette.marks[at] == mark
+      and every earlier in 0..at { not @is_free(name, journey, @palette.marks[earlier]) }
+  }
+}
+
 // ## Finding marks
 
 // Returns a box that would be confused with one that had this route and mark.
@@ -160,7 +168,7 @@ fn Lids.find_wearer(self, journey: Route, mark: Mark, ignoring: [Name]) -> Name?
 
 // Returns the simplest mark that the named box could have on this route.
 pub fn Lids.free_mark(self, box: Name, journey: Route) -> Mark? {
-  claim if result is some(mark) { @is_free(box, journey, mark) }
+  claim if result is some(mark) { @is_simplest(box, journey, mark) }
   claim (result is not none) == @has_free_mark(box, journey)
 
   @palette.marks.first_where(mark => @find_clash(journey, mark, [box]) is none)

@@ -53,10 +53,9 @@ fn is_readable(world: World) -> Bool {
   meetings(world).all(((a, b)) => not look_alike(world[a]?.mark else 0, world[b]?.mark else 0))
 }
 
-// Returns the fewest lids, apart from this box's, whose repainting makes every lid readable.
-fn fewest_repaints(world: World, box: Size) -> Int? {
-  others = with_lid(world, box, none)
-  readable_paintings(meetings(world)).map(painted => count_changes(others, painted)).min()
+// Returns the fewest of these lids that have to be repainted to get one of the paintings.
+fn fewest_repaints(world: World, paintings: [List<Size>]) -> Int? {
+  paintings.map(painted => count_changes(world, painted)).min()
 }
 
 // Returns every way to give each box a mark, in which none of these pairs look alike.
@@ -139,7 +138,9 @@ fn Run.place(edit self, id: Int, box: Size, stays: List<Stay>) {
     return
   }
 
-  fewest = fewest_repaints(with_lid(@world, box, options[0]), box)
+  others = with_lid(@world, box, none)
+  paintings = readable_paintings(meetings(with_lid(@world, box, options[0])))
+  fewest = fewest_repaints(others, paintings)
   if (fewest else 5) > 4 {
     expect reply == "ERR no_mark"
     return
@@ -147,6 +148,14 @@ fn Run.place(edit self, id: Int, box: Size, stays: List<Stay>) {
 
   offer = @read_offer(id, box, stays, reply)
   expect offer.changes.size - 1 == fewest and is_readable(@world_after(offer))
+
+  // A box that's moving keeps its mark, unless that would take more of the others' lids.
+  if before is some(own) {
+    can_keep =
+      fewest_repaints(others, paintings.filter(painted => painted[box] == own.mark)) == fewest
+    expect (offer.changes[0].2.mark == own.mark) == can_keep
+  }
+
   @repaint_counts.add(offer.changes.size - 1)
   @offers.push(offer)
 }
