@@ -145,3 +145,38 @@ pub fn confirm(edit lids: Lids, changes: Proposal) -> Answer {
 }
 
 fn marked(name: Name, box: Lunchbox) -> Answer { :marked(name, box.mark, box.version) }
+
+// ## Requests that are held up
+//
+// In both of these, a request suits the boxes as they are at `written`. One of its boxes is
+// different by `changed`, and it arrives at `now`. State.rules proves that later states follow
+// earlier ones.
+
+pub proof fn a_late_command_changes_nothing(
+  command: Command,
+  written: Lids,
+  changed: Lids,
+  now: Lids,
+) {
+  require changed.follows(written) and now.follows(changed)
+  require command.is_current(written) and not changed.has_same_box(written, command.box())
+
+  claim every answer: Answer, after: Lids {
+    if is_due(answer, command, now) and is_truthful(answer, command, now, after) {
+      answer is :refused(_) and identical(after, now)
+    }
+  }
+}
+
+pub proof fn a_late_confirmation_is_outdated(
+  changes: Proposal,
+  written: Lids,
+  changed: Lids,
+  now: Lids,
+) {
+  require changed.follows(written) and now.follows(changed)
+  require written.fits(changes)
+    and any change in changes { not changed.has_same_box(written, change.box) }
+
+  claim not now.fits(changes)
+}

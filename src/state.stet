@@ -24,7 +24,10 @@ pub State is store.Tables
 
 pub fn State.new() -> State { State {} }
 
-pub proof fn starts_readable() { claim State {}.lids.are_readable() }
+pub proof fn starts_valid() {
+  claim State {}.lids.are_readable()
+  claim State {}.lids.has_issued_its_versions()
+}
 
 pub const database = saved_state.Database<State>.new()
 
@@ -38,6 +41,11 @@ pub State is saved_state.Stored {
 
     tx.guard_rule("boxes that meet can be told apart", has_no_clash)
     proved require if before.lids.are_readable() { after.lids.are_readable() }
+
+    // No box ever goes back to a version that it had, or to never having joined.
+    proved require if before.lids.has_issued_its_versions() {
+      after.lids.has_issued_its_versions() and after.lids.follows(before.lids)
+    }
 
     keeps_marks = after.lids.boxes.all_changes(before.lids.boxes, (_, was, now) => {
       was is none or now is none or was?.mark == now?.mark
