@@ -85,17 +85,32 @@ fn with_lid(world: World, box: Size, lid: Lid?) -> World {
   changed
 }
 
-// A proposal as the phone read it: each box that it changes, as it was and as it would be.
-data Offer { id: Int, changes: List<(Size, Lid?, Lid)> }
+// A proposal as the phone read it: each box that it changes, how many times that had changed, and
+// what it would be.
+data Offer { id: Int, changes: List<(Size, Int, Lid)> }
+
+// A request as the phone wrote it, when its box had changed this many times. A LEAVE has no stays.
+data Written { id: Int, box: Size, times_changed: Int, text: Text, stays: List<Stay> }
+
+type HeldUp = request(Written) | confirmation(Offer)
 
 type Run {
   state: State = State(),
   world: World = List.filled(box_count, none),
   left_at: Map<Size, Int> = Map(),
+  times_changed: List<Int> = List.filled(box_count, 0),
   last_version: Int = 0,
+  held_up: List<HeldUp> = [],
   offers: List<Offer> = [],
   history: List<(Text, Text)> = [],
   repaint_counts: Set<Int> = Set(),
+  late_for_gone_box: Set<Text> = Set(),  // the kinds of request that came after their box had left
+}
+
+fn Run.new() -> Run {
+  var run = Run {}
+  run.state.adopt(palette_of(palette_file))
+  run
 }
 
 fn Run.reply_to(edit self, request: Str) -> Text {
@@ -118,6 +133,7 @@ fn Run.paint(edit self, box: Size, lid: Lid) {
   @last_version += 1
   @world[box] = Lid { ..lid, version: @last_version }
   @left_at.swap_remove(box)
+  @times_changed[box] += 1
 }
 
 // Returns the start of a JOIN, a REJOIN or a MOVE, whichever the box needs.
@@ -126,10 +142,45 @@ fn Run.command_to_place(self, box: Size) -> Text {
   if @left_at.get(box) is some(version) { "REJOIN {box} {version}" } else { "JOIN {box}" }
 }
 
-fn Run.place(edit self, id: Int, box: Size, stays: List<Stay>) {
-  before = @world[box]
-  reply = @send("{id} {@command_to_place(box)} {text_of(stays)}")
+fn Run.write_placing(self, id: Int, box: Size, edit rng: random.Rng) -> Written {
+  stays = List.filled_by(2 + rng.below(2), _ => {
+    Stay { place: rng.below(place_count), start: rng.below(4) - 2, minutes: rng.below(4) }
+  })
 
+  text = "{@command_to_place(box)} {text_of(stays)}"
+  Written { id, box, times_changed: @times_changed[box], text, stays }
+}
+
+fn Run.write_leave(self, id: Int, box: Size) -> Written? {
+  text = "LEAVE {box} {try @world[box]?.version}"
+  Written { id, box, times_changed: @times_changed[box], text, stays: [] }
+}
+
+fn Run.deliver(edit self, request: Written) {
+  box = request.box
+  reply = @send("{request.id} {request.text}")
+  if request.times_changed != @times_changed[box] {
+    kind = request.text.cut(' ').0
+    expect reply == match (kind, @world[box]) {
+      ("JOIN" | "REJOIN", some(_)) => "ERR exists"
+      ("JOIN", none) => "ERR has_left"
+      ("REJOIN", none) | (_, some(_)) => "ERR changed"
+      else => "ERR unknown_box"
+    }
+
+    if @world[box] is none { @late_for_gone_box.add(kind) }
+  } else if request.stays.is_empty() {
+    expect reply == "LEFT {box}"
+    @left_at[box] = @world[box]?.version else panic("it hasn't changed")
+    @world[box] = none
+    @times_changed[box] += 1
+  } else {
+    @expect_placed(request.id, box, request.stays, reply)
+  }
+}
+
+fn Run.expect_placed(edit self, id: Int, box: Size, stays: List<Stay>, reply: Str) {
+  before = @world[box]
   options = List.filled_by(marks.size, mark => Lid { stays, mark, version: 0 })
   free = options.filter(lid => is_readable(with_lid(@world, box, lid)))
   if free.first_where(lid => before is none or before?.mark == lid.mark) is some(lid) {
@@ -165,8 +216,8 @@ fn mark_named(name: Str) -> Size { marks.find_where(mark => mark == name) else p
 fn Run.read_offer(self, id: Int, box: Size, stays: List<Stay>, reply: Str) -> Offer {
   words = reply.words().list()
   expect words[0] == "PROPOSAL" and words[1] == "{box}"
-  var changes = List<(Size, Lid?, Lid)>(), listed = words[3..]
-  changes.push((box, @world[box], Lid { stays, mark: mark_named(words[2]), version: 0 }))
+  var changes = List<(Size, Int, Lid)>(), listed = words[3..]
+  changes.push((box, @times_changed[box], Lid { stays, mark: mark_named(words[2]), version: 0 }))
   if @world[box] is some(own) and marks[own.mark] != words[2] {
     expect listed[0] == "{box}:{marks[own.mark]}:{words[2]}"
     listed = listed[1..]
@@ -177,7 +228,7 @@ fn Run.read_offer(self, id: Int, box: Size, stays: List<Stay>, reply: Str) -> Of
     other: Size = name.to_int() else panic("not a box")
     lid = @world[other] else panic("not a box")
     expect from == marks[lid.mark] and from != to
-    changes.push((other, lid, Lid { ..lid, mark: mark_named(to) }))
+    changes.push((other, @times_changed[other], Lid { ..lid, mark: mark_named(to) }))
   }
 
   Offer { id, changes }
@@ -191,32 +242,47 @@ fn Run.world_after(self, offer: Offer) -> World {
 
 fn Run.confirm(edit self, offer: Offer) {
   reply = @send("{offer.id} CONFIRM")
-  is_current = offer.changes.all(((box, before, _)) => @world[box] == before)
+  is_current = offer.changes.all(((box, times, _)) => @times_changed[box] == times)
   if is_current and is_readable(@world_after(offer)) {
     expect reply.starts_with("CONFIRMED")
     for (box, _, after) in offer.changes { @paint(box, after) }
   } else {
     expect reply == "ERR outdated"
+    (box, times, _) = offer.changes[0]
+    if @world[box] is none and @times_changed[box] >= times + 2 {
+      @late_for_gone_box.add("CONFIRM")
+    }
   }
 }
 
 fn Run.take_step(edit self, id: Int, edit rng: random.Rng) {
   box: Size = rng.below(box_count)
   choice = rng.below(10)
-  if choice == 0 and @world[box]?.version is some(version) {
-    expect @send("{id} LEAVE {box} {version}") == "LEFT {box}"
-    @left_at[box] = version
-    @world[box] = none
+  if choice == 0 and @write_leave(id, box) is some(leave) {
+    @deliver(leave)
   } else if choice == 1 and rng.choice(@history) is some((request, reply)) {
     expect @reply_to(request) == reply
   } else if choice < 5 and @offers.pop() is some(offer) {
     @confirm(offer)
   } else {
-    stays = List.filled_by(2 + rng.below(2), _ => {
-      Stay { place: rng.below(place_count), start: rng.below(4) - 2, minutes: rng.below(4) }
-    })
+    @deliver(@write_placing(id, box, edit rng))
+  }
+}
 
-    @place(id, box, stays)
+// Like take_step, but a request may be held up, and then arrives after any number of others.
+fn Run.take_step_with_delays(edit self, id: Int, edit rng: random.Rng) {
+  box: Size = rng.below(box_count)
+  match rng.below(10) {
+    0 => @held_up.push(:request(@write_placing(id, box, edit rng)))
+    1 => if @write_leave(id, box) is some(leave) { @held_up.push(:request(leave)) }
+    2 => if @offers.pop() is some(offer) { @held_up.push(:confirmation(offer)) }
+    3 | 4 => if not @held_up.is_empty() {
+      match @held_up.remove(rng.below(@held_up.size)) {
+        :request(request) => @deliver(request)
+        :confirmation(offer) => @confirm(offer)
+      }
+    }
+    else => @take_step(id, edit rng)
   }
 }
 
@@ -234,8 +300,7 @@ fn Run.expect_same_boxes(self) {
 
 test "every reply and every lid agrees with the model" {
   set_time_limit(120s)
-  var run = Run {}, rng = random.new(1890)
-  run.state.adopt(palette_of(palette_file))
+  var run = Run(), rng = random.new(1890)
   for id in 0..10_000 {
     run.take_step(id, edit rng)
     run.expect_same_boxes()
@@ -247,4 +312,28 @@ test "every reply and every lid agrees with the model" {
   for start in ["CONFIRMED", "ERR outdated", "ERR no_mark"] {
     expect run.history.any(((_, reply)) => reply.starts_with(start))
   }
+}
+
+fn run_with_delays(seed: u64) -> Run {
+  var run = Run(), rng = random.new(seed)
+  for id in 0..400 {
+    run.take_step_with_delays(id, edit rng)
+    run.expect_same_boxes()
+    expect is_readable(run.world)
+  }
+
+  run
+}
+
+test "requests that are held up agree with the model" (seed: u64) {
+  set_time_limit(120s)
+  _ = run_with_delays(seed)
+}
+
+test "every kind of request is tried after its box has left" {
+  set_time_limit(120s)
+  var kinds = Set<Text>()
+  for seed in 0..30 { kinds.add_all(run_with_delays(u64(seed)).late_for_gone_box) }
+
+  expect kinds.keys().sorted() == ["CONFIRM", "JOIN", "LEAVE", "MOVE", "REJOIN"]
 }
