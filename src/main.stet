@@ -15,6 +15,15 @@ import ./palette { Palette }
 import ./server
 import ./state { database }
 
+// Phones reach the data only through the functions whose claims say what they may do with it.
+claim never uses Udp.reply except [server.handle_datagram]
+
+claim never uses saved_state.Database.change except [
+  server.respond,
+  adopt_palette,
+  recall_departures,
+]
+
 data Options is cli.Cli {
   listen: net.Address,  // where phones send their requests
   data: cli.File,       // the folder that holds the saved data

@@ -39,6 +39,16 @@ test "a stranger gets no reply, and changes nothing" {
   })
 }
 
+test "a datagram that's too long is dropped, and isn't read as a shorter route" {
+  with_server(() => {
+    start = "{token_of("asha")} 1 JOIN a dadar@10:00-10:30"
+    end = "fort@11:00-11:30"
+    expect send_bytes("asha", start.pad_end(each(4_097 - end.size, 4_096)) + end) == ""
+    expect send_bytes("asha", start.pad_end(4_096 - end.size) + end) == "1 MARK a red-dot 1"
+    expect send("asha", "s SHOW a") == "s BOX a red-dot 1 dadar@10:00-10:30 fort@11:00-11:30"
+  })
+}
+
 test "a carrier is told when a request is malformed" {
   with_server(() => {
     for request in ["", "PAINT a", "JOIN a", "JOIN a dadar@10:00", "SHOW a b", "SHOW a:b"] {

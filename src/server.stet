@@ -5,8 +5,10 @@ import server/auth
 import server/config { Tokens }
 import server/rate
 import server/rules
+import server/saved_state
+import ./commands { Answer }
 import ./protocol { Request }
-import ./state { database, RequestKey }
+import ./state { database, RequestKey, State }
 
 const max_datagram_size = 4_096  // The longest request has under 1,400 bytes.
 
@@ -46,6 +48,23 @@ fn next_datagram(socket: net.Socket) -> tasks.Next<Datagram> {
 // A datagram without a carrier's token gets no reply. Its address may be forged, to aim our replies
 // at someone else, or at another server that would answer them.
 fn handle_datagram(socket: net.Socket, carriers: Tokens, datagram: Datagram) {
+  // Only a listed carrier's request is run, and that's under their own name and their id for it.
+  claim before reply_to(key, request) {
+    any protocol.parse(bytes) returned parsed {
+      bytes == datagram.bytes
+        and parsed is some(sent)
+        and key.1 == sent.id
+        and request == sent.request
+        and any auth.verify_token_text(token, listed) returned found {
+          token == sent.token and identical(listed, carriers) and found?.id == some(key.0)
+        }
+    }
+  }
+
+  // Nobody else is sent anything.
+  claim before Udp.reply(_, to, _) { identical(to, datagram.sender) and reply_to returned _ }
+  claim never uses saved_state.Store except [reply_to]
+
   envelope = protocol.parse(datagram.bytes) else return
   carrier = auth.verify_token_text(envelope.token, carriers)?.id else return
   reply = reply_to((carrier, envelope.id), envelope.request)
@@ -55,6 +74,11 @@ fn handle_datagram(socket: net.Socket, carriers: Tokens, datagram: Datagram) {
 }
 
 fn reply_to(key: RequestKey, request: Request?) -> Text {
+  claim before respond(given_key, given) { given_key == key and some(given) == request }
+  claim result is "RETRY too_fast" | "RETRY unavailable"
+    or (request is none and result == "ERR malformed")
+    or respond returned result
+
   if not rate.spend(carrier_rate, key.0, 1) { return "RETRY too_fast" }
   respond(key, request else return "ERR malformed") catch e {
     // The change may have been saved all the same. If so, the next try gets its answer.
@@ -65,6 +89,19 @@ fn reply_to(key: RequestKey, request: Request?) -> Text {
 
 // A change is answered only once it's on disk, and SHOW sees only what's on disk.
 fn respond(key: RequestKey, request: Request) -> Text {
+  // The only change that's made is the one that was asked for.
+  claim before State.handle(_, given_key, given) { given_key == key and request == :command(given) }
+  claim before State.confirm(_, given_key) { given_key == key and request is :confirm }
+
+  // Its reply is the answer that the store has reported as saved.
+  claim if succeeds and request is not :show(_) {
+    any saved_state.Database<State>.change<Answer>(_, _) returned saved {
+      result == protocol.format_answer(saved)
+        and (any State.handle(_, _, _) returned answer { answer == saved }
+          or any State.confirm(_, _) returned answer { answer == saved })
+    }
+  }
+
   match request {
     :show(box) => protocol.format_box(database.state().lids, box)
     :command(command) => {
