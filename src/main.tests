@@ -201,6 +201,63 @@ test "whatever fails, a mark that was given is kept, and a retry gets it" {
   })
 }
 
+test "whatever fails, a move or a departure is saved together with its answer" {
+  with_server(() => {
+    before = "s BOX a red-dot 1 dadar@10:00-10:30"
+    (request, answer, after) = each(
+      ("2 MOVE a 1 fort@11:00-11:30", "2 MARK a red-dot 2", "s BOX a red-dot 2 fort@11:00-11:30"),
+      ("2 LEAVE a 1", "2 LEFT a", "s GONE a 1"),
+    )
+    expect send("asha", "1 JOIN a dadar@10:00-10:30") == "1 MARK a red-dot 1"
+    reply = simulate(() => send("asha", request))
+
+    shown = send("babu", "s SHOW a")
+    expect shown == before or shown == after
+    expect reply is "" | "2 RETRY unavailable" or (reply == answer and shown == after)
+    expect send("asha", request) == answer and send("babu", "s SHOW a") == after
+  })
+}
+
+// A repeat and a SHOW write nothing, so they could report a change that's still on its way to disk.
+test "a mark isn't given to a repeat, or shown, before it's on disk" {
+  with_server(() => {
+    datagram = "{token_of("asha")} 1 JOIN a dadar@10:00-10:30"
+    set_disk_fault(:slow(1s))
+    (first, repeat, shown, _) = tasks.all(
+      () => send_bytes("first", datagram),
+      () => {
+        wait(100ms)
+        send_bytes("repeat", datagram)
+      },
+      () => {
+        wait(100ms)
+        send("babu", "s SHOW a")
+      },
+      () => {
+        wait(500ms)
+        power_loss()
+      },
+    )
+    expect (first, repeat, shown) == ("", "", "s ERR unknown_box")
+  })
+}
+
+test "of a move and a departure that name the same version at once, only one is made" {
+  with_server(() => {
+    expect send("asha", "1 JOIN a dadar@10:00-10:30") == "1 MARK a red-dot 1"
+    (moved, left) = simulate(only: [], () => {
+      tasks.all(
+        () => send("asha", "2 MOVE a 1 fort@11:00-11:30"),
+        () => send("babu", "1 LEAVE a 1"),
+      )
+    })
+
+    outcome = (moved, left, send("chand", "s SHOW a"))
+    expect outcome == ("2 MARK a red-dot 2", "1 ERR changed", "s BOX a red-dot 2 fort@11:00-11:30")
+      or outcome == ("2 ERR unknown_box", "1 LEFT a", "s GONE a 1")
+  })
+}
+
 // Leaves red-dot at dadar and blue-dot at fort, and Asha with a proposal for a box that meets both.
 fn make_proposal() {
   expect send("babu", "1 JOIN a dadar@10:00-10:30") == "1 MARK a red-dot 1"

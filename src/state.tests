@@ -29,3 +29,40 @@ test "departures that an older build didn't record are recalled from its answers
   state.recall_departures()
   expect state.lids.departures.all().to_list() == [("gone", 3)]
 }
+
+// Nothing that the server does breaks a rule, so only these tests would notice one being weakened.
+// Returns the name of the rule that this edit breaks, after one JOIN and one CONFIRM.
+fn rule_broken_by(make_edit: fn(edit State)) -> Text? {
+  var before = State { lids: empty_lids("red blue") }
+  _ = before.handle(("asha", "1"), :join("a", route_of("dadar@10:00-10:30")))
+  before.confirmations.put(("asha", "2"), :refused(:outdated))
+
+  var after = copy before, tx = saved_state.fake_tx("", Moment.epoch())
+  make_edit(edit after)
+  saved_state.run_rules(before, after, edit tx)
+  "{(try tx.broken_rule).text()}"
+}
+
+fn repaint_a(edit state: State) {
+  _ = commands.confirm(edit state.lids, [
+    state.lids.change_for("a", route_of("dadar@10:00-10:30"), "blue-dot"),
+  ])
+}
+
+test "the store refuses a new mark that comes without a confirmation" {
+  expect rule_broken_by(state => repaint_a(edit state)) == "only a confirmation changes a mark"
+  expect rule_broken_by(state => {
+    repaint_a(edit state)
+    state.confirmations.put(("asha", "3"), :refused(:outdated))
+  }) is none
+}
+
+test "the store refuses to change or forget an answer" {
+  rule = "an answer is never changed or forgotten"
+  other = Answered { command: :leave("a", 1), answer: :left("a") }
+  expect rule_broken_by(state => state.answers.remove(("asha", "1"))) == rule
+  expect rule_broken_by(state => state.answers.put(("asha", "1"), other)) == rule
+  expect rule_broken_by(state => state.confirmations.remove(("asha", "2"))) == rule
+  expect rule_broken_by(state => state.confirmations.put(("asha", "2"), other.answer)) == rule
+  expect rule_broken_by(state => state.answers.put(("babu", "1"), other)) is none
+}
