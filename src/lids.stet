@@ -61,6 +61,13 @@ pub spec fn Lids.are_readable(self) -> Bool {
   }
 }
 
+// A mark that isn't in the palette would have no look-alikes, and so pass for readable.
+pub spec fn Lids.has_listed_marks(self) -> Bool {
+  every name: Name {
+    if @boxes.row(name) is some(box) { @palette.marks.has(box.mark) }
+  }
+}
+
 // Whether every box that was there before, and still is, has the same mark.
 pub spec fn Lids.has_same_marks(self, before: Lids) -> Bool {
   every name: Name {
@@ -358,6 +365,9 @@ pub fn Lids.adopt(edit self, palette: Frozen<Palette>) fails Misfit {
   }
 
   claim if fails { identical(self, old self) }
+
+  spec adopted = Lids { ..old self, palette }
+  claim succeeds == (adopted.are_readable() and adopted.has_listed_marks())
 
   var draft = copy self
   draft.palette = palette

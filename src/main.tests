@@ -403,6 +403,21 @@ test "the server doesn't start with a palette that would confuse two painted lid
   })
 }
 
+test "the server doesn't start with a palette that it can't read, or that drops a mark in use" {
+  with_server(() => {
+    expect send("asha", "1 JOIN a dadar@10:00-10:30") == "1 MARK a red-dot 1"
+    send_sigterm()
+
+    (text, reason) = each(
+      ("colors red blue\nsymbols dot\nalike red bleu", "line 3 needs two or more"),
+      ("colors blue\nsymbols dot", "which isn't in it"),
+    )
+    write_file("palette.txt", text)
+    refused = run_command(arguments)
+    expect refused.exit_code == 2 and refused.stderr.contains(reason)
+  })
+}
+
 test "the server starts on a full disk, and gives its earlier answers" {
   with_server(() => {
     expect send("asha", "1 JOIN a dadar@10:00-10:30") == "1 MARK a red-dot 1"

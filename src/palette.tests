@@ -33,6 +33,38 @@ test "everything on one line looks alike" {
   expect palette.marks_like(each("a-x", "b-x", "c-x")).sorted() == ["a-x", "b-x", "c-x"]
 }
 
+type Third = Int where 0 <= it < 3
+type AlikeLine = colors(Third, Third) | symbols(Third, Third) | marks(Third, Third, Third, Third)
+
+const color_names: List<Text> = ["red", "pink", "blue"]
+const symbol_names: List<Text> = ["dot", "ring", "star"]
+
+fn mark_of(color: Third, symbol: Third) -> Mark { "{color_names[color]}-{symbol_names[symbol]}" }
+
+fn text_of(line: AlikeLine) -> Text {
+  match line {
+    :colors(a, b) => "alike {color_names[a]} {color_names[b]}"
+    :symbols(a, b) => "alike {symbol_names[a]} {symbol_names[b]}"
+    :marks(a, x, b, y) => "alike {mark_of(a, x)} {mark_of(b, y)}"
+  }
+}
+
+// The proofs take the palette's word for what looks alike.
+test "marks resemble each other just as the file says" (lines: List<AlikeLine>) {
+  names = "colors {color_names.join(" ")}\nsymbols {symbol_names.join(" ")}\n"
+  palette = parse(names + lines.map(line => text_of(line)).join("\n"))
+  for first in 0..9 {
+    for second in 0..9 {
+      (a, x, b, y) = (Third(first / 3), Third(first % 3), Third(second / 3), Third(second % 3))
+      same_color = a == b or lines.has(:colors(a, b)) or lines.has(:colors(b, a))
+      same_symbol = x == y or lines.has(:symbols(x, y)) or lines.has(:symbols(y, x))
+      listed_whole = lines.has(:marks(a, x, b, y)) or lines.has(:marks(b, y, a, x))
+      expect palette.resembles(mark_of(a, x), mark_of(b, y))
+        == ((same_color and same_symbol) or listed_whole)
+    }
+  }
+}
+
 test "a look-alike that's misspelled, alone or of another kind is refused" {
   line = each("red bleu", "red", "red dot", "red-dot blue", "red-dot blue-dto", "")
   expect parse("colors red blue\nsymbols dot\nalike {line}") fails :bad_look_alikes(3)

@@ -25,7 +25,7 @@ pub State is store.Tables
 pub fn State.new() -> State { State {} }
 
 pub proof fn starts_valid() {
-  claim State {}.lids.are_readable()
+  claim State {}.lids.are_readable() and State {}.lids.has_listed_marks()
   claim State {}.lids.has_issued_its_versions()
 }
 
@@ -41,6 +41,7 @@ pub State is saved_state.Stored {
 
     tx.guard_rule("boxes that meet can be told apart", has_no_clash)
     proved require if before.lids.are_readable() { after.lids.are_readable() }
+    proved require if before.lids.has_listed_marks() { after.lids.has_listed_marks() }
 
     // No box ever goes back to a version that it had, or to never having joined.
     proved require if before.lids.has_issued_its_versions() {
