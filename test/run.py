@@ -103,6 +103,16 @@ def check_proposal():
     assert confirmed[0] == "CONFIRMED" and confirmed[4:] == proposal[3:], confirmed
 
 
+def check_rejoin():
+    """Brings back a box from check_longest_routes, by the longest request that there is."""
+    [[_, box, mark, version, *stops]] = exchange(numbered([f"SHOW {0:032}"]))
+    route = " ".join(stops)
+    assert exchange(numbered([f"LEAVE {box} {version}"])) == [["LEFT", box]]
+    assert exchange(numbered([f"JOIN {box} {route}"])) == [["ERR", "has_left"]]
+    [rejoined] = exchange(numbered([f"REJOIN {box} {version} {route}"]))
+    assert rejoined[:3] == ["MARK", box, mark] and int(rejoined[3]) > int(version), rejoined
+
+
 def city_routes():
     """Each box has three stops on its way to work, and the same three on its way home."""
     rng = random.Random(1890)
@@ -133,6 +143,7 @@ try:
     phone.send(b"x" * 65_000)
     check_longest_routes()
     check_proposal()
+    check_rejoin()
 
     routes = list(city_routes())
     joins = numbered(
