@@ -25,6 +25,6 @@
 - A box that's waiting for its move to be confirmed stays on its old route.
 - A proposal doesn't expire. It's outdated for good if, when it's confirmed, one of its boxes has changed, or has joined and left, or one of its marks can no longer be used.
 - Where two proposals repaint as many other lids, one in which the moving box keeps its mark is preferred.
-- Requests and answers are kept for good, including the routes of boxes that have left.
+- Requests and answers are kept for good, including the names and routes of boxes that have left. A box that rejoins gets the simplest free mark, which may not be its old one.
 - A palette has at most 1,024 marks, and a color's or a symbol's name has at most 15 small letters.
 - The server won't start with a palette that drops a mark in use, or makes two boxes that meet look alike. It names such a box, which has to LEAVE under the old palette and REJOIN under the new.

@@ -56,20 +56,43 @@ A request is one datagram of words, `TOKEN ID REQUEST`, and its reply is `ID REP
 | `RETRY unavailable` | The change may or may not have been saved. A retry will tell |
 
 ## What's proved
-These take the store's library on trust, and are about requests once they've been parsed and answers before they're written as text.
-- No change leaves two boxes that are at one place in the same minute with the same mark, or with marks that the palette has as look-alikes. Reading the palette from its file is only tested.
-- An existing mark changes only in a confirmation. That changes just the boxes in the proposal which that carrier was given, to the routes and marks that it lists.
-- A repeated JOIN, MOVE, LEAVE or CONFIRM changes nothing and gets its first answer, which is never changed or forgotten. The exceptions are `quota` and `no_proposal`, which aren't kept.
-- A JOIN under a name that no box has had and a new id gets a mark whenever one is free, unless the carrier is at their quota. While one is free, a MOVE never gets `no_mark` or asks for another lid to be repainted.
-- A MOVE or LEAVE that doesn't name the box's current version changes no box. That a version is never used again is only tested.
+The proofs take the libraries for the store and for tokens on trust. They're about requests once they've been parsed and answers before they're written as text, and they don't rule out a panic, which saves nothing and gets no reply.
 
-That a proposal has at most four other lids is checked at run time.
+**Marks**
+- No change leaves a box with a mark that isn't in the palette, or two boxes that are at one place in the same minute with the same mark or look-alikes. Reading the palette from its file is only tested.
+- An existing mark changes only in a confirmation.
+- A new palette changes no box, and is accepted just if the lids that are painted suit it.
+
+**JOIN, REJOIN, MOVE and LEAVE,** with a new id and within the carrier's quota
+- The answer is about the box that was named. The route that's stored or proposed is the one that was sent, and the mark and version in a `MARK` are the ones stored.
+- No other box is added, removed or changed. A proposal or a refusal changes no box at all.
+- A request is refused unless it suits its box as that is now: a JOIN needs a name that no box has had, and the others need the right version. If it does:
+  - A LEAVE is accepted.
+  - A JOIN or REJOIN gets the simplest free mark, whenever one is free.
+  - A moving box keeps its mark whenever no box on its new route stands in the way. Otherwise, if a mark is free, it's offered the simplest, and no other lid is repainted.
+  - If no mark is free, the answer is a proposal or `no_mark`. That the search finds a proposal is only tested.
+
+**Proposals**
+- A proposal gives the true old marks of its other boxes, and leaves them on their routes.
+- The first CONFIRM of a carrier's own proposal is accepted just if it still fits: none of its boxes has changed, and its marks are in the palette and would confuse no boxes that meet. That makes exactly the changes that it lists, and no other box comes, goes or moves.
+
+**Repeats and delays**
+- A repeated request, other than SHOW, changes nothing and gets its first answer, which is never changed or forgotten. The exceptions are `quota` and `no_proposal`, which aren't kept.
+- A box never goes back to a version that it has had, or to never having joined. So a request or a confirmation that suited its boxes when it was written changes none if one of them has since joined, moved, left or been repainted. For a box that left under a build without REJOIN, this rests on finding its LEAVE at startup, which is only tested.
+
+**Datagrams**
+- Only a datagram with a listed token is run or answered. It's run under that carrier's name, and the reply goes to its sender.
+- The change that's made is the one that was parsed, and its answer is given only once the store has reported it as saved.
+
+## What's checked at run time
+Each proposal from the search is checked to have at most four other lids, to list no box twice, and to fit when it's offered.
 
 ## What's only tested
-- The mark that's picked is the simplest, and a proposal can be confirmed and repaints the fewest lids. These are compared with a brute-force model, on nine boxes. In a crowded area, the search stops after a fixed amount of work, and may miss a proposal that exists.
-- Answers survive a crash, a power cut or a failing disk, and a confirmation is saved whole or not at all.
-- The text of the protocol, tokens, the limits on each carrier, and requests that arrive together.
-- Size. With slow/city.sh's 200,000 boxes, a JOIN took about 1 ms and the server used about 130 MB. A search that gave up took about 0.1 s.
+- The search finds a proposal if there is one, repaints the fewest lids, and lets a moving box keep its mark if that repaints no more of the others. These are compared with a brute-force model, on nine boxes. In a crowded area, the search stops after a fixed amount of work, and may miss a proposal that exists.
+- Which of `exists`, `has_left`, `unknown_box` and `changed` a request is refused with, and what SHOW says.
+- Answers survive a crash, a power cut or a failing disk, and each change is saved with its answer, whole or not at all.
+- The text of the protocol, reading the files at startup, the limit on each carrier's pace, and requests that arrive together.
+- Size. With slow/city.sh's 200,000 boxes, a JOIN took about 1 ms and the server used about 130 MB. A search that gave up took about 0.2 s.
 
 ## The code
-In src/, **lids** holds the boxes and the rule about their marks, using **route** and **palette**. **repaint** searches for a **proposal**, which lids checks again when it's confirmed. **commands** decides each answer, and **state** keeps the answers and has the rules on every change. **protocol** and **server** handle the datagrams.
+In src/, **lids** holds the boxes and the rule about their marks, using **route** and **palette**. **repaint** searches for a **proposal**, which lids checks again when it's confirmed. **commands** decides each answer and says what that has to be, and **state** keeps the answers and has the rules on every change. **protocol** and **server** handle the datagrams.
