@@ -258,11 +258,16 @@ test "of a move and a departure that name the same version at once, only one is 
   })
 }
 
-// Leaves red-dot at dadar and blue-dot at fort, and Asha with a proposal for a box that meets both.
-fn make_proposal() {
+// Leaves red-dot at dadar and blue-dot at fort, so that no mark is free for a box that meets both.
+fn use_up_marks() {
   expect send("babu", "1 JOIN a dadar@10:00-10:30") == "1 MARK a red-dot 1"
   expect send("babu", "2 JOIN b fort@11:00-11:10") == "2 MARK b red-dot 2"
   expect send("babu", "3 JOIN c fort@11:10-11:30") == "3 MARK c blue-dot 3"
+}
+
+// Leaves Asha with a proposal for such a box.
+fn make_proposal() {
+  use_up_marks()
   expect send("asha", crossing) == "p PROPOSAL d red-dot a:red-dot:blue-dot"
 }
 
@@ -296,6 +301,19 @@ test "a carrier can confirm only a proposal that they were given" {
     for id in ["p", "1"] {
       expect send("babu", "{id} CONFIRM") == "{id} ERR no_proposal"
     }
+  })
+}
+
+test "a late copy of a confirmation that was refused repaints nothing" {
+  with_server(() => {
+    use_up_marks()
+    expect send("asha", "p CONFIRM") == "p ERR no_proposal"
+
+    power_loss()
+    start([])
+    _ = send("asha", crossing)
+    expect send("asha", "p CONFIRM") == "p ERR no_proposal"
+    expect send("asha", "s SHOW a") == "s BOX a red-dot 1 dadar@10:00-10:30"
   })
 }
 
