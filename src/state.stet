@@ -60,16 +60,56 @@ pub State is saved_state.Stored {
       and after.confirmations.all_old_rows(before.confirmations, _ => false)
     kept_answers = tx.keeps_rule("an answer is never changed or forgotten", answers_are_fixed)
     proved require kept_answers
+    proved require after.keeps_settled_answers(before)
   }
 }
+
+// ## Repeats
+//
+// Every answer is settled once it's given, a request whose answer is settled gets that one and
+// changes nothing, and no change unsettles it. So a repeat always gets the first answer.
+
+spec fn State.settled_answer(self, key: RequestKey, command: Command) -> Answer? {
+  if @answers.row(key) is some(earlier) {
+    return if earlier.command == command { earlier.answer } else { :refused(:id_reused) }
+  }
+
+  if @answers.count_under(key.0) < max_requests_per_carrier { none } else { :refused(:quota) }
+}
+
+spec fn State.settled_confirmation(self, key: RequestKey) -> Answer? {
+  if @confirmations.row(key) is some(earlier) { return earlier }
+  may_be_proposed = match @answers.row(key) {
+    some(earlier) => earlier.answer is :proposed(_)
+    none => @answers.count_under(key.0) < max_requests_per_carrier
+  }
+
+  if may_be_proposed { none } else { :refused(:no_proposal) }
+}
+
+spec fn State.keeps_settled_answers(self, before: State) -> Bool {
+  keeps_commands = every key: RequestKey, command: Command {
+    if before.settled_answer(key, command) is some(answer) {
+      @settled_answer(key, command) == some(answer)
+    }
+  }
+
+  keeps_commands and every key: RequestKey {
+    if before.settled_confirmation(key) is some(answer) {
+      @settled_confirmation(key) == some(answer)
+    }
+  }
+}
+
+// ## Changes
 
 // Runs a command, unless it has been answered before. A refusal is kept too, or a late copy of the
 // request could succeed after the carrier was told that it hadn't.
 pub fn State.handle(edit self, key: RequestKey, command: Command) -> Answer {
   // A repeat gets the first answer, and changes nothing.
-  claim if (old @answers).row(key) is some(earlier) {
-    identical(self, old self)
-      and result == if earlier.command == command { earlier.answer } else { :refused(:id_reused) }
+  claim @settled_answer(key, command) == some(result)
+  claim if (old self).settled_answer(key, command) is some(earlier) {
+    identical(self, old self) and result == earlier
   }
 
   // Within the carrier's quota, a new request is run, and its answer is kept.
@@ -86,8 +126,6 @@ pub fn State.handle(edit self, key: RequestKey, command: Command) -> Answer {
     any commands.run(_, given) returned answer { given == command and answer == result }
   }
 
-  claim if is_new and not has_room { identical(self, old self) and result is :refused(:quota) }
-
   if @answers.get(key) is some(earlier) {
     return if earlier.command == command { earlier.answer } else { :refused(:id_reused) }
   }
@@ -100,11 +138,11 @@ pub fn State.handle(edit self, key: RequestKey, command: Command) -> Answer {
 
 // Confirms the proposal that was the answer to a request, unless that has been tried before.
 pub fn State.confirm(edit self, key: RequestKey) -> Answer {
-  claim if (old @confirmations).row(key) is some(earlier) {
+  // A repeat gets the first answer, and changes nothing.
+  claim @settled_confirmation(key) == some(result)
+  claim if (old self).settled_confirmation(key) is some(earlier) {
     identical(self, old self) and result == earlier
   }
-
-  claim result is :refused(:no_proposal) or @confirmations.row(key) == some(result)
 
   // If any box changes, it's just as this carrier was told in the proposal and is told now.
   claim if (old @confirmations).row(key) is none and result is :confirmed(changes, _) {
