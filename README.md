@@ -48,7 +48,7 @@ A request is one datagram of words, `TOKEN ID REQUEST`, and its reply is `ID REP
 | `ERR has_left` | A box of that name has left, perhaps since this JOIN was sent. If it's really coming back, send REJOIN |
 | `ERR changed` | That isn't the box's current version, which `SHOW` gives |
 | `ERR no_mark` | No mark is free, and no way was found to free one by repainting up to four other lids |
-| `ERR no_proposal` | This carrier got no proposal under that id |
+| `ERR no_proposal` | This carrier got no proposal under that id. If the id was new, it's now used up |
 | `ERR outdated` | The proposal no longer fits. Send its request again with a new id |
 | `ERR id_reused` | This carrier has used that id for a different request |
 | `ERR quota` | This carrier has used 100,000 ids, and needs a new name in the carriers file |
@@ -77,7 +77,7 @@ The proofs take the libraries for the store and for tokens on trust. They're abo
 - The first CONFIRM of a carrier's own proposal is accepted just if it still fits: none of its boxes has changed, and its marks are in the palette and would confuse no boxes that meet. That makes exactly the changes that it lists, and no other box comes, goes or moves.
 
 **Repeats and delays**
-- A repeated request, other than SHOW, changes nothing and gets its first answer, which is never changed or forgotten. The exceptions are `quota` and `no_proposal`, which aren't kept.
+- A repeated request, other than SHOW, changes nothing and gets its first answer, whatever has happened since. That includes refusals. `RETRY` isn't an answer.
 - A box never goes back to a version that it has had, or to never having joined. So a request or a confirmation that suited its boxes when it was written changes none if one of them has since joined, moved, left or been repainted. For a box that left under a build without REJOIN, this rests on finding its LEAVE at startup, which is only tested.
 
 **Datagrams**

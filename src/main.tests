@@ -311,9 +311,25 @@ test "a late copy of a confirmation that was refused repaints nothing" {
 
     power_loss()
     start([])
-    _ = send("asha", crossing)
+    expect send("asha", crossing) == "p ERR id_reused"
     expect send("asha", "p CONFIRM") == "p ERR no_proposal"
     expect send("asha", "s SHOW a") == "s BOX a red-dot 1 dadar@10:00-10:30"
+  })
+}
+
+test "a confirmation that races its own request keeps the answer that it got" {
+  with_server(() => {
+    use_up_marks()
+    replies = simulate(only: [], () => {
+      tasks.all(
+        () => send("asha", crossing),
+        () => send_bytes("overtaking", "{token_of("asha")} p CONFIRM"),
+      )
+    })
+
+    expect replies == ("p PROPOSAL d red-dot a:red-dot:blue-dot", confirmed)
+      or replies == ("p ERR id_reused", "p ERR no_proposal")
+    expect (send("asha", crossing), send("asha", "p CONFIRM")) == replies
   })
 }
 

@@ -12,7 +12,8 @@ const max_requests_per_carrier = 100_000
 // A carrier, and their id for a request.
 pub type RequestKey = (Text, Name)
 
-data Answered { command: Command, answer: Answer }
+// The first request that came with an id. `command` is none if that was a CONFIRM.
+data Answered { command: Command?, answer: Answer }
 
 pub type State {
   pub readonly lids: Lids = Lids(),
@@ -71,37 +72,40 @@ pub State is saved_state.Stored {
 
 spec fn State.settled_answer(self, key: RequestKey, command: Command) -> Answer? {
   if @answers.row(key) is some(earlier) {
-    return if earlier.command == command { earlier.answer } else { :refused(:id_reused) }
+    return if earlier.command == some(command) { earlier.answer } else { :refused(:id_reused) }
   }
 
-  if @answers.count_under(key.0) < max_requests_per_carrier { none } else { :refused(:quota) }
+  if @is_at_quota(key.0) { :refused(:quota) } else { none }
 }
 
 spec fn State.settled_confirmation(self, key: RequestKey) -> Answer? {
   if @confirmations.row(key) is some(earlier) { return earlier }
   may_be_proposed = match @answers.row(key) {
     some(earlier) => earlier.answer is :proposed(_)
-    none => @answers.count_under(key.0) < max_requests_per_carrier
+    none => not @is_at_quota(key.0)
   }
 
   if may_be_proposed { none } else { :refused(:no_proposal) }
 }
 
-spec fn State.keeps_settled_answers(self, before: State) -> Bool {
-  keeps_commands = every key: RequestKey, command: Command {
-    if before.settled_answer(key, command) is some(answer) {
-      @settled_answer(key, command) == some(answer)
-    }
-  }
+spec fn State.is_at_quota(self, carrier: Text) -> Bool {
+  @answers.count_in(:under(carrier)) >= max_requests_per_carrier
+}
 
-  keeps_commands and every key: RequestKey {
-    if before.settled_confirmation(key) is some(answer) {
-      @settled_confirmation(key) == some(answer)
-    }
+spec fn State.keeps_settled_answers(self, before: State) -> Bool {
+  every carrier: Text, id: Name, command: Command {
+    key = (carrier, id)
+    (answer, confirmation) = (before.settled_answer(key, command), before.settled_confirmation(key))
+    (answer is none or @settled_answer(key, command) == answer)
+      and (confirmation is none or @settled_confirmation(key) == confirmation)
   }
 }
 
 // ## Changes
+
+fn State.has_room_for(self, carrier: Text) -> Bool {
+  @answers.count_under(carrier) < max_requests_per_carrier
+}
 
 // Runs a command, unless it has been answered before. A refusal is kept too, or a late copy of the
 // request could succeed after the carrier was told that it hadn't.
@@ -117,7 +121,7 @@ pub fn State.handle(edit self, key: RequestKey, command: Command) -> Answer {
   spec has_room = (old @answers).count_under(key.0) < max_requests_per_carrier
 
   claim if is_new and has_room {
-    @answers.row(key) is some(kept) and kept.command == command and kept.answer == result
+    @answers.row(key) is some(kept) and kept.command == some(command) and kept.answer == result
   }
 
   claim if is_new and has_room { commands.is_truthful(result, command, old @lids, @lids) }
@@ -127,10 +131,10 @@ pub fn State.handle(edit self, key: RequestKey, command: Command) -> Answer {
   }
 
   if @answers.get(key) is some(earlier) {
-    return if earlier.command == command { earlier.answer } else { :refused(:id_reused) }
+    return if earlier.command == some(command) { earlier.answer } else { :refused(:id_reused) }
   }
 
-  if @answers.count_under(key.0) >= max_requests_per_carrier { return :refused(:quota) }
+  if not @has_room_for(key.0) { return :refused(:quota) }
   answer = commands.run(edit @lids, command)
   @answers.insert(key, Answered { command, answer })
   answer
@@ -178,6 +182,12 @@ pub fn State.confirm(edit self, key: RequestKey) -> Answer {
 
   if @confirmations.get(key) is some(earlier) { return earlier }
 
+  // The request may still be on its way. If it could get a proposal, a late copy of this CONFIRM
+  // would carry that out, so the id is used up.
+  if not @answers.has(key) and @has_room_for(key.0) {
+    @answers.insert(key, Answered { command: none, answer: :refused(:no_proposal) })
+  }
+
   some(:proposed(changes)) = @answers.get(key)?.answer else return :refused(:no_proposal)
   answer = commands.confirm(edit @lids, changes)
   @confirmations.insert(key, answer)
@@ -194,7 +204,7 @@ pub fn State.adopt(edit self, palette: Frozen<Palette>) {
 // The first builds didn't record departures, but they kept the answer to every LEAVE.
 pub fn State.recall_departures(edit self) {
   for row in @answers.all() {
-    if row.value() is Answered { command: :leave(box, version), answer: :left(_) } {
+    if row.value() is Answered { command: some(:leave(box, version)), answer: :left(_) } {
       @lids.recall_departure(box, version)
     }
   }

@@ -14,6 +14,18 @@ test "a carrier at their quota still gets old answers, and other carriers go on"
   expect state.handle(("babu", "0"), second) is :marked(..)
 }
 
+test "confirmations of nothing use up the quota, and then aren't stored" {
+  var state = State { lids: lids_with("red blue", ["a p@10:00-10:30", "b q@10:00-10:30"]) }
+  expect state.handle(("asha", "move"), :move("b", 2, route_of("p@10:00-10:30"))) is :proposed(_)
+  for id in 0..max_requests_per_carrier {
+    expect state.confirm(("asha", "{id}")) == :refused(:no_proposal)
+  }
+
+  expect state.answers.size() == max_requests_per_carrier and state.confirmations.size() == 0
+  expect state.handle(("asha", "more"), :leave("a", 1)) == :refused(:quota)
+  expect state.confirm(("asha", "move")) is :confirmed(..)
+}
+
 test "departures that an older build didn't record are recalled from its answers" {
   boxes = ["a p@10:00-10:30", "b q@10:00-10:30", "c r@10:00-10:30", "back s@10:00-10:30"]
   var state = State { lids: lids_with("red", boxes) }
