@@ -24,6 +24,9 @@ data Datagram { sender: net.Peer, bytes: List<u8> }
 
 // Returns true if it was canceled, and false if the socket failed.
 pub fn serve(socket: net.Socket, carriers: Tokens) -> Bool {
+  // Nothing here reaches the data without going through the check of its token.
+  claim never uses saved_state.Store except [handle_datagram]
+
   tasks.workers<Datagram>(
     max_tasks: max_requests_at_once,
     limits: tasks.request_limits,
@@ -61,8 +64,12 @@ fn handle_datagram(socket: net.Socket, carriers: Tokens, datagram: Datagram) {
     }
   }
 
-  // Nobody else is sent anything.
-  claim before Udp.reply(_, to, _) { identical(to, datagram.sender) and reply_to returned _ }
+  // Nobody else is sent anything, and the sender gets the whole reply under the request's id.
+  claim before Udp.reply(_, to, sent) {
+    identical(to, datagram.sender)
+      and any reply_to(key, _) returned text { sent == "{key.1} {text}\n".bytes }
+  }
+
   claim never uses saved_state.Store except [reply_to]
 
   envelope = protocol.parse(datagram.bytes) else return
