@@ -30,6 +30,12 @@ fn send_bytes(phone: Str, datagram: [u8]) -> Text {
 
 fn send(carrier: Str, request: Str) -> Text { send_bytes(carrier, "{token_of(carrier)} {request}") }
 
+// Sends from another socket, so that a late or second copy of the reply isn't read as the reply to
+// the carrier's next request.
+fn send_aside(carrier: Str, request: Str) -> Text {
+  send_bytes("aside", "{token_of(carrier)} {request}")
+}
+
 test "a stranger gets no reply, and changes nothing" {
   with_server(() => {
     expect send("stranger", "1 JOIN a dadar@10:00-10:30") == ""
@@ -192,7 +198,7 @@ test "a mark that can't be saved isn't given, and earlier answers still are" {
 // This runs many times, with a crash, a power loss or a bad disk at each write and sync in turn.
 test "whatever fails, a mark that was given is kept, and a retry gets it" {
   with_server(() => {
-    reply = simulate(() => send("asha", "1 JOIN a dadar@10:00-10:30"))
+    reply = simulate(() => send_aside("asha", "1 JOIN a dadar@10:00-10:30"))
 
     was_saved = send("babu", "1 SHOW a") != "1 ERR unknown_box"
     expect reply is "" | "1 RETRY unavailable" or (reply == "1 MARK a red-dot 1" and was_saved)
@@ -209,7 +215,7 @@ test "whatever fails, a move or a departure is saved together with its answer" {
       ("2 LEAVE a 1", "2 LEFT a", "s GONE a 1"),
     )
     expect send("asha", "1 JOIN a dadar@10:00-10:30") == "1 MARK a red-dot 1"
-    reply = simulate(() => send("asha", request))
+    reply = simulate(() => send_aside("asha", request))
 
     shown = send("babu", "s SHOW a")
     expect shown == before or shown == after
@@ -321,10 +327,7 @@ test "a confirmation that races its own request keeps the answer that it got" {
   with_server(() => {
     use_up_marks()
     replies = simulate(only: [], () => {
-      tasks.all(
-        () => send("asha", crossing),
-        () => send_bytes("overtaking", "{token_of("asha")} p CONFIRM"),
-      )
+      tasks.all(() => send("asha", crossing), () => send_aside("asha", "p CONFIRM"))
     })
 
     expect replies == ("p PROPOSAL d red-dot a:red-dot:blue-dot", confirmed)
@@ -413,7 +416,7 @@ test "of a confirmation and a join that want the same mark at once, only one get
 test "whatever fails, a proposal is carried out whole or not at all" {
   with_server(() => {
     make_proposal()
-    reply = simulate(() => send("asha", "p CONFIRM"))
+    reply = simulate(() => send_aside("asha", "p CONFIRM"))
 
     has_joined = send("babu", "s SHOW d") != "s ERR unknown_box"
     expect send("babu", "s SHOW a").contains("blue-dot") == has_joined
