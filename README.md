@@ -2,7 +2,7 @@
 A UDP server that gives each lunchbox a short mark, such as `red-circle`, which resembles that of no box it will meet at a sorting place. If no mark is free, it proposes a few lids to repaint, and changes them once the carrier confirms.
 
 ## Running it
-The carriers file has a line for each carrier, with a name, a 0 and a random token. palette.txt lists the colors, the symbols and their look-alikes. Both are read at startup.
+The carriers file has a line for each carrier, with a name, a 0 and a random token. palette.txt lists the colors, the symbols and their look-alikes. Both are read at startup. Answers are kept under the carrier's name, so if you change a name, change its token too, or a repeated request would be run again.
 
 ```bash
 stet build
@@ -24,7 +24,7 @@ kill $!
 Nothing is encrypted, so phones should reach the server over a VPN or a private mobile network.
 
 ## The protocol
-A request is one datagram of words, `TOKEN ID REQUEST`, and its reply is `ID REPLY`. The phone picks a new id for each JOIN, MOVE, LEAVE or REJOIN, and never uses it for another. **It sends the same datagram again until it gets a reply other than `RETRY`.**
+A request is one datagram of words, `TOKEN ID REQUEST`, and its reply is `ID REPLY`. The phone picks a new id for each JOIN, MOVE, LEAVE or REJOIN, and never uses it for another. **It sends the same datagram again until it gets a reply other than `RETRY`.** Replies can come late or twice, so it ignores those with another id. It sends CONFIRM only once it has the `PROPOSAL`, and from then on ignores further copies of that, since they have the same id.
 
 | Request | Reply |
 |-|-|
@@ -51,7 +51,7 @@ A request is one datagram of words, `TOKEN ID REQUEST`, and its reply is `ID REP
 | `ERR no_proposal` | This carrier got no proposal under that id. If the id was new, it's now used up |
 | `ERR outdated` | The proposal no longer fits. Send its request again with a new id |
 | `ERR id_reused` | This carrier has used that id for a different request |
-| `ERR quota` | This carrier has used 100,000 ids, and needs a new name in the carriers file |
+| `ERR quota` | This carrier has used 100,000 ids, and needs a new name and a new token in the carriers file |
 | `RETRY too_fast` | This carrier is sending over 120 requests a minute |
 | `RETRY unavailable` | The change may or may not have been saved. A retry will tell |
 
