@@ -81,14 +81,14 @@ The proofs take the libraries for the store and for tokens on trust. They're abo
 - A box never goes back to a version that it has had, or to never having joined. So a request or a confirmation that suited its boxes when it was written changes none if one of them has since joined, moved, left or been repainted. For a box that left under a build without REJOIN, this rests on finding its LEAVE at startup, which is only tested.
 
 **Datagrams**
-- Only a datagram with a listed token is run or answered. It's run under that carrier's name, and the reply goes to its sender.
+- Only a datagram with a listed token is run or answered. It's run under that carrier's name, and the whole reply goes to its sender, under the request's id.
 - The change that's made is the one that was parsed, and its answer is given only once the store has reported it as saved.
 
 ## What's checked at run time
 Each proposal from the search is checked to have at most four other lids, to list no box twice, and to fit when it's offered.
 
 ## What's only tested
-- The search finds a proposal if there is one, repaints the fewest lids, and lets a moving box keep its mark if that repaints no more of the others. These are compared with a brute-force model, on nine boxes. In a crowded area, the search stops after a fixed amount of work, and may miss a proposal that exists.
+- The search finds a proposal if there is one, repaints the fewest lids, and lets a moving box keep its mark if that repaints no more of the others. These are compared with a brute-force model, on nine boxes. In a crowded area, the search stops after a fixed amount of work, and may miss a proposal that exists. In two trials with crowded stations, 50 times the work found one for 1 of 80 boxes that had been refused.
 - Which of `exists`, `has_left`, `unknown_box` and `changed` a request is refused with, and what SHOW says.
 - Answers survive a crash, a power cut or a failing disk, and each change is saved with its answer, whole or not at all.
 - The text of the protocol, reading the files at startup, the limit on each carrier's pace, and requests that arrive together.
