@@ -87,6 +87,19 @@ test "a box that hasn't joined is unknown" {
   with_server(() => { expect send("asha", "1 SHOW a") == "1 ERR unknown_box" })
 }
 
+test "a stop of over 12 hours is refused, since its times may have been swapped" {
+  with_server(() => {
+    expect send("asha", "r1 JOIN a x@10:30-10:00") == "r1 ERR long_stop"
+    expect send("asha", "r1 JOIN a x@10:00-10:30") == "r1 ERR id_reused"
+    expect send("asha", "r2 JOIN a x@10:00-10:30") == "r2 MARK a red-dot 1"
+    expect send("asha", "r3 JOIN b x@10:15-10:20") == "r3 MARK b blue-dot 2"
+    expect send("asha", "r4 JOIN c y@20:00-08:00") == "r4 MARK c red-dot 3"
+    expect send("asha", "r5 JOIN d w@09:00-09:10 y@20:00-08:01") == "r5 ERR long_stop"
+    expect send("asha", "r6 MOVE a 99 x@06:00-18:01") == "r6 ERR long_stop"
+    expect send("asha", "r7 JOIN d y@18:00-23:59 y@00:00-09:00") == "r7 MARK d blue-dot 4"
+  })
+}
+
 test "marks that were given survive a power failure" {
   with_server(() => {
     expect send("asha", "1 JOIN A Dadar@10:00-10:30") == "1 MARK a red-dot 1"
