@@ -71,6 +71,11 @@ pub spec fn Command.is_current(self, lids: Lids) -> Bool {
 
 // Whether a command gets what it's owed. A server that refused everything would be truthful.
 pub spec fn is_due(answer: Answer, command: Command, lids: Lids) -> Bool {
+  if command is :join(_, sent) | :move(_, _, sent) | :rejoin(_, _, sent)
+      and sent.any(stop => stop.lasts_over_12_hours()) {
+    return answer is :refused(:long_stop)
+  }
+
   if not command.is_current(lids) {
     return answer is :refused(:unknown_box | :exists | :has_left | :changed)
   }

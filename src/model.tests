@@ -20,7 +20,11 @@ data Lid { stays: List<Stay>, mark: Size, version: Int }
 type World = List<Lid?>
 
 fn clock(minute: Int) -> Text {
-  if minute < 0 { "23:{60 + minute}" } else { "00:{minute.zero_pad(2)}" }
+  "{minute.floor_div(60).floor_mod(24).zero_pad(2)}:{minute.floor_mod(60).zero_pad(2)}"
+}
+
+fn with_times_swapped(stay: Stay) -> Stay {
+  Stay { ..stay, start: stay.start + stay.minutes, minutes: (-stay.minutes).floor_mod(24 * 60) }
 }
 
 fn text_of(stays: [Stay]) -> Text {
@@ -144,7 +148,8 @@ fn Run.command_to_place(self, box: Size) -> Text {
 
 fn Run.write_placing(self, id: Int, box: Size, edit rng: random.Rng) -> Written {
   stays = List.filled_by(2 + rng.below(2), _ => {
-    Stay { place: rng.below(place_count), start: rng.below(4) - 2, minutes: rng.below(4) }
+    stay = Stay { place: rng.below(place_count), start: rng.below(4) - 2, minutes: rng.below(4) }
+    if rng.below(50) == 0 { with_times_swapped(stay) } else { stay }
   })
 
   text = "{@command_to_place(box)} {text_of(stays)}"
@@ -159,7 +164,9 @@ fn Run.write_leave(self, id: Int, box: Size) -> Written? {
 fn Run.deliver(edit self, request: Written) {
   box = request.box
   reply = @send("{request.id} {request.text}")
-  if request.times_changed != @times_changed[box] {
+  if request.stays.any(stay => stay.minutes > 12 * 60) {
+    expect reply == "ERR long_stop"
+  } else if request.times_changed != @times_changed[box] {
     kind = request.text.cut(' ').0
     expect reply == match (kind, @world[box]) {
       ("JOIN" | "REJOIN", some(_)) => "ERR exists"
@@ -309,7 +316,7 @@ test "every reply and every lid agrees with the model" {
 
   // The steps have to reach the cases that they're meant to try.
   expect run.repaint_counts.keys().sorted() == [0, 1, 2, 3, 4]
-  for start in ["CONFIRMED", "ERR outdated", "ERR no_mark"] {
+  for start in ["CONFIRMED", "ERR outdated", "ERR no_mark", "ERR long_stop"] {
     expect run.history.any(((_, reply)) => reply.starts_with(start))
   }
 }

@@ -9,3 +9,4 @@ pub type Refusal =
   | outdated     // Something has changed that the proposal depended on.
   | id_reused    // The carrier has used this id for a different request.
   | quota        // The carrier has made as many requests as are kept for one.
+  | long_stop    // A stop lasts so long that its times may have been swapped.

@@ -49,6 +49,21 @@ pub fn meet(a: Route, b: Route) -> Bool {
   a.any(mine => b.any(theirs => mine.place == theirs.place and mine.overlaps(theirs)))
 }
 
+// ## Long stops
+
+// Whether the box is still there 12 hours and a minute after it arrives.
+pub spec fn Stop.lasts_over_12_hours(self) -> Bool {
+  @covers((@arrives + 12 * 60 + 1) % minutes_per_day)
+}
+
+// So refusing such stops catches swapped times, in any stay of under 12 hours.
+pub proof fn a_swapped_stop_is_long(meant: Stop) {
+  require 0 < (meant.leaves - meant.arrives).floor_mod(minutes_per_day) < 12 * 60
+
+  claim not meant.lasts_over_12_hours()
+  claim Stop { ..meant, arrives: meant.leaves, leaves: meant.arrives }.lasts_over_12_hours()
+}
+
 // ## Text
 
 // Reads words such as "dadar@10:05-10:20".
