@@ -6,7 +6,6 @@
 - **How long must an answer be kept?** For good, so far, and in memory. One carrier's quota of long requests takes over 100 MB, and once memory is nearly full everyone's JOINs get `RETRY unavailable`. The alternatives are to keep answers on disk, or to say after how long a request can't be repeated.
 - **Should a proposal lapse if a mark comes free before it's confirmed?** It doesn't, so lids may be repainted that no longer need to be. The alternative is `ERR outdated`, after which the phone asks again and gets the free mark.
 - **How should a look-alike be added once lids are painted?** The server refuses the palette, and names one pair of boxes at each start, which is no use if thousands clash. The alternative is to accept it and propose repainting them, with rule 1 broken meanwhile.
-- **Can a box really stay at one place for most of a day?** `10:30-10:00` is read as 23½ hours, so if the times were swapped by mistake, the box may share its mark with one that's there at 10:15. The alternative is to refuse a stop that's longer than some limit.
 - **Who lists the colors, symbols and look-alikes?** The spec doesn't say, so the operator does, in a palette file. The one in palette.txt is a guess that carriers should look over. It tells about 108 boxes apart at one place and time, so a large station has to be named as several sorting places, such as its crates.
 - **Does a move change the box's own mark?** "Existing marks change only when a proposal is confirmed" is taken to cover that lid too. A move that needs a new mark gets a proposal, even if a mark is free.
 - **Who repaints the lids, and when?** The carrier who confirms is taken to get them all repainted before their next journey. The new marks count from the confirmation, the old ones can be given out at once, and no other phone is told.
@@ -24,7 +23,8 @@
 ## Other rules
 - A route is the same every day.
 - A stop includes its first and last minutes, so a box that arrives at 10:30 meets one that leaves at 10:30. No margin is added for lateness.
-- A stop that ends earlier in the day than it begins lasts over midnight.
+- A stop that ends earlier in the day than it begins lasts over midnight. So swapped times go unnoticed in a stop of exactly 12 hours.
+- The limit of 12 hours applies only to new requests. Boxes and proposals that were saved with a longer stop keep it, and requests that were answered keep their answers.
 - Two marks look alike if their colors are the same or listed together and so are their symbols, or if the whole marks are listed together. A look-alike of a look-alike doesn't count.
 - A repeated request gets its first mark even if the lid has been repainted or the box has left since. SHOW gives the current one.
 - A box that's waiting for its move to be confirmed stays on its old route.

@@ -36,6 +36,7 @@ A request is one datagram of words, `TOKEN ID REQUEST`, and its reply is `ID REP
 | `SHOW box` | `BOX box mark version stop…`, or `GONE box version` if it has left |
 
 - A stop is `place@HH:MM-HH:MM`, and a route has 1 to 24 of them. Include the way home.
+- A stop may last up to 12 hours, and may run over midnight. Send a longer stay as two stops.
 - A repaint is `box:old-mark:new-mark`. A proposal changes nothing and reserves nothing, so paint only after `CONFIRMED`.
 - A box gets a new version whenever it moves or is repainted.
 - Ids, boxes and places have 1 to 32 letters, digits, `-`, `_` or `.`. Capitals in them are read, and sent back, as small letters.
@@ -44,6 +45,7 @@ A request is one datagram of words, `TOKEN ID REQUEST`, and its reply is `ID REP
 | Other replies | Meaning |
 |-|-|
 | `ERR malformed` | The request can't be understood |
+| `ERR long_stop` | A stop ends more than 12 hours after it begins, perhaps because its times were swapped. This comes before the next four refusals, and uses up the id as they do |
 | `ERR exists`, `ERR unknown_box` | A box already has that name, or none has |
 | `ERR has_left` | A box of that name has left, perhaps since this JOIN was sent. If it's really coming back, send REJOIN |
 | `ERR changed` | That isn't the box's current version, which `SHOW` gives |
@@ -66,7 +68,8 @@ The proofs take the libraries for the store and for tokens on trust. They're abo
 **JOIN, REJOIN, MOVE and LEAVE,** with a new id and within the carrier's quota
 - The answer is about the box that was named. The route that's stored or proposed is the one that was sent, and the mark and version in a `MARK` are the ones stored.
 - No other box is added, removed or changed. A proposal or a refusal changes no box at all.
-- A request is refused unless it suits its box as that is now: a JOIN needs a name that no box has had, and the others need the right version. If it does:
+- A request gets `long_stop` just if one of its stops lasts over 12 hours. That catches swapped times in any stay of under 12 hours.
+- Any other request is refused unless it suits its box as that is now: a JOIN needs a name that no box has had, and the others need the right version. If it does:
   - A LEAVE is accepted.
   - A JOIN or REJOIN gets the simplest free mark, whenever one is free.
   - A moving box keeps its mark whenever no box on its new route stands in the way. Otherwise, if a mark is free, it's offered the simplest, and no other lid is repainted.

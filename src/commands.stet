@@ -111,6 +111,11 @@ pub fn run(edit lids: Lids, command: Command) -> Answer {
 }
 
 fn try_to_run(edit lids: Lids, command: Command) -> Answer fails Refusal {
+  if command is :join(_, sent) | :move(_, _, sent) | :rejoin(_, _, sent)
+      and route.has_long_stop(sent) {
+    fail :long_stop
+  }
+
   match command {
     :join(box, journey) => join(edit lids, box, journey, none)
     :rejoin(box, version, journey) => join(edit lids, box, journey, version)

@@ -5,6 +5,7 @@ import ./name { Name }
 
 pub const max_stops = 24  // So that a whole route fits in one unfragmented datagram.
 pub const minutes_per_day = 24 * 60
+const max_stop_minutes = 12 * 60
 
 // A time of day, in minutes since midnight.
 pub type Minute = Int where 0 <= it < minutes_per_day
@@ -50,6 +51,13 @@ pub fn meet(a: Route, b: Route) -> Bool {
 }
 
 // ## Long stops
+
+// A request may not have one, but boxes and proposals that were saved without this limit may.
+pub fn has_long_stop(route: Route) -> Bool {
+  claim result == route.any(stop => stop.lasts_over_12_hours())
+
+  route.any(stop => (stop.leaves - stop.arrives).floor_mod(minutes_per_day) > max_stop_minutes)
+}
 
 // Whether the box is still there 12 hours and a minute after it arrives.
 pub spec fn Stop.lasts_over_12_hours(self) -> Bool {

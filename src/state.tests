@@ -1,4 +1,5 @@
 import ./helpers { empty_lids, lids_with, route_of }
+import ./proposal { Proposal }
 
 test "a carrier at their quota still gets old answers, and other carriers go on" {
   var state = State { lids: empty_lids("red blue") }
@@ -40,6 +41,51 @@ test "departures that an older build didn't record are recalled from its answers
   state.answers.put(("babu", "1"), refused)
   state.recall_departures()
   expect state.lids.departures.all().to_list() == [("gone", 3)]
+}
+
+// Returns what a build with no limit on stops saved for "r1 JOIN a x@10:30-10:00".
+fn state_with_long_stop() -> State {
+  var state = State { lids: lids_with("red blue", ["a x@10:30-10:00"]) }
+  state.answers.put(("asha", "r1"), Answered {
+    command: :join("a", route_of("x@10:30-10:00")),
+    answer: :marked("a", "red-dot", 1),
+  })
+
+  state
+}
+
+test "a long stop that an older build saved is kept, and so is its answer" {
+  var state = state_with_long_stop()
+  swapped = route_of("x@10:30-10:00")
+  expect state.handle(("asha", "r1"), :join("a", swapped)) == :marked("a", "red-dot", 1)
+  expect state.lids.boxes.get("a") == Lunchbox { route: swapped, mark: "red-dot", version: 1 }
+  expect state.handle(("asha", "r3"), :join("b", route_of("x@03:00-03:10")))
+    == :marked("b", "blue-dot", 2)
+  expect state.handle(("asha", "r4"), :move("a", 1, route_of("x@10:00-10:30")))
+    == :marked("a", "red-dot", 3)
+}
+
+test "a proposal that an older build saved can be confirmed with its long stop" {
+  var state = state_with_long_stop()
+  _ = state.lids.join("b", route_of("y@10:00-10:10"))
+  journey = route_of("x@20:00-09:00")
+  changes: Proposal = [state.lids.change_for("b", journey, "blue-dot")]
+  command: Command = :move("b", 2, journey)
+  state.answers.put(("asha", "r2"), Answered { command, answer: :proposed(changes) })
+
+  expect state.handle(("asha", "r2"), command) == :proposed(changes)
+  expect state.confirm(("asha", "r2")) == :confirmed(changes, 3)
+}
+
+test "a box that an older build saved with a long stop can still be repainted" {
+  var state = state_with_long_stop()
+  for box in ["b", "c"] { _ = state.lids.join(box, route_of("y@10:00-10:10")) }
+
+  state.lids.leave("b", 2)
+  _ = state.handle(("asha", "r2"), :join("n", route_of("x@09:00-09:10 y@10:00-10:10")))
+  expect state.confirm(("asha", "r2")) is :confirmed(..)
+  expect state.lids.boxes.get("a")
+    == Lunchbox { route: route_of("x@10:30-10:00"), mark: "blue-dot", version: 5 }
 }
 
 // Nothing that the server does breaks a rule, so only these tests would notice one being weakened.

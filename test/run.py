@@ -82,7 +82,7 @@ def stop_text(place, arrives, leaves):
 
 def check_longest_routes():
     """Fills 24 places, so that the next box's search has to run until it gives up."""
-    route = " ".join(stop_text(f"{place:032}", 0, 1_439) for place in range(24))
+    route = " ".join(stop_text(f"{place:032}", 0, 720) for place in range(24))
     joins = numbered(f"JOIN {box:032} {route}" for box in range(DISTINCT_MARKS))
     assert len({words[2] for words in timed("longest routes", joins)}) == DISTINCT_MARKS
     assert timed("no room", numbered([f"JOIN extra {route}"])) == [["ERR", "no_mark"]]
