@@ -1,7 +1,7 @@
 // These tests run the real main on a simulated network, disk and clock.
 import tasks
 import server/scenarios {
-  checkpoint, power_loss, run_command, write_file, send_sigterm, set_disk_fault, start,
+  checkpoint, kill, power_loss, run_command, write_file, send_sigterm, set_disk_fault, start,
   udp_connect_to, wait, write_bytes,
 }
 
@@ -411,6 +411,59 @@ test "a move that needs a new mark waits for confirmation too" {
     expect send("asha", "s SHOW b") == "s BOX b red-dot 2 fort@11:00-11:10"
     expect send("asha", "3 CONFIRM") == "3 CONFIRMED b blue-dot 3 b:red-dot:blue-dot"
     expect send("asha", "s SHOW b") == "s BOX b blue-dot 3 dadar@10:00-10:10"
+  })
+}
+
+// Leaves Asha with a proposal that repaints a, because b has the only other mark.
+fn propose_around_b() {
+  expect send("asha", "r1 JOIN a x@10:00-10:10") == "r1 MARK a red-dot 1"
+  expect send("asha", "r2 JOIN h y@10:00-10:10") == "r2 MARK h red-dot 2"
+  expect send("asha", "r3 JOIN b y@10:00-10:10 z@11:00-11:10") == "r3 MARK b blue-dot 3"
+  expect send("asha", "r4 LEAVE h 2") == "r4 LEFT h"
+  expect send("asha", "r5 JOIN n x@10:00-10:10 z@11:00-11:10")
+    == "r5 PROPOSAL n red-dot a:red-dot:blue-dot"
+}
+
+test "another lid isn't repainted once a mark has come free" {
+  with_server(() => {
+    propose_around_b()
+    expect send("asha", "r6 LEAVE b 3") == "r6 LEFT b"
+    expect send("asha", "r5 CONFIRM") == "r5 ERR outdated"
+    expect send("asha", "r7 SHOW a") == "r7 BOX a red-dot 1 x@10:00-10:10"
+    expect send("asha", "r8 JOIN n x@10:00-10:10 z@11:00-11:10") == "r8 MARK n blue-dot 4"
+  })
+}
+
+test "a proposal holds if a mark comes free and is taken again" {
+  with_server(() => {
+    propose_around_b()
+    expect send("asha", "r6 LEAVE b 3") == "r6 LEFT b"
+    expect send("asha", "r7 JOIN g w@12:00-12:10") == "r7 MARK g red-dot 4"
+    expect send("asha", "r8 JOIN c z@11:00-11:10 w@12:00-12:10") == "r8 MARK c blue-dot 5"
+    expect send("asha", "r5 CONFIRM") == "r5 CONFIRMED n red-dot 6 a:red-dot:blue-dot"
+  })
+}
+
+test "a confirmation keeps its answer if a mark comes free afterward" {
+  with_server(() => {
+    propose_around_b()
+    expect send("asha", "r5 CONFIRM") == "r5 CONFIRMED n red-dot 4 a:red-dot:blue-dot"
+    expect send("asha", "r6 LEAVE b 3") == "r6 LEFT b"
+
+    kill()
+    start([])
+    expect send("asha", "r5 CONFIRM") == "r5 CONFIRMED n red-dot 4 a:red-dot:blue-dot"
+  })
+}
+
+test "a moving box isn't repainted once it could keep its mark" {
+  with_server(() => {
+    expect send("asha", "r1 JOIN a x@10:00-10:10") == "r1 MARK a red-dot 1"
+    expect send("asha", "r2 JOIN b y@10:00-10:10") == "r2 MARK b red-dot 2"
+    expect send("asha", "r3 MOVE b 2 x@10:00-10:10") == "r3 PROPOSAL b blue-dot b:red-dot:blue-dot"
+    expect send("asha", "r4 LEAVE a 1") == "r4 LEFT a"
+    expect send("asha", "r3 CONFIRM") == "r3 ERR outdated"
+    expect send("asha", "r5 MOVE b 2 x@10:00-10:10") == "r5 MARK b red-dot 3"
   })
 }
 
