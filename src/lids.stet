@@ -137,6 +137,20 @@ pub spec fn Lids.is_simplest(self, name: Name, journey: Route, mark: Mark) -> Bo
   }
 }
 
+// Whether any lids that have been repainted were to make room for a box that had no mark that it
+// could keep. If some mark was free for that box, no other has been touched.
+pub spec fn Lids.repaints_only_for_room(self, before: Lids) -> Bool {
+  @has_same_marks(before) or any name: Name {
+    @boxes.row(name) is some(placed)
+      and not before.can_keep_mark(name, placed.route)
+      and (@differs_only_at(before, name) or not before.has_free_mark(name, placed.route))
+  }
+}
+
+spec fn Lids.can_keep_mark(self, name: Name, journey: Route) -> Bool {
+  @boxes.row(name) is some(own) and @is_free(name, journey, own.mark)
+}
+
 // ## Versions
 
 // Whether the next version will be higher than any that's stored.

@@ -247,10 +247,19 @@ fn Run.world_after(self, offer: Offer) -> World {
   world
 }
 
+// Whether the box could now be put on its route with its own mark, or without the others' lids.
+fn Run.is_needless(self, offer: Offer) -> Bool {
+  (box, _, offered) = offer.changes[0]
+  any mark in 0..marks.size {
+    is_readable(with_lid(@world, box, Lid { ..offered, mark }))
+      and (@world[box]?.mark == mark or offer.changes.size > 1)
+  }
+}
+
 fn Run.confirm(edit self, offer: Offer) {
   reply = @send("{offer.id} CONFIRM")
   is_current = offer.changes.all(((box, times, _)) => @times_changed[box] == times)
-  if is_current and is_readable(@world_after(offer)) {
+  if is_current and is_readable(@world_after(offer)) and not @is_needless(offer) {
     expect reply.starts_with("CONFIRMED")
     for (box, _, after) in offer.changes { @paint(box, after) }
   } else {

@@ -56,6 +56,7 @@ pub State is saved_state.Stored {
     is_confirming = after.confirmations.size() > before.confirmations.size()
     kept_marks = tx.keeps_rule("only a confirmation changes a mark", keeps_marks or is_confirming)
     proved require kept_marks
+    proved require after.lids.repaints_only_for_room(before.lids)
 
     answers_are_fixed = after.answers.all_old_rows(before.answers, _ => false)
       and after.confirmations.all_old_rows(before.confirmations, _ => false)
