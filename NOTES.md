@@ -4,7 +4,6 @@
 - **May a plain JOIN use the name of a box that has left?** The server can't tell that from a JOIN that was held up while the box joined and left, so to keep rule 6 it's refused. The phone has to send REJOIN, with the version at which the box left, and should ask its carrier first.
 - **How long may one carrier keep the others waiting?** Each JOIN at a full place searches for about 0.1 s, and everything else waits. A carrier who sends their 120 at once holds up the rest for about 9 s, and six who keep to the limit could keep the server busy. The alternative is a lower limit on searches, which would also slow a carrier who's enrolling many boxes.
 - **How long must an answer be kept?** For good, so far, and in memory. One carrier's quota of long requests takes over 100 MB, and once memory is nearly full everyone's JOINs get `RETRY unavailable`. The alternatives are to keep answers on disk, or to say after how long a request can't be repeated.
-- **Should a proposal lapse if a mark comes free before it's confirmed?** It doesn't, so lids may be repainted that no longer need to be. The alternative is `ERR outdated`, after which the phone asks again and gets the free mark.
 - **How should a look-alike be added once lids are painted?** The server refuses the palette, and names one pair of boxes at each start, which is no use if thousands clash. The alternative is to accept it and propose repainting them, with rule 1 broken meanwhile.
 - **Who lists the colors, symbols and look-alikes?** The spec doesn't say, so the operator does, in a palette file. The one in palette.txt is a guess that carriers should look over. It tells about 108 boxes apart at one place and time, so a large station has to be named as several sorting places, such as its crates.
 - **Does a move change the box's own mark?** "Existing marks change only when a proposal is confirmed" is taken to cover that lid too. A move that needs a new mark gets a proposal, even if a mark is free.
@@ -16,9 +15,10 @@
 1. Two boxes that are at the same sorting place at the same time never carry the same mark, or a listed look-alike.
 2. The mark on my lid changes only when a carrier confirms a proposal that lists it.
 3. If my phone sends a request again, it gets the answer that it was first given, and nothing happens twice.
-4. A proposal lists another lid only if no mark is free when it's made, and never lists more than a few.
+4. Nobody is asked to repaint another lid while a mark is free, and a proposal never asks for more than a few.
 5. What the server has told me is still true after a crash or a power cut.
 6. A request that was held up on the way never undoes a newer change.
+7. A move never repaints my lid when I could keep my mark with no other lid repainted.
 
 ## Other rules
 - A route is the same every day.
@@ -28,7 +28,8 @@
 - Two marks look alike if their colors are the same or listed together and so are their symbols, or if the whole marks are listed together. A look-alike of a look-alike doesn't count.
 - A repeated request gets its first mark even if the lid has been repainted or the box has left since. SHOW gives the current one.
 - A box that's waiting for its move to be confirmed stays on its old route.
-- A proposal doesn't expire. It's outdated for good if, when it's confirmed, one of its boxes has changed, or has joined and left, or one of its marks can no longer be used.
+- A proposal doesn't expire. It's outdated for good if, when it's confirmed, one of its boxes has changed, or has joined and left, or one of its marks can no longer be used. It's also outdated if at that moment it lists another box's lid while a mark is free, or its moving box could keep its mark with no lid repainted.
+- A proposal that repaints only the moving box isn't outdated just because a simpler mark has come free.
 - A CONFIRM with a new id uses that id up, so a request that it overtook gets `ERR id_reused`, and has to be sent with another.
 - Where two proposals repaint as many other lids, one in which the moving box keeps its mark is preferred.
 - Requests and answers are kept for good, including the names and routes of boxes that have left. A box that rejoins gets the simplest free mark, which may not be its old one.

@@ -51,7 +51,7 @@ A request is one datagram of words, `TOKEN ID REQUEST`, and its reply is `ID REP
 | `ERR changed` | That isn't the box's current version, which `SHOW` gives |
 | `ERR no_mark` | No mark is free, and no way was found to free one by repainting up to four other lids |
 | `ERR no_proposal` | This carrier got no proposal under that id. If the id was new, it's now used up |
-| `ERR outdated` | The proposal no longer fits. Send its request again with a new id |
+| `ERR outdated` | The proposal no longer fits, or its repainting is no longer needed. Send its request again with a new id |
 | `ERR id_reused` | This carrier has used that id for a different request |
 | `ERR quota` | This carrier has used 100,000 ids, and needs a new name and a new token in the carriers file |
 | `RETRY too_fast` | This carrier is sending over 120 requests a minute |
@@ -62,7 +62,7 @@ The proofs take the libraries for the store and for tokens on trust. They're abo
 
 **Marks**
 - No change leaves a box with a mark that isn't in the palette, or two boxes that are at one place in the same minute with the same mark or look-alikes. Reading the palette from its file is only tested.
-- An existing mark changes only in a confirmation.
+- An existing mark changes only in a confirmation, and only to make room for a box that joins, or that moves and can't keep its mark. No other lid is repainted if, at that moment, a mark is free for that box.
 - A new palette changes no box, and is accepted just if the lids that are painted suit it.
 
 **JOIN, REJOIN, MOVE and LEAVE,** with a new id and within the carrier's quota
@@ -76,8 +76,8 @@ The proofs take the libraries for the store and for tokens on trust. They're abo
   - If no mark is free, the answer is a proposal or `no_mark`. That the search finds a proposal is only tested.
 
 **Proposals**
-- A proposal gives the true old marks of its other boxes, and leaves them on their routes.
-- The first CONFIRM of a carrier's own proposal is accepted just if it still fits: none of its boxes has changed, and its marks are in the palette and would confuse no boxes that meet. That makes exactly the changes that it lists, and no other box comes, goes or moves.
+- A proposal gives the true old marks of its other boxes, and leaves them on their routes. It's needed when it's offered.
+- The first CONFIRM of a carrier's own proposal is accepted just if it still fits and is still needed. It fits if none of its boxes has changed, and its marks are in the palette and would confuse no boxes that meet. It's needed unless its box could keep its mark, or it lists other lids while a mark is free. Accepting it makes exactly the changes that it lists, and no other box comes, goes or moves.
 
 **Repeats and delays**
 - A repeated request, other than SHOW, changes nothing and gets its first answer, whatever has happened since. That includes refusals. `RETRY` isn't an answer.

@@ -54,6 +54,7 @@ pub spec fn is_truthful(answer: Answer, command: Command, before: Lids, after: L
       and command.asks_for(changes[0].route)
       and before.is_proposal_for(changes, command.box(), changes[0].route)
       and before.fits(changes)
+      and before.needs(changes)
     :refused(_) => identical(after, before)
     :confirmed(..) => false
   }
@@ -150,6 +151,7 @@ fn propose(lids: Lids, box: Name, journey: Route) -> Answer fails Refusal {
 }
 
 pub fn confirm(edit lids: Lids, changes: Proposal) -> Answer {
+  if lids.can_do_without(changes) { return :refused(:outdated) }
   placed = lids.apply(changes) catch reason { return :refused(reason) }
   :confirmed(changes, placed.version)
 }

@@ -137,6 +137,13 @@ pub spec fn Lids.is_simplest(self, name: Name, journey: Route, mark: Mark) -> Bo
   }
 }
 
+// Whether a proposal still has to repaint lids: its box can't keep a mark that it has, and if it
+// lists other boxes, no mark is free.
+pub spec fn Lids.needs(self, changes: Proposal) -> Bool {
+  not @can_keep_mark(changes[0].box, changes[0].route)
+    and (changes.size == 1 or not @has_free_mark(changes[0].box, changes[0].route))
+}
+
 // Whether any lids that have been repainted were to make room for a box that had no mark that it
 // could keep. If some mark was free for that box, no other has been touched.
 pub spec fn Lids.repaints_only_for_room(self, before: Lids) -> Bool {
@@ -343,6 +350,14 @@ pub fn Lids.allows(self, changes: Proposal) -> Bool {
   }))
 
   is_well_formed and suits_the_rest and suit_each_other
+}
+
+pub fn Lids.can_do_without(self, changes: Proposal) -> Bool {
+  claim result == not @needs(changes)
+
+  Change { box, route: journey, .. } = changes[0]
+  can_keep = @boxes.get(box) is some(own) and @find_clash(journey, own.mark, [box]) is none
+  can_keep or (changes.size > 1 and @free_mark(box, journey) is not none)
 }
 
 fn Lids.box_at(self, box: Name, version: Version) -> Lunchbox fails Refusal {

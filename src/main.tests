@@ -467,6 +467,20 @@ test "a moving box isn't repainted once it could keep its mark" {
   })
 }
 
+test "a move's proposal holds if only a simpler mark has come free" {
+  with_server(() => {
+    write_file("palette.txt", "colors red blue green\nsymbols dot")
+    start([])
+    expect send("asha", "1 JOIN a x@10:00-10:10") == "1 MARK a red-dot 1"
+    expect send("asha", "2 JOIN b x@10:00-10:10") == "2 MARK b blue-dot 2"
+    expect send("asha", "3 JOIN c y@10:00-10:10") == "3 MARK c red-dot 3"
+    expect send("asha", "4 JOIN d y@10:00-10:10") == "4 MARK d blue-dot 4"
+    expect send("asha", "5 MOVE d 4 x@10:00-10:10") == "5 PROPOSAL d green-dot d:blue-dot:green-dot"
+    expect send("asha", "6 LEAVE a 1") == "6 LEFT a"
+    expect send("asha", "5 CONFIRM") == "5 CONFIRMED d green-dot 5 d:blue-dot:green-dot"
+  })
+}
+
 test "of a confirmation and a join that want the same mark at once, only one gets it" {
   with_server(() => {
     make_proposal()

@@ -158,10 +158,10 @@ pub fn State.confirm(edit self, key: RequestKey) -> Answer {
     identical(@lids, old @lids)
   }
 
-  // A proposal is accepted if it still fits, and only then.
+  // A proposal is accepted if it still fits and is still needed, and only then.
   claim if (old @confirmations).row(key) is none {
     match (old @answers).row(key)?.answer {
-      some(:proposed(changes)) => if (old @lids).fits(changes) {
+      some(:proposed(changes)) => if (old @lids).fits(changes) and (old @lids).needs(changes) {
         result is :confirmed(..)
       } else {
         result is :refused(:outdated)

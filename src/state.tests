@@ -102,9 +102,8 @@ fn rule_broken_by(make_edit: fn(edit State)) -> Text? {
 }
 
 fn repaint_a(edit state: State) {
-  _ = commands.confirm(edit state.lids, [
-    state.lids.change_for("a", route_of("dadar@10:00-10:30"), "blue-dot"),
-  ])
+  change = state.lids.change_for("a", route_of("dadar@10:00-10:30"), "blue-dot")
+  _ = state.lids.apply([change]) catch _ { panic("it fits") }
 }
 
 test "the store refuses a new mark that comes without a confirmation" {
