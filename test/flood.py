@@ -1,0 +1,96 @@
+#!/usr/bin/env python3
+"""Has one carrier flood the built server at a full station, and times another's requests.
+
+PROGRAM is the server's path, and PORT is a free port. It writes its files in the current folder,
+which should be empty.
+"""
+import itertools
+import os
+import pathlib
+import random
+import socket
+import subprocess
+import time
+
+PORT = int(os.environ["PORT"])
+PALETTE = pathlib.Path(__file__).resolve().parent.parent / "palette.txt"
+CARRIERS = 30
+
+rng = random.Random(1890)
+ids = itertools.count()
+unused_carriers = iter(range(CARRIERS))
+
+
+def token(carrier):
+    return f"{carrier:032}"
+
+
+class Phone:
+    """The phone of a carrier who has sent nothing yet."""
+
+    def __init__(self):
+        self.token = token(next(unused_carriers))
+        self.socket = socket.socket(socket.AF_INET, socket.SOCK_DGRAM)
+        self.socket.connect(("127.0.0.1", PORT))
+        self.socket.settimeout(30)
+
+    def send(self, number, request):
+        self.socket.send(f"{self.token} {number} {request}".encode())
+
+    def ask(self, request, number=None):
+        """Sends a request once, and returns its reply's words."""
+        number = next(ids) if number is None else number
+        self.send(number, request)
+        answered, *words = self.socket.recv(4_096).decode().split()
+        assert int(answered) == number
+        return words
+
+
+def through_dadar():
+    arrives = rng.choice([0, 5, 10, 15])
+    dadar = f"dadar@10:{arrives:02}-10:{arrives + 20}"
+    return f"from{rng.randrange(12)}@09:30-09:45 {dadar} to{rng.randrange(4)}@11:00-11:15"
+
+
+def fill_dadar():
+    phones = [Phone() for _ in range(4)]  # One carrier would be too fast.
+    for box, phone in enumerate(itertools.cycle(phones)):
+        number = next(ids)
+        reply = phone.ask(f"JOIN b{box} {through_dadar()}", number)
+        if reply == ["ERR", "no_mark"]:
+            return
+        if reply[0] == "PROPOSAL":
+            reply = phone.ask("CONFIRM", number)
+        assert reply[0] in ["MARK", "CONFIRMED"], reply
+
+
+def check_another_carrier(label):
+    phone, quiet = Phone(), f"quiet{next(ids)}"
+    for request, kind in [("SHOW b0", "BOX"), (f"JOIN {quiet} thane@10:00-10:10", "MARK")]:
+        began = time.monotonic()
+        reply = phone.ask(request)
+        took = time.monotonic() - began
+        print(f"{label}: {reply[0]} in {took:.2f} s", flush=True)
+        assert reply[0] == kind and took < 1, (reply, took)
+
+
+def check_burst_of_joins():
+    phone = Phone()
+    for box in range(120):
+        phone.send(next(ids), f"JOIN extra{box} {through_dadar()}")
+    check_another_carrier("120 JOINs at once")
+
+
+with open("carriers", "w") as file:
+    file.writelines(f"carrier{carrier} 0 {token(carrier)}\n" for carrier in range(CARRIERS))
+
+options = ["--listen", f"127.0.0.1:{PORT}", "--data", "data", "--carriers", "carriers"]
+server = subprocess.Popen(
+    [os.environ["PROGRAM"], *options, "--palette", PALETTE], stdout=subprocess.PIPE
+)
+try:
+    assert server.stdout.readline().startswith(b"listening")
+    fill_dadar()
+    check_burst_of_joins()
+finally:
+    server.kill()
