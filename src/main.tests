@@ -83,6 +83,47 @@ test "a carrier who sends too fast is slowed, and the others aren't" {
   })
 }
 
+table FloodKind | request: Str {
+  join          | "JOIN new dadar@10:00-10:30"
+  move          | "MOVE a 1 fort@11:00-11:30"
+  leave         | "LEAVE a 1"
+  rejoin        | "REJOIN a 1 fort@11:00-11:30"
+  confirm       | "CONFIRM"
+  show          | "SHOW a"
+  malformed     | "PAINT a"
+}
+
+// Work takes no time here, so a slow disk stands in for whatever makes a change slow.
+test "whatever one carrier sends at once, another waits for at most one of their changes" (
+  kinds: (FloodKind, FloodKind),
+  count: u8,
+  are_copies: Bool,
+) {
+  set_time_limit(120s)
+  with_server(() => {
+    expect send("chand", "1 JOIN a dadar@10:00-10:30") == "1 MARK a red-dot 1"
+    expect send("chand", "2 JOIN b kurla@10:00-10:30") == "2 MARK b red-dot 2"
+    set_disk_fault(:slow(2s))
+    _ = tasks.all(
+      () => tasks.map_index(count, i => {
+        kind = if i % 2 == 0 { kinds.0 } else { kinds.1 }
+        send_bytes(
+          "flood-{i}",
+          "{token_of("asha")} {if are_copies { 0 } else { i }} {kind.request}",
+        )
+      }),
+      () => {
+        wait(100ms)
+        began = checkpoint().at
+        expect send("babu", "s SHOW b") == "s BOX b red-dot 2 kurla@10:00-10:30"
+        expect checkpoint().at - began < 1_000
+        expect send("babu", "1 LEAVE b 2") == "1 LEFT b"
+        expect checkpoint().at - began < 5_000
+      },
+    )
+  })
+}
+
 test "a box that hasn't joined is unknown" {
   with_server(() => { expect send("asha", "1 SHOW a") == "1 ERR unknown_box" })
 }

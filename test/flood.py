@@ -10,6 +10,7 @@ import pathlib
 import random
 import socket
 import subprocess
+import threading
 import time
 
 PORT = int(os.environ["PORT"])
@@ -81,6 +82,31 @@ def check_burst_of_joins():
     check_another_carrier("120 JOINs at once")
 
 
+def check_steady_flood(kind):
+    """Keeps sending requests that each need a search, so that a new one is always waiting."""
+    phone, box = Phone(), f"own{next(ids)}"
+    version = phone.ask(f"JOIN {box} {box}@10:00-10:10")[3]
+    if kind == "REJOIN":
+        assert phone.ask(f"LEAVE {box} {version}") == ["LEFT", box]
+    start = "JOIN extra" if kind == "JOIN" else f"{kind} {box} {version}"
+    is_over = threading.Event()
+
+    def flood():
+        while not is_over.wait(0.01):
+            for _ in range(rng.randrange(100)):
+                phone.send(next(ids), f"{start} {through_dadar()}")
+
+    sender = threading.Thread(target=flood)
+    sender.start()
+    try:
+        for _ in range(3):
+            time.sleep(0.2)
+            check_another_carrier(f"a flood of {kind}s")
+    finally:
+        is_over.set()
+        sender.join()
+
+
 with open("carriers", "w") as file:
     file.writelines(f"carrier{carrier} 0 {token(carrier)}\n" for carrier in range(CARRIERS))
 
@@ -92,5 +118,7 @@ try:
     assert server.stdout.readline().startswith(b"listening")
     fill_dadar()
     check_burst_of_joins()
+    for kind in ["JOIN", "MOVE", "REJOIN"]:
+        check_steady_flood(kind)
 finally:
     server.kill()
