@@ -2,7 +2,6 @@
 
 ## Open questions about the spec
 - **May a plain JOIN use the name of a box that has left?** The server can't tell that from a JOIN that was held up while the box joined and left, so to keep rule 6 it's refused. The phone has to send REJOIN, with the version at which the box left, and should ask its carrier first.
-- **How long may one carrier keep the others waiting?** Each JOIN at a full place searches for about 0.1 s, and everything else waits. A carrier who sends their 120 at once holds up the rest for about 9 s, and six who keep to the limit could keep the server busy. The alternative is a lower limit on searches, which would also slow a carrier who's enrolling many boxes.
 - **How long must an answer be kept?** For good, so far, and in memory. One carrier's quota of long requests takes over 100 MB, and once memory is nearly full everyone's JOINs get `RETRY unavailable`. The alternatives are to keep answers on disk, or to say after how long a request can't be repeated.
 - **How should a look-alike be added once lids are painted?** The server refuses the palette, and names one pair of boxes at each start, which is no use if thousands clash. The alternative is to accept it and propose repainting them, with rule 1 broken meanwhile.
 - **Who lists the colors, symbols and look-alikes?** The spec doesn't say, so the operator does, in a palette file. The one in palette.txt is a guess that carriers should look over. It tells about 108 boxes apart at one place and time, so a large station has to be named as several sorting places, such as its crates.
@@ -31,6 +30,8 @@
 - A proposal doesn't expire. It's outdated for good if, when it's confirmed, one of its boxes has changed, or has joined and left, or one of its marks can no longer be used. It's also outdated if at that moment it lists another box's lid while a mark is free, or its moving box could keep its mark with no lid repainted.
 - A proposal that repaints only the moving box isn't outdated just because a simpler mark has come free.
 - A CONFIRM with a new id uses that id up, so a request that it overtook gets `ERR id_reused`, and has to be sent with another.
+- However many requests one carrier sends at once, another's is answered within about a second.
+- Each carrier has one request worked on at a time. Any other that arrives meanwhile gets `RETRY busy`, even a SHOW or a copy that the network made. That changes nothing, uses up no id, and doesn't count toward the 120 a minute.
 - Where two proposals repaint as many other lids, one in which the moving box keeps its mark is preferred.
 - Requests and answers are kept for good, including the names and routes of boxes that have left. A box that rejoins gets the simplest free mark, which may not be its old one.
 - A palette has at most 1,024 marks, and a color's or a symbol's name has at most 15 small letters.

@@ -54,6 +54,7 @@ A request is one datagram of words, `TOKEN ID REQUEST`, and its reply is `ID REP
 | `ERR outdated` | The proposal no longer fits, or its repainting is no longer needed. Send its request again with a new id |
 | `ERR id_reused` | This carrier has used that id for a different request |
 | `ERR quota` | This carrier has used 100,000 ids, and needs a new name and a new token in the carriers file |
+| `RETRY busy` | An earlier request from this carrier, or a copy of this one, is still being worked on. A carrier who sends each datagram once, and waits for its reply before the next, never gets this |
 | `RETRY too_fast` | This carrier is sending over 120 requests a minute |
 | `RETRY unavailable` | The change may or may not have been saved. A retry will tell |
 

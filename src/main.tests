@@ -36,6 +36,15 @@ fn send_aside(carrier: Str, request: Str) -> Text {
   send_bytes("aside", "{token_of(carrier)} {request}")
 }
 
+// Sends a datagram again a second after each RETRY, as a phone does.
+fn send_until_answered(phone: Str, datagram: Str) -> Text {
+  loop {
+    reply = send_bytes(phone, datagram)
+    if reply.words().get(1) != "RETRY" { return reply }
+    wait(1s)
+  }
+}
+
 test "a stranger gets no reply, and changes nothing" {
   with_server(() => {
     expect send("stranger", "1 JOIN a dadar@10:00-10:30") == ""
@@ -121,6 +130,36 @@ test "whatever one carrier sends at once, another waits for at most one of their
         expect checkpoint().at - began < 5_000
       },
     )
+  })
+}
+
+test "a request that gets RETRY busy changes nothing, and uses up no id and no allowance" {
+  with_server(() => {
+    set_disk_fault(:slow(2s))
+    (first, others) = tasks.all(
+      () => send("asha", "1 JOIN a dadar@10:00-10:30"),
+      () => {
+        wait(100ms)
+        datagram = "{token_of("asha")} 2 JOIN b dadar@10:00-10:30"
+        tasks.map_index(200, i => send_bytes("other-{i}", datagram))
+      },
+    )
+    expect first == "1 MARK a red-dot 1" and others.all(reply => reply == "2 RETRY busy")
+
+    set_disk_fault(:ok)
+    expect send("asha", "2 JOIN c dadar@10:00-10:30") == "2 MARK c blue-dot 2"
+    for _ in 0..100 { expect send("asha", "s SHOW b") == "s ERR unknown_box" }
+  })
+}
+
+test "a carrier who sends 20 JOINs at once, and retries, has each made once" {
+  with_server(() => {
+    replies = tasks.map_index(20, i => {
+      send_until_answered("phone-{i}", "{token_of("asha")} r{i} JOIN b{i} p{i}@10:00-10:10")
+    })
+
+    versions = List.filled_by(20, i => replies[i].strip_prefix("r{i} MARK b{i} red-dot ")?.to_int())
+    expect every version in 1..=20 { versions.has(version) }
   })
 }
 
@@ -231,7 +270,10 @@ test "an id stands for one request of one carrier" {
 test "copies of a request that arrive at once get the same mark" {
   with_server(() => {
     datagram = "{token_of("asha")} 1 JOIN a dadar@10:00-10:30"
-    replies = simulate(only: [], () => tasks.map_index(3, i => send_bytes("copy-{i}", datagram)))
+    replies = simulate(only: [], () => {
+      tasks.map_index(3, i => send_until_answered("copy-{i}", datagram))
+    })
+
     expect replies.all(reply => reply == "1 MARK a red-dot 1")
   })
 }
@@ -298,7 +340,21 @@ test "a mark isn't given to a repeat, or shown, before it's on disk" {
         power_loss()
       },
     )
-    expect (first, repeat, shown) == ("", "", "s ERR unknown_box")
+    expect (first, repeat, shown) == ("", "1 RETRY busy", "s ERR unknown_box")
+  })
+}
+
+test "a carrier whose request has timed out is busy only until it has been saved" {
+  with_server(() => {
+    set_disk_fault(:slow(15s))
+    expect send("asha", "1 JOIN a dadar@10:00-10:30") == ""
+
+    wait(1s)
+    expect send("asha", "1 JOIN a dadar@10:00-10:30") == "1 RETRY busy"
+
+    set_disk_fault(:ok)
+    wait(20s)
+    expect send("asha", "1 JOIN a dadar@10:00-10:30") == "1 MARK a red-dot 1"
   })
 }
 
@@ -381,7 +437,10 @@ test "a confirmation that races its own request keeps the answer that it got" {
   with_server(() => {
     use_up_marks()
     replies = simulate(only: [], () => {
-      tasks.all(() => send("asha", crossing), () => send_aside("asha", "p CONFIRM"))
+      tasks.all(
+        () => send_until_answered("asha", "{token_of("asha")} {crossing}"),
+        () => send_until_answered("aside", "{token_of("asha")} p CONFIRM"),
+      )
     })
 
     expect replies == ("p PROPOSAL d red-dot a:red-dot:blue-dot", confirmed)

@@ -6,6 +6,7 @@ import server/config { Tokens }
 import server/rate
 import server/rules
 import server/saved_state
+import server/slots
 import ./commands { Answer }
 import ./protocol { Request }
 import ./state { database, RequestKey, State }
@@ -19,6 +20,10 @@ const max_requests_at_once = 64
 const request_timeout = 10s
 
 const carrier_rate = rate.Rate { name: "requests", n: 120, per: 1m, burst: 120 }
+
+// Changes are made in turn, and one may search for a while. With one request in progress for each
+// carrier, nobody can fill that line or take up the workers.
+const carrier_slot = slots.Limit { name: "requests", max_per_key: 1 }
 
 data Datagram { sender: net.Peer, bytes: List<u8> }
 
@@ -82,16 +87,24 @@ fn handle_datagram(socket: net.Socket, carriers: Tokens, datagram: Datagram) {
 
 fn reply_to(key: RequestKey, request: Request?) -> Text {
   claim before respond(given_key, given) { given_key == key and some(given) == request }
-  claim result is "RETRY too_fast" | "RETRY unavailable"
+  claim result is "RETRY busy" | "RETRY too_fast" | "RETRY unavailable"
     or (request is none and result == "ERR malformed")
     or respond returned result
 
-  if not rate.spend(carrier_rate, key.0, 1) { return "RETRY too_fast" }
-  respond(key, request else return "ERR malformed") catch e {
-    // The change may have been saved all the same. If so, the next try gets its answer.
-    Log.line("can't save a change: {e}")
-    "RETRY unavailable"
-  }
+  // A request that's turned away hasn't been run.
+  claim respond never called or respond returned result or result == "RETRY unavailable"
+
+  // The slot is free again before the reply is sent, so a phone that waits for that is never busy.
+  reply = slots.try_run<Text>(carrier_slot, key.0, () => {
+    if not rate.spend(carrier_rate, key.0, 1) { return "RETRY too_fast" }
+    respond(key, request else return "ERR malformed") catch e {
+      // The change may have been saved all the same. If so, the next try gets its answer.
+      Log.line("can't save a change: {e}")
+      "RETRY unavailable"
+    }
+  })
+
+  reply else "RETRY busy"
 }
 
 // A change is answered only once it's on disk, and SHOW sees only what's on disk.

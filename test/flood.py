@@ -54,12 +54,13 @@ def through_dadar():
 
 
 def fill_dadar():
+    """Returns a route for which there's no mark."""
     phones = [Phone() for _ in range(4)]  # One carrier would be too fast.
     for box, phone in enumerate(itertools.cycle(phones)):
-        number = next(ids)
-        reply = phone.ask(f"JOIN b{box} {through_dadar()}", number)
+        number, route = next(ids), through_dadar()
+        reply = phone.ask(f"JOIN b{box} {route}", number)
         if reply == ["ERR", "no_mark"]:
-            return
+            return route
         if reply[0] == "PROPOSAL":
             reply = phone.ask("CONFIRM", number)
         assert reply[0] in ["MARK", "CONFIRMED"], reply
@@ -82,19 +83,20 @@ def check_burst_of_joins():
     check_another_carrier("120 JOINs at once")
 
 
-def check_steady_flood(kind):
+def check_steady_flood(kind, full_route):
     """Keeps sending requests that each need a search, so that a new one is always waiting."""
     phone, box = Phone(), f"own{next(ids)}"
     version = phone.ask(f"JOIN {box} {box}@10:00-10:10")[3]
     if kind == "REJOIN":
         assert phone.ask(f"LEAVE {box} {version}") == ["LEFT", box]
     start = "JOIN extra" if kind == "JOIN" else f"{kind} {box} {version}"
+    assert phone.ask(f"{start} {full_route}") == ["ERR", "no_mark"]
     is_over = threading.Event()
 
     def flood():
         while not is_over.wait(0.01):
             for _ in range(rng.randrange(100)):
-                phone.send(next(ids), f"{start} {through_dadar()}")
+                phone.send(next(ids), f"{start} {full_route}")
 
     sender = threading.Thread(target=flood)
     sender.start()
@@ -107,6 +109,13 @@ def check_steady_flood(kind):
         sender.join()
 
 
+def check_never_busy():
+    """Sends each request the moment that the last one's reply has come."""
+    phone = Phone()
+    for box in range(100):
+        assert phone.ask(f"JOIN steady{box} place{box}@10:00-10:10")[0] == "MARK"
+
+
 with open("carriers", "w") as file:
     file.writelines(f"carrier{carrier} 0 {token(carrier)}\n" for carrier in range(CARRIERS))
 
@@ -116,9 +125,10 @@ server = subprocess.Popen(
 )
 try:
     assert server.stdout.readline().startswith(b"listening")
-    fill_dadar()
+    full_route = fill_dadar()
+    check_never_busy()
     check_burst_of_joins()
     for kind in ["JOIN", "MOVE", "REJOIN"]:
-        check_steady_flood(kind)
+        check_steady_flood(kind, full_route)
 finally:
     server.kill()

@@ -59,7 +59,7 @@ def exchange(requests):
         silences = 0
         assert len(datagram) <= 1_232, "a reply may be fragmented"
         number, *words = datagram.decode().split()
-        if waiting.pop(int(number), None):
+        if words != ["RETRY", "busy"] and waiting.pop(int(number), None):
             replies[int(number)] = words
     return [replies[number] for number, _ in requests]
 
