@@ -1,32 +1,29 @@
 # Notes
 
 ## Open questions about the spec
-- **May a plain JOIN use the name of a box that has left?** The server can't tell that from a JOIN that was held up while the box joined and left, so to keep rule 6 it's refused. The phone has to send REJOIN, with the version at which the box left, and should ask its carrier first.
-- **How long must an answer be kept?** For good, so far, and in memory. One carrier's quota of long requests takes over 100 MB, and once memory is nearly full everyone's JOINs get `RETRY unavailable`. The alternatives are to keep answers on disk, or to say after how long a request can't be repeated.
-- **How should a look-alike be added once lids are painted?** The server refuses the palette, and names one pair of boxes at each start, which is no use if thousands clash. The alternative is to accept it and propose repainting them, with rule 1 broken meanwhile.
-- **Who lists the colors, symbols and look-alikes?** The spec doesn't say, so the operator does, in a palette file. The one in palette.txt is a guess that carriers should look over. It tells about 108 boxes apart at one place and time, so a large station has to be named as several sorting places, such as its crates.
-- **Does a move change the box's own mark?** "Existing marks change only when a proposal is confirmed" is taken to cover that lid too. A move that needs a new mark gets a proposal, even if a mark is free.
-- **Who repaints the lids, and when?** The carrier who confirms is taken to get them all repainted before their next journey. The new marks count from the confirmation, the old ones can be given out at once, and no other phone is told.
-- **Is there a list of sorting places?** None is given, so any name is a place. Carriers have to agree on the names, since two spellings are two places, whose boxes may get the same mark.
-- **Who may change a box?** Any listed carrier may see or change any box, since boxes pass from hand to hand.
+- **Is it enough that phones send again after a flood that overflows the socket?** If thousands of datagrams come faster than the server can read them, the system drops some without looking at whose they are. Another carrier's request is then answered only once it's sent again. Preventing that takes a limit on each sender in the network, ahead of the server.
 
 ## Rules that must always hold
 1. Two boxes that are at the same sorting place at the same time never carry the same mark, or a listed look-alike.
 2. The mark on my lid changes only when a carrier confirms a proposal that lists it.
-3. If my phone sends a request again, it gets the answer that it was first given, and nothing happens twice.
+3. If my phone sends a change again, it gets the answer that it was first given, even by an earlier build, and nothing happens twice.
 4. Nobody is asked to repaint another lid while a mark is free, and a proposal never asks for more than a few.
 5. What the server has told me is still true after a crash or a power cut.
 6. A request that was held up on the way never undoes a newer change.
 7. A move never repaints my lid when I could keep my mark with no other lid repainted.
 
 ## Other rules
+- Any listed carrier may see or change any box.
+- Any name is a place, so two spellings are two places, whose boxes may get the same mark.
 - A route is the same every day.
 - A stop includes its first and last minutes, so a box that arrives at 10:30 meets one that leaves at 10:30. No margin is added for lateness.
 - A stop that ends earlier in the day than it begins lasts over midnight. So swapped times go unnoticed in a stop of exactly 12 hours.
 - The limit of 12 hours applies only to new requests. Boxes and proposals that were saved with a longer stop keep it, and requests that were answered keep their answers.
 - Two marks look alike if their colors are the same or listed together and so are their symbols, or if the whole marks are listed together. A look-alike of a look-alike doesn't count.
 - A repeated request gets its first mark even if the lid has been repainted or the box has left since. SHOW gives the current one.
-- A box that's waiting for its move to be confirmed stays on its old route.
+- A box that has left comes back only by REJOIN, with the version at which it left.
+- A move that needs a new mark gets a proposal, even if a mark is free. The box stays on its old route until that's confirmed.
+- The carrier who confirms sees to the repainting, before the lids' next journey. The new marks count from the confirmation, the old ones can be given out at once, and no other phone is told.
 - A proposal doesn't expire. It's outdated for good if, when it's confirmed, one of its boxes has changed, or has joined and left, or one of its marks can no longer be used. It's also outdated if at that moment it lists another box's lid while a mark is free, or its moving box could keep its mark with no lid repainted.
 - A proposal that repaints only the moving box isn't outdated just because a simpler mark has come free.
 - A CONFIRM with a new id uses that id up, so a request that it overtook gets `ERR id_reused`, and has to be sent with another.
@@ -34,5 +31,5 @@
 - Each carrier has one request worked on at a time. Any other that arrives meanwhile gets `RETRY busy`, even a SHOW or a copy that the network made. That changes nothing, uses up no id, and doesn't count toward the 120 a minute.
 - Where two proposals repaint as many other lids, one in which the moving box keeps its mark is preferred.
 - Requests and answers are kept for good, including the names and routes of boxes that have left. A box that rejoins gets the simplest free mark, which may not be its old one.
-- A palette has at most 1,024 marks, and a color's or a symbol's name has at most 15 small letters.
+- The operator lists the colors, symbols and look-alikes, in a palette. That has at most 1,024 marks, and a color's or a symbol's name has at most 15 small letters.
 - The server won't start with a palette that drops a mark in use, or makes two boxes that meet look alike. It names such a box, which has to LEAVE under the old palette and REJOIN under the new.

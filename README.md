@@ -23,6 +23,18 @@ kill $!
 
 Nothing is encrypted, so phones should reach the server over a VPN or a private mobile network.
 
+**Settle the look-alikes before any lids are painted.** The server won't start with a palette that makes painted lids clash, and it names only one pair of boxes at each start. The one in palette.txt is a guess that carriers should look over. It tells about 108 boxes apart at one place and time, so name a larger station as several sorting places, such as its crates.
+
+**Allow 120 MB of memory for each carrier,** or more if their requests are long. Every answer is kept in memory for good, and a carrier may use 100,000 ids. The figures to allow are twice what was measured, since the store should stay under half of the limit. That's the machine's or the container's memory, unless you set it, as in `STET_MEMORY=8G`.
+
+| A carrier's 100,000 requests | Took | Allow |
+|-|-|-|
+| JOINs with six stops and short names | 60 MB | 120 MB |
+| JOINs with 24 stops and the longest names | 250 MB | 500 MB |
+| MOVEs that each get a proposal for five such boxes | 2.1 GB | 4.2 GB, and about twice that if they're confirmed |
+
+When three quarters of the limit is in use, new changes get `RETRY unavailable`, whichever carrier sends them, and the log says that memory is full. Nothing that was saved is lost, and SHOW and repeats are still answered. A restart doesn't free that memory, so start the server again with a higher limit.
+
 ## The protocol
 A request is one datagram of words, `TOKEN ID REQUEST`, and its reply is `ID REPLY`. The phone picks a new id for each JOIN, MOVE, LEAVE or REJOIN, and never uses it for another. **It sends the same datagram again until it gets a reply other than `RETRY`.** Replies can come late or twice, so it ignores those with another id. It sends CONFIRM only once it has the `PROPOSAL`, and from then on ignores further copies of that, since they have the same id.
 
@@ -87,6 +99,7 @@ The proofs take the libraries for the store and for tokens on trust. They're abo
 **Datagrams**
 - Only a datagram with a listed token is run or answered. It's run under that carrier's name, and the whole reply goes to its sender, under the request's id.
 - The change that's made is the one that was parsed, and its answer is given only once the store has reported it as saved.
+- A request that's turned away with `RETRY busy` or `RETRY too_fast` hasn't been run. When that happens is only tested.
 
 ## What's checked at run time
 Each proposal from the search is checked to have at most four other lids, to list no box twice, and to fit when it's offered.
@@ -96,6 +109,7 @@ Each proposal from the search is checked to have at most four other lids, to lis
 - Which of `exists`, `has_left`, `unknown_box` and `changed` a request is refused with, and what SHOW says.
 - Answers survive a crash, a power cut or a failing disk, and each change is saved with its answer, whole or not at all.
 - The text of the protocol, reading the files at startup, the limit on each carrier's pace, and requests that arrive together.
+- One carrier's flood of requests keeps another waiting for under a second. After 120 JOINs for a full station, another carrier's SHOW took 0.01 s and their JOIN 0.1 s. Each further carrier with a search in progress adds about 0.1 s to a change. A burst of 3,000 datagrams on the same machine overflowed the socket's buffer, and a request that's lost there has to be sent again.
 - Size. With slow/city.sh's 200,000 boxes, a JOIN took about 1 ms and the server used about 130 MB. A search that gave up took about 0.2 s.
 
 ## The code
