@@ -33,7 +33,7 @@ Nothing is encrypted, so phones should reach the server over a VPN or a private 
 | JOINs with 24 stops and the longest names | 250 MB | 500 MB |
 | MOVEs that each get a proposal for five such boxes | 2.1 GB | 4.2 GB, and about twice that if they're confirmed |
 
-When three quarters of the limit is in use, new changes get `RETRY unavailable`, whichever carrier sends them, and the log says that memory is full. Nothing that was saved is lost, and SHOW and repeats are still answered. A restart doesn't free that memory, so start the server again with a higher limit.
+When three quarters of the limit is in use, new changes (apart from a few LEAVEs) get `RETRY unavailable`, whichever carrier sends them, and the log says that memory is full. Nothing that was saved is lost, and SHOW and repeats are still answered. A restart doesn't free that memory, so start the server again with a higher limit.
 
 ## The protocol
 A request is one datagram of words, `TOKEN ID REQUEST`, and its reply is `ID REPLY`. The phone picks a new id for each JOIN, MOVE, LEAVE or REJOIN, and never uses it for another. **It sends the same datagram again until it gets a reply other than `RETRY`.** Replies can come late or twice, so it ignores those with another id. It sends CONFIRM only once it has the `PROPOSAL`, and from then on ignores further copies of that, since they have the same id.
