@@ -1,7 +1,7 @@
 # Notes
 
 ## Open questions about the spec
-- **Is it enough that phones send again after a flood that overflows the socket?** If thousands of datagrams come faster than the server can read them, the system drops some without looking at whose they are. Another carrier's request is then answered only once it's sent again. Preventing that takes a limit on each sender in the network, ahead of the server.
+None.
 
 ## Rules that must always hold
 1. Two boxes that are at the same sorting place at the same time never carry the same mark, or a listed look-alike.
@@ -11,9 +11,12 @@
 5. What the server has told me is still true after a crash or a power cut.
 6. A request that was held up on the way never undoes a newer change.
 7. A move never repaints my lid when I could keep my mark with no other lid repainted.
+8. While my lid is due, no later change gives its old mark, or a look-alike, to a box that meets it.
+9. A box that's `CLEAR` looks like no box that it meets, whichever due lids have been painted.
+10. A confirmed repaint stays listed, even after a crash, until it's reported painted or the box leaves.
 
 ## Other rules
-- Any listed carrier may see or change any box.
+- Any listed carrier may see or change any box, and report any lid painted.
 - Any name is a place, so two spellings are two places, whose boxes may get the same mark.
 - A route is the same every day.
 - A stop includes its first and last minutes, so a box that arrives at 10:30 meets one that leaves at 10:30. No margin is added for lateness.
@@ -23,13 +26,21 @@
 - A repeated request gets its first mark even if the lid has been repainted or the box has left since. SHOW gives the current one.
 - A box that has left comes back only by REJOIN, with the version at which it left.
 - A move that needs a new mark gets a proposal, even if a mark is free. The box stays on its old route until that's confirmed.
-- The carrier who confirms sees to the repainting, before the lids' next journey. The new marks count from the confirmation, the old ones can be given out at once, and no other phone is told.
-- A proposal doesn't expire. It's outdated for good if, when it's confirmed, one of its boxes has changed, or has joined and left, or one of its marks can no longer be used. It's also outdated if at that moment it lists another box's lid while a mark is free, or its moving box could keep its mark with no lid repainted.
+- The new marks count from the confirmation, which makes each lid in its list of repaints *due*. Until that's reported painted or its box leaves, its old mark is *held* on the box's current route. Repaints that were confirmed under a build without PAINTED count as painted.
+- A mark is *free* for a box if it resembles the current mark of no box that it would meet, and *blocked* if it resembles the held mark of one. It can be both. Boxes within one proposal may take each other's old marks.
+- After the refusals for `long_stop`, names and versions, the first of these that applies decides a JOIN, REJOIN or MOVE. The first lid is the first by name, in ASCII order.
+  1. A moving box that's due gets `ERR unpainted`, with its own name.
+  2. A moving box whose mark is free keeps it. If that's blocked, it gets `ERR unpainted`, with the first lid that blocks it.
+  3. If some marks are free, the box gets the simplest that isn't blocked. If all are blocked, it gets `ERR unpainted`, with the first lid that blocks the simplest.
+  4. Otherwise it gets a proposal that lists no due lid and leaves none of its boxes with a blocked mark, or else `ERR no_mark`.
+- A box that moves and is repainted takes its old mark along, even to where a due lid holds the same one. That isn't refused, and CHECK tells both boxes to wait.
+- A proposal doesn't expire. It's outdated for good if, when it's confirmed, one of its boxes has changed, or has joined and left, or one of its marks can no longer be used or is blocked. It's also outdated if at that moment it lists another box's lid while a mark is free, or its moving box could keep its mark with no lid repainted, even if that mark is blocked.
 - A proposal that repaints only the moving box isn't outdated just because a simpler mark has come free.
 - A CONFIRM with a new id uses that id up, so a request that it overtook gets `ERR id_reused`, and has to be sent with another.
-- However many requests one carrier sends at once, another's is answered within about a second.
+- However many requests one carrier sends at once, another's is answered within about a second. If the flood overflows the socket and that request is lost, it's enough that the phone sends it again.
 - Each carrier has one request worked on at a time. Any other that arrives meanwhile gets `RETRY busy`, even a SHOW or a copy that the network made. That changes nothing, uses up no id, and doesn't count toward the 120 a minute.
 - Where two proposals repaint as many other lids, one in which the moving box keeps its mark is preferred.
-- Requests and answers are kept for good, including the names and routes of boxes that have left. A box that rejoins gets the simplest free mark, which may not be its old one.
+- Requests and answers are kept for good, including the names and routes of boxes that have left. A box that rejoins gets the simplest free mark that isn't blocked, which may not be its old one.
 - The operator lists the colors, symbols and look-alikes, in a palette. That has at most 1,024 marks, and a color's or a symbol's name has at most 15 small letters.
 - The server won't start with a palette that drops a mark in use, or makes two boxes that meet look alike. It names such a box, which has to LEAVE under the old palette and REJOIN under the new.
+- Nor will it start with a palette that drops a held mark, until that lid has been reported painted under the old palette, or has left. A new look-alike of a held mark doesn't stop it.
