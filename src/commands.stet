@@ -71,7 +71,7 @@ pub spec fn Command.is_current(self, lids: Lids) -> Bool {
 }
 
 // Whether a command gets what it's owed. A server that refused everything would be truthful.
-pub spec fn is_due(answer: Answer, command: Command, lids: Lids) -> Bool {
+pub spec fn is_owed(answer: Answer, command: Command, lids: Lids) -> Bool {
   if command is :join(_, sent) | :move(_, _, sent) | :rejoin(_, _, sent)
       and sent.any(stop => stop.lasts_over_12_hours()) {
     return answer is :refused(:long_stop)
@@ -106,7 +106,7 @@ pub spec fn is_due(answer: Answer, command: Command, lids: Lids) -> Bool {
 pub fn run(edit lids: Lids, command: Command) -> Answer {
   claim lids.has_same_marks(old lids)
   claim is_truthful(result, command, old lids, lids)
-  claim is_due(result, command, old lids)
+  claim is_owed(result, command, old lids)
 
   try_to_run(edit lids, command) catch reason { :refused(reason) }
 }
@@ -174,7 +174,7 @@ pub proof fn a_late_command_changes_nothing(
   require command.is_current(written) and not changed.has_same_box(written, command.box())
 
   claim every answer: Answer, after: Lids {
-    if is_due(answer, command, now) and is_truthful(answer, command, now, after) {
+    if is_owed(answer, command, now) and is_truthful(answer, command, now, after) {
       answer is :refused(_) and identical(after, now)
     }
   }

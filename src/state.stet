@@ -126,7 +126,7 @@ pub fn State.handle(edit self, key: RequestKey, command: Command) -> Answer {
   }
 
   claim if is_new and has_room { commands.is_truthful(result, command, old @lids, @lids) }
-  claim if is_new and has_room { commands.is_due(result, command, old @lids) }
+  claim if is_new and has_room { commands.is_owed(result, command, old @lids) }
   claim if is_new and has_room {
     any commands.run(_, given) returned answer { given == command and answer == result }
   }
