@@ -11,9 +11,19 @@ import ./route { Route }
 // up can't match a box that has changed since, even one that has left and joined again.
 pub type Version = Int where it >= 0
 
-pub data Lunchbox { route: Route, mark: Mark, version: Version }
+pub data Lunchbox {
+  route: Route,
+  mark: Mark,
+  version: Version,
+  held: Mark? = none,  // while the lid is due to be repainted, the old mark that it may still carry
+}
 
-data BoxIndexes { place_and_mark: store.Index<(Name, Mark)> }
+const everywhere = "*"  // No place can have this name.
+
+data BoxIndexes {
+  place_and_mark: store.Index<(Name, Mark)>,
+  due_at: store.Index<Text>,  // each place that a due lid stops at, and `everywhere`
+}
 
 BoxIndexes is store.Indexes<Name, Lunchbox> {
   fn add_keys(edit self, _name: Name, box: Lunchbox) {
@@ -24,6 +34,10 @@ BoxIndexes is store.Indexes<Name, Lunchbox> {
     }
 
     for stop in box.route { @place_and_mark.add((stop.place, box.mark)) }
+    if box.held is none { return }
+
+    @due_at.add(everywhere)
+    for stop in box.route { @due_at.add(stop.place) }
   }
 }
 
@@ -243,6 +257,20 @@ pub fn Lids.change_for(self, box: Name, journey: Route, mark: Mark) -> Change {
   Change { box, before: @boxes.get(box), route: journey, mark, left_at: @departures.get(box) }
 }
 
+// ## Due lids
+
+// Counts the due lids that stop at a place, or with none, all of them.
+pub fn Lids.count_due(self, place: Name?) -> Int {
+  @boxes.count_by(it => it.due_at, due_key(place))
+}
+
+// Returns the first of those lids by name, up to `limit`, whose names come after `after`.
+pub fn Lids.list_due(self, place: Name?, after: Name?, limit: Int) -> List<(Name, Lunchbox)> {
+  @boxes.all_with_key(it => it.due_at, due_key(place)).after(after).limit(limit).to_list()
+}
+
+fn due_key(place: Name?) -> Text { place else everywhere }
+
 // ## Changes
 
 // A box that has left comes back only if `left_at` is the version that it had then. Otherwise a
@@ -301,7 +329,7 @@ pub fn Lids.apply(edit self, changes: Proposal) -> Lunchbox fails Refusal {
   for done, change in changes {
     invariant @has_made(changes[..done], old self)
 
-    _ = @put(change.box, change.route, change.mark)
+    _ = @put(change.box, change.route, change.mark, change.replaced_mark())
   }
 
   @boxes.get(changes[0].box) else panic("it was just put there")
@@ -366,9 +394,9 @@ fn Lids.box_at(self, box: Name, version: Version) -> Lunchbox fails Refusal {
   found
 }
 
-fn Lids.put(edit self, box: Name, journey: Route, mark: Mark) -> Lunchbox {
+fn Lids.put(edit self, box: Name, journey: Route, mark: Mark, held: Mark? = none) -> Lunchbox {
   @last_version += 1
-  placed = Lunchbox { route: journey, mark, version: @last_version }
+  placed = Lunchbox { route: journey, mark, version: @last_version, held }
   @boxes.put(box, placed)
   @departures.remove(box)
   placed

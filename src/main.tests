@@ -77,6 +77,10 @@ test "a carrier is told when a request is malformed" {
     for request in ["REJOIN a dadar@10:00-10:30", "REJOIN a 1"] {
       expect send("asha", "1 {request}") == "1 ERR malformed"
     }
+
+    for request in ["DUE", "DUE x*", "DUE x *", "DUE x a b"] {
+      expect send("asha", "1 {request}") == "1 ERR malformed"
+    }
   })
 }
 
@@ -99,6 +103,7 @@ table FloodKind | request: Str {
   rejoin        | "REJOIN a 1 fort@11:00-11:30"
   confirm       | "CONFIRM"
   show          | "SHOW a"
+  due           | "DUE *"
   malformed     | "PAINT a"
 }
 
@@ -600,6 +605,8 @@ test "whatever fails, a proposal is carried out whole or not at all" {
 
     has_joined = send("babu", "s SHOW d") != "s ERR unknown_box"
     expect send("babu", "s SHOW a").contains("blue-dot") == has_joined
+    expect send("babu", "s DUE *")
+      == if has_joined { "s LIDS * 1 a:red-dot:blue-dot:5" } else { "s LIDS * 0" }
     expect reply is "" | "p RETRY unavailable" or (reply == confirmed and has_joined)
     expect send("asha", "p CONFIRM") == confirmed
   })
@@ -666,5 +673,71 @@ test "a shutdown answers a request that's being saved" {
       },
     )
     expect reply == "2 MARK b blue-dot 2" and since.exit_codes() == [0]
+  })
+}
+
+// ## Due lids
+
+// Sends each request as Asha. A line is a request, " -> ", and the reply without its id.
+fn expect_replies(lines: Str) {
+  for line in lines.lines() {
+    (request, some(reply)) = line.cut_text(" -> ") else panic("not a request and a reply")
+    expect send("asha", request.trim()) == "{request.cut(' ').0} {reply}"
+  }
+}
+
+// Leaves a's lid due, with red-dot held at x and v.
+fn make_a_due() {
+  expect_replies("""
+    r1 JOIN a x@10:00-10:10 v@12:00-12:10 -> MARK a red-dot 1
+    r2 JOIN h y@10:00-10:10               -> MARK h red-dot 2
+    r3 JOIN b y@10:00-10:10 z@11:00-11:10 -> MARK b blue-dot 3
+    r4 LEAVE h 2                          -> LEFT h
+    r5 JOIN n x@10:00-10:10 z@11:00-11:10 -> PROPOSAL n red-dot a:red-dot:blue-dot
+    r5 CONFIRM                            -> CONFIRMED n red-dot 4 a:red-dot:blue-dot
+    """)
+}
+
+test "a confirmed repaint is listed where its box stops, until that leaves" {
+  with_server(() => {
+    make_a_due()
+    power_loss()
+    start([])
+    expect_replies("""
+      q DUE V     -> LIDS v 1 a:red-dot:blue-dot:5
+      q DUE *     -> LIDS * 1 a:red-dot:blue-dot:5
+      q DUE * A   -> LIDS * 1
+      q DUE z     -> LIDS z 0
+      q LEAVE a 5 -> LEFT a
+      q DUE v     -> LIDS v 0
+      q DUE *     -> LIDS * 0
+      """)
+  })
+}
+
+test "due lids are listed ten at a time, by name, and each once" {
+  with_server(() => {
+    var listed = List<Text>()
+    for i in reverse 1..=12 {
+      (box, time, version) = ("b{i.zero_pad(2)}", "{i.zero_pad(2)}:00", 3 * (13 - i))
+      stop = "hub@{time}-{time}"
+      again = if i == 1 { "hub@20:00-20:00" } else { "" }
+      repaint = "{box}:red-dot:blue-dot"
+      expect_replies("""
+        a{i} JOIN a{i} {stop}                        -> MARK a{i} red-dot {version - 2}
+        j{i} JOIN {box} home@10:00-10:00             -> MARK {box} red-dot {version - 1}
+        m{i} MOVE {box} {version - 1} {stop} {again} -> PROPOSAL {box} blue-dot {repaint}
+        m{i} CONFIRM                                 -> CONFIRMED {box} blue-dot {version} {repaint}
+        """)
+      listed.insert(0, "{repaint}:{version}")
+    }
+
+    expect_replies("""
+      q DUE hub     -> LIDS hub 12 {listed[..10].join(" ")}
+      q DUE hub b10 -> LIDS hub 12 {listed[10..].join(" ")}
+      q DUE hub c   -> LIDS hub 12
+      q DUE * b0    -> LIDS * 12 {listed[..10].join(" ")}
+      q DUE * b01   -> LIDS * 12 {listed[1..11].join(" ")}
+      """)
   })
 }

@@ -16,7 +16,9 @@ fn look_alike(a: Size, b: Size) -> Bool { a == b or (a < 3 and b < 3 and (a - b)
 
 // `start` is in minutes from midnight, and may be just before it.
 data Stay { place: Int, start: Int, minutes: Int }
-data Lid { stays: List<Stay>, mark: Size, version: Int }
+
+// `old_mark` is none unless the lid is due.
+data Lid { stays: List<Stay>, mark: Size, version: Int, old_mark: Size? = none }
 type World = List<Lid?>
 
 fn clock(minute: Int) -> Text {
@@ -135,7 +137,8 @@ fn Run.send(edit self, request: Str) -> Text {
 
 fn Run.paint(edit self, box: Size, lid: Lid) {
   @last_version += 1
-  @world[box] = Lid { ..lid, version: @last_version }
+  old_mark = if @world[box]?.mark == lid.mark { none } else { @world[box]?.mark }
+  @world[box] = Lid { ..lid, version: @last_version, old_mark }
   @left_at.swap_remove(box)
   @times_changed[box] += 1
 }
@@ -308,7 +311,26 @@ fn Run.shown(self, box: Size) -> Text {
   "BOX {box} {marks[lid.mark]} {lid.version} {text_of(lid.stays)}"
 }
 
+// With no place, this lists every due lid.
+fn Run.due_at(self, place: Int?) -> Text {
+  var listed = List<Text>()
+  for box, found in @world {
+    if found is some(lid)
+        and lid.old_mark is some(old_mark)
+        and lid.stays.any(stay => place is none or place == stay.place) {
+      listed.push(" {box}:{marks[old_mark]}:{marks[lid.mark]}:{lid.version}")
+    }
+  }
+
+  "{listed.size}{listed.join("")}"
+}
+
 fn Run.expect_same_boxes(self) {
+  expect protocol.format_due(@state.lids, none, none) == "LIDS * {@due_at(none)}"
+  for place in 0..place_count {
+    expect protocol.format_due(@state.lids, "p{place}", none) == "LIDS p{place} {@due_at(place)}"
+  }
+
   for box in 0..box_count {
     expect protocol.format_box(@state.lids, "{box}") == @shown(box)
   }

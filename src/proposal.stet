@@ -15,6 +15,11 @@ pub data Change {
   left_at: Version? = none,  // if it's rejoining, the version at which it left
 }
 
+// Returns the lid's old mark, if this change repaints it.
+pub fn Change.replaced_mark(self) -> Mark? {
+  if @before is some(was) and was.mark != @mark { was.mark } else { none }
+}
+
 // The first change is to the box that's joining or moving.
 pub type Proposal = List<Change> where 1 <= it.size <= 1 + max_other_lids
 

@@ -5,11 +5,17 @@ import ./name { Name }
 import ./proposal { Proposal }
 import ./route
 
+const max_listed_lids = 10  // So that a reply fits in one unfragmented datagram.
+
 // `token` says which carrier sent it. `id` is their name for the request, and begins the reply.
 // `request` is none if the rest of the datagram can't be understood.
 pub data Envelope { token: Text, id: Name, request: Request? }
 
-pub type Request = show(box: Name) | command(Command) | confirm
+pub type Request =
+  | show(box: Name)
+  | due(place: Name?, after: Name?)  // With no place, it's about everywhere.
+  | command(Command)
+  | confirm
 
 // Returns none for a datagram that gets no reply.
 pub fn parse(datagram: [u8]) -> Envelope? {
@@ -21,9 +27,15 @@ pub fn parse(datagram: [u8]) -> Envelope? {
 fn parse_request(words: [Str]) -> Request? {
   match words {
     ["SHOW", box] => :show(try name.parse(box))
+    ["DUE", place] => parse_due(place, none)
+    ["DUE", place, after] => parse_due(place, try name.parse(after))
     ["CONFIRM"] => :confirm
     else => :command(try parse_command(words))
   }
+}
+
+fn parse_due(place: Str, after: Name?) -> Request? {
+  if place == "*" { :due(none, after) } else { :due(try name.parse(place), after) }
 }
 
 fn parse_command(words: [Str]) -> Command? {
@@ -55,8 +67,8 @@ pub fn format_answer(answer: Answer) -> Text {
 fn format_repaints(changes: Proposal) -> Text {
   var text = ""
   for change in changes {
-    if change.before is some(before) and before.mark != change.mark {
-      text.add(" {change.box}:{before.mark}:{change.mark}")
+    if change.replaced_mark() is some(old_mark) {
+      text.add(" {change.box}:{old_mark}:{change.mark}")
     }
   }
 
@@ -68,4 +80,15 @@ pub fn format_box(lids: Lids, name: Name) -> Text {
   if lids.departures.get(name) is some(version) { return "GONE {name} {version}" }
   box = lids.boxes.get(name) else return format_answer(:refused(:unknown_box))
   "BOX {name} {box.mark} {box.version} {route.format(box.route)}"
+}
+
+// Returns the reply to DUE.
+pub fn format_due(lids: Lids, place: Name?, after: Name?) -> Text {
+  var text = "LIDS {place else "*"} {lids.count_due(place)}"
+  for (name, box) in lids.list_due(place, after, max_listed_lids) {
+    held = box.held else panic("only due lids are listed")
+    text.add(" {name}:{held}:{box.mark}:{box.version}")
+  }
+
+  text
 }

@@ -107,14 +107,14 @@ fn reply_to(key: RequestKey, request: Request?) -> Text {
   reply else "RETRY busy"
 }
 
-// A change is answered only once it's on disk, and SHOW sees only what's on disk.
+// A change is answered only once it's on disk, and a question sees only what's on disk.
 fn respond(key: RequestKey, request: Request) -> Text {
   // The only change that's made is the one that was asked for.
   claim before State.handle(_, given_key, given) { given_key == key and request == :command(given) }
   claim before State.confirm(_, given_key) { given_key == key and request is :confirm }
 
   // Its reply is the answer that the store has reported as saved.
-  claim if succeeds and request is not :show(_) {
+  claim if succeeds and request is :command(_) | :confirm {
     any saved_state.Database<State>.change<Answer>(_, _) returned saved {
       result == protocol.format_answer(saved)
         and (any State.handle(_, _, _) returned answer { answer == saved }
@@ -124,6 +124,7 @@ fn respond(key: RequestKey, request: Request) -> Text {
 
   match request {
     :show(box) => protocol.format_box(database.state().lids, box)
+    :due(place, after) => protocol.format_due(database.state().lids, place, after)
     :command(command) => {
       answer = database.change(rules.no_caller(), (state, _) => state.handle(key, command))
       protocol.format_answer(answer)

@@ -85,7 +85,7 @@ test "a box that an older build saved with a long stop can still be repainted" {
   _ = state.handle(("asha", "r2"), :join("n", route_of("x@09:00-09:10 y@10:00-10:10")))
   expect state.confirm(("asha", "r2")) is :confirmed(..)
   expect state.lids.boxes.get("a")
-    == Lunchbox { route: route_of("x@10:30-10:00"), mark: "blue-dot", version: 5 }
+    == Lunchbox { route: route_of("x@10:30-10:00"), mark: "blue-dot", version: 5, held: "red-dot" }
 }
 
 // Nothing that the server does breaks a rule, so only these tests would notice one being weakened.
