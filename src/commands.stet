@@ -12,6 +12,7 @@ pub type Command =
   | move(box: Name, version: Version, route: Route)
   | leave(box: Name, version: Version)
   | rejoin(box: Name, version: Version, route: Route)
+  | painted(box: Name, version: Version)
 
 pub type Answer =
   | marked(box: Name, mark: Mark, version: Version)
@@ -19,19 +20,20 @@ pub type Answer =
   | proposed(Proposal)
   | confirmed(Proposal, version: Version)
   | refused(Refusal)
+  | done(box: Name, mark: Mark)
 
 // ## What a command has to do
 
 pub spec fn Command.box(self) -> Name {
   match self {
-    :join(box, _) | :move(box, _, _) | :leave(box, _) | :rejoin(box, _, _) => box
+    :join(box, _) | :move(box, _, _) | :leave(box, _) | :rejoin(box, _, _) | :painted(box, _) => box
   }
 }
 
 spec fn Command.asks_for(self, journey: Route) -> Bool {
   match self {
     :join(_, sent) | :move(_, _, sent) | :rejoin(_, _, sent) => sent == journey
-    :leave(..) => false
+    :leave(..) | :painted(..) => false
   }
 }
 
@@ -50,6 +52,13 @@ pub spec fn is_truthful(answer: Answer, command: Command, before: Lids, after: L
       and after.differs_only_at(before, name)
       and after.departures.row(name) == some(version)
       and after.boxes.row(name) is none
+    :done(name, mark) => command is :painted(named, _)
+      and name == named
+      and after.differs_only_at(before, name)
+      and after.departures.row(name) == before.departures.row(name)
+      and before.boxes.row(name) is some(was)
+      and after.boxes.row(name) == some(Lunchbox { ..was, held: none })
+      and was.mark == mark
     :proposed(changes) => identical(after, before)
       and command.asks_for(changes[0].route)
       and before.is_proposal_for(changes, command.box(), changes[0].route)
@@ -66,7 +75,8 @@ pub spec fn Command.is_current(self, lids: Lids) -> Bool {
     :join(box, _) => lids.boxes.row(box) is none and lids.departures.row(box) is none
     :rejoin(box, version, _) =>
       lids.boxes.row(box) is none and lids.departures.row(box) == some(version)
-    :move(box, version, _) | :leave(box, version) => lids.boxes.row(box)?.version == some(version)
+    :move(box, version, _) | :leave(box, version) | :painted(box, version) =>
+      lids.boxes.row(box)?.version == some(version)
   }
 }
 
@@ -83,6 +93,11 @@ pub spec fn is_owed(answer: Answer, command: Command, lids: Lids) -> Bool {
 
   match command {
     :leave(..) => answer is :left(_)
+    :painted(box, _) => if lids.is_due(box) {
+      answer is :done(..)
+    } else {
+      answer is :refused(:not_due)
+    }
     :join(box, journey) | :rejoin(box, _, journey) => if lids.has_free_mark(box, journey) {
       answer is :marked(_, mark, _) and lids.is_simplest(box, journey, mark)
     } else {
@@ -128,6 +143,7 @@ fn try_to_run(edit lids: Lids, command: Command) -> Answer fails Refusal {
       lids.leave(box, version)
       :left(box)
     }
+    :painted(box, version) => :done(box, lids.report_painted(box, version))
   }
 }
 

@@ -116,12 +116,14 @@ pub spec fn Lids.is_proposal_for(self, changes: Proposal, name: Name, journey: R
     and every change in changes { @is_as_described(change) }
 }
 
-// Whether a proposal is well formed, none of its boxes has changed, and its marks can all be used.
+// Whether a proposal is well formed, none of its boxes has changed or is due, and its marks can all
+// be used.
 pub spec fn Lids.fits(self, changes: Proposal) -> Bool {
   proposal.only_repaints_others(changes)
     and proposal.lists_each_box_once(changes)
     and every change in changes {
       @is_as_described(change)
+        and not @is_due(change.box)
         and @palette.marks.has(change.mark)
         and @confuses_none(change, changes)
     }
@@ -259,6 +261,10 @@ pub fn Lids.change_for(self, box: Name, journey: Route, mark: Mark) -> Change {
 
 // ## Due lids
 
+pub spec fn Lids.is_due(self, name: Name) -> Bool {
+  @boxes.row(name) is some(box) and box.held is not none
+}
+
 // Counts the due lids that stop at a place, or with none, all of them.
 pub fn Lids.count_due(self, place: Name?) -> Int {
   @boxes.count_by(it => it.due_at, due_key(place))
@@ -295,7 +301,8 @@ pub fn Lids.join(edit self, box: Name, journey: Route, left_at: Version? = none)
 pub fn Lids.move(edit self, box: Name, version: Version, journey: Route) -> Lunchbox fails Refusal {
   claim if (old self).are_readable() { @are_readable() }
 
-  mark = @box_at(box, version).mark
+  Lunchbox { mark, held, .. } = @box_at(box, version)
+  if held is not none { fail :unpainted(box) }
   if @find_clash(journey, mark, [box]) is not none { fail :no_mark }
   @put(box, journey, mark)
 }
@@ -306,6 +313,16 @@ pub fn Lids.leave(edit self, box: Name, version: Version) fails Refusal {
   _ = @box_at(box, version)
   @boxes.remove(box)
   @departures.put(box, version)
+}
+
+// Records that a due lid has been painted, and returns its new mark. It keeps its version.
+pub fn Lids.report_painted(edit self, box: Name, version: Version) -> Mark fails Refusal {
+  claim if (old self).are_readable() { @are_readable() }
+
+  found = @box_at(box, version)
+  if found.held is none { fail :not_due }
+  @boxes.put(box, Lunchbox { ..found, held: none })
+  found.mark
 }
 
 // Records that a box once left at this version, unless something newer is known of it.
@@ -369,6 +386,7 @@ pub fn Lids.allows(self, changes: Proposal) -> Bool {
   suits_the_rest = changes.all(change => {
     @boxes.get(change.box) == change.before
       and @departures.get(change.box) == change.left_at
+      and change.before?.held is none
       and @palette.marks.has(change.mark)
       and @find_clash(change.route, change.mark, changing) is none
   })

@@ -77,6 +77,16 @@ test "a proposal can't move or add a second box, or list one twice" {
   expect lids.apply([first, stay]).version == 2
 }
 
+test "a proposal can't list a due lid" {
+  var lids = empty_lids("red blue green")
+  _ = lids.add("a", "dadar@10:00-10:30")
+  journey = route_of("dadar@10:00-10:30")
+  expect lids.apply([lids.change_for("a", journey, "blue-dot")]).held == "red-dot"
+  expect lids.apply([lids.change_for("a", journey, "green-dot")]) fails :outdated
+  expect lids.report_painted("a", 2) == "blue-dot"
+  expect lids.apply([lids.change_for("a", journey, "green-dot")]).held == "blue-dot"
+}
+
 test "a new palette has to suit the lids that are already painted" {
   var lids = empty_lids("red blue")
   for box in ["a", "b"] { _ = lids.add(box, "dadar@10:00-10:30") }

@@ -78,7 +78,7 @@ test "a carrier is told when a request is malformed" {
       expect send("asha", "1 {request}") == "1 ERR malformed"
     }
 
-    for request in ["DUE", "DUE x*", "DUE x *", "DUE x a b"] {
+    for request in ["DUE", "DUE x*", "DUE x *", "DUE x a b", "PAINTED a", "PAINTED a 1 red-dot"] {
       expect send("asha", "1 {request}") == "1 ERR malformed"
     }
   })
@@ -101,6 +101,7 @@ table FloodKind | request: Str {
   move          | "MOVE a 1 fort@11:00-11:30"
   leave         | "LEAVE a 1"
   rejoin        | "REJOIN a 1 fort@11:00-11:30"
+  painted       | "PAINTED a 1"
   confirm       | "CONFIRM"
   show          | "SHOW a"
   due           | "DUE *"
@@ -738,6 +739,75 @@ test "due lids are listed ten at a time, by name, and each once" {
       q DUE hub c   -> LIDS hub 12
       q DUE * b0    -> LIDS * 12 {listed[..10].join(" ")}
       q DUE * b01   -> LIDS * 12 {listed[1..11].join(" ")}
+      """)
+  })
+}
+
+test "a repaint is followed from its confirmation until it's painted" {
+  with_server(() => {
+    make_a_due()
+    kill()
+    start([])
+    expect_replies("""
+      q DUE v        -> LIDS v 1 a:red-dot:blue-dot:5
+      q DUE z        -> LIDS z 0
+      r6 PAINTED a 1 -> ERR changed
+      r7 PAINTED n 4 -> ERR not_due
+      r8 PAINTED a 5 -> DONE a blue-dot
+      r5 CONFIRM     -> CONFIRMED n red-dot 4 a:red-dot:blue-dot
+      r8 PAINTED a 5 -> DONE a blue-dot
+      r9 PAINTED a 5 -> ERR not_due
+      q DUE *        -> LIDS * 0
+      q SHOW a       -> BOX a blue-dot 5 x@10:00-10:10 v@12:00-12:10
+      """)
+  })
+}
+
+test "a report that's refused uses up its id, and leaves the lid due" {
+  with_server(() => {
+    make_a_due()
+    expect_replies("""
+      r6 PAINTED h 2 -> ERR unknown_box
+      r7 PAINTED z 5 -> ERR unknown_box
+      r8 PAINTED n 5 -> ERR changed
+      r8 PAINTED a 5 -> ERR id_reused
+      q DUE *        -> LIDS * 1 a:red-dot:blue-dot:5
+      """)
+  })
+}
+
+test "whatever fails, a lid stays due until its report is saved, along with the answer" {
+  with_server(() => {
+    make_a_due()
+    reply = simulate(() => send_aside("asha", "p PAINTED a 5"))
+
+    listed = send("babu", "q DUE *")
+    expect listed is "q LIDS * 1 a:red-dot:blue-dot:5" | "q LIDS * 0"
+    expect reply is "" | "p RETRY unavailable"
+      or (reply == "p DONE a blue-dot" and listed == "q LIDS * 0")
+    expect send("asha", "p PAINTED a 5") == "p DONE a blue-dot"
+    expect send("babu", "q DUE *") == "q LIDS * 0"
+  })
+}
+
+test "of carriers who report the same lid at once, one gets DONE" {
+  with_server(() => {
+    make_a_due()
+    replies = simulate(only: [], () => tasks.map(carriers, phone => send(phone, "p PAINTED a 5")))
+    expect replies.sorted() == ["p DONE a blue-dot", "p ERR not_due", "p ERR not_due"]
+  })
+}
+
+test "a box can't move until its lid is painted" {
+  with_server(() => {
+    make_a_due()
+    expect_replies("""
+      r6 MOVE a 1 w@09:00-09:10  -> ERR changed
+      r7 MOVE a 5 w@09:10-09:00  -> ERR long_stop
+      r8 MOVE a 5 w@09:00-09:10  -> ERR unpainted a
+      r9 PAINTED a 5             -> DONE a blue-dot
+      r8 MOVE a 5 w@09:00-09:10  -> ERR unpainted a
+      r10 MOVE a 5 w@09:00-09:10 -> MARK a blue-dot 6
       """)
   })
 }

@@ -76,6 +76,12 @@ fn readable_paintings(pairs: [(Size, Size)]) -> List<List<Size>> {
   paintings
 }
 
+fn spares_due_lids(world: World, painted: [Size]) -> Bool {
+  every box in 0..box_count {
+    world[box]?.old_mark is none or world[box]?.mark == painted[box]
+  }
+}
+
 fn count_changes(world: World, painted: [Size]) -> Int {
   var count = 0
   for box, lid in world {
@@ -95,7 +101,8 @@ fn with_lid(world: World, box: Size, lid: Lid?) -> World {
 // what it would be.
 data Offer { id: Int, changes: List<(Size, Int, Lid)> }
 
-// A request as the phone wrote it, when its box had changed this many times. A LEAVE has no stays.
+// A request as the phone wrote it, when its box had changed this many times. A LEAVE or a
+// PAINTED has no stays.
 data Written { id: Int, box: Size, times_changed: Int, text: Text, stays: List<Stay> }
 
 type HeldUp = request(Written) | confirmation(Offer)
@@ -159,8 +166,9 @@ fn Run.write_placing(self, id: Int, box: Size, edit rng: random.Rng) -> Written 
   Written { id, box, times_changed: @times_changed[box], text, stays }
 }
 
-fn Run.write_leave(self, id: Int, box: Size) -> Written? {
-  text = "LEAVE {box} {try @world[box]?.version}"
+// `kind` is LEAVE or PAINTED.
+fn Run.write_report(self, kind: Str, id: Int, box: Size) -> Written? {
+  text = "{kind} {box} {try @world[box]?.version}"
   Written { id, box, times_changed: @times_changed[box], text, stays: [] }
 }
 
@@ -179,6 +187,11 @@ fn Run.deliver(edit self, request: Written) {
     }
 
     if @world[box] is none { @late_for_gone_box.add(kind) }
+  } else if request.text.starts_with("PAINTED") {
+    edit lid = @world[box] else panic("it hasn't changed")
+    expect reply
+      == if lid.old_mark is none { "ERR not_due" } else { "DONE {box} {marks[lid.mark]}" }
+    lid.old_mark = none
   } else if request.stays.is_empty() {
     expect reply == "LEFT {box}"
     @left_at[box] = @world[box]?.version else panic("it hasn't changed")
@@ -191,6 +204,11 @@ fn Run.deliver(edit self, request: Written) {
 
 fn Run.expect_placed(edit self, id: Int, box: Size, stays: List<Stay>, reply: Str) {
   before = @world[box]
+  if before?.old_mark is not none {
+    expect reply == "ERR unpainted {box}"
+    return
+  }
+
   options = List.filled_by(marks.size, mark => Lid { stays, mark, version: 0 })
   free = options.filter(lid => is_readable(with_lid(@world, box, lid)))
   if free.first_where(lid => before is none or before?.mark == lid.mark) is some(lid) {
@@ -201,6 +219,7 @@ fn Run.expect_placed(edit self, id: Int, box: Size, stays: List<Stay>, reply: St
 
   others = with_lid(@world, box, none)
   paintings = readable_paintings(meetings(with_lid(@world, box, options[0])))
+    .filter(painted => spares_due_lids(others, painted))
   fewest = fewest_repaints(others, paintings)
   if (fewest else 5) > 4 {
     expect reply == "ERR no_mark"
@@ -237,7 +256,7 @@ fn Run.read_offer(self, id: Int, box: Size, stays: List<Stay>, reply: Str) -> Of
     [name, from, to] = word.split(':').list()[..] else panic("not a repaint")
     other: Size = name.to_int() else panic("not a box")
     lid = @world[other] else panic("not a box")
-    expect from == marks[lid.mark] and from != to
+    expect from == marks[lid.mark] and from != to and lid.old_mark is none
     changes.push((other, @times_changed[other], Lid { ..lid, mark: mark_named(to) }))
   }
 
@@ -276,9 +295,11 @@ fn Run.confirm(edit self, offer: Offer) {
 
 fn Run.take_step(edit self, id: Int, edit rng: random.Rng) {
   box: Size = rng.below(box_count)
-  choice = rng.below(10)
-  if choice == 0 and @write_leave(id, box) is some(leave) {
+  choice = rng.below(14)
+  if choice == 0 and @write_report("LEAVE", id, box) is some(leave) {
     @deliver(leave)
+  } else if choice >= 10 and @write_report("PAINTED", id, box) is some(report) {
+    @deliver(report)
   } else if choice == 1 and rng.choice(@history) is some((request, reply)) {
     expect @reply_to(request) == reply
   } else if choice < 5 and @offers.pop() is some(offer) {
@@ -291,9 +312,9 @@ fn Run.take_step(edit self, id: Int, edit rng: random.Rng) {
 // Like take_step, but a request may be held up, and then arrives after any number of others.
 fn Run.take_step_with_delays(edit self, id: Int, edit rng: random.Rng) {
   box: Size = rng.below(box_count)
-  match rng.below(10) {
+  match rng.below(11) {
     0 => @held_up.push(:request(@write_placing(id, box, edit rng)))
-    1 => if @write_leave(id, box) is some(leave) { @held_up.push(:request(leave)) }
+    1 => if @write_report("LEAVE", id, box) is some(leave) { @held_up.push(:request(leave)) }
     2 => if @offers.pop() is some(offer) { @held_up.push(:confirmation(offer)) }
     3 | 4 => if not @held_up.is_empty() {
       match @held_up.remove(rng.below(@held_up.size)) {
@@ -301,6 +322,7 @@ fn Run.take_step_with_delays(edit self, id: Int, edit rng: random.Rng) {
         :confirmation(offer) => @confirm(offer)
       }
     }
+    5 => if @write_report("PAINTED", id, box) is some(report) { @held_up.push(:request(report)) }
     else => @take_step(id, edit rng)
   }
 }
@@ -339,7 +361,7 @@ fn Run.expect_same_boxes(self) {
 test "every reply and every lid agrees with the model" {
   set_time_limit(120s)
   var run = Run(), rng = random.new(1890)
-  for id in 0..10_000 {
+  for id in 0..14_000 {
     run.take_step(id, edit rng)
     run.expect_same_boxes()
     expect is_readable(run.world)
@@ -347,14 +369,17 @@ test "every reply and every lid agrees with the model" {
 
   // The steps have to reach the cases that they're meant to try.
   expect run.repaint_counts.keys().sorted() == [0, 1, 2, 3, 4]
-  for start in ["CONFIRMED", "ERR outdated", "ERR no_mark", "ERR long_stop"] {
+  for start in [
+    "CONFIRMED", "ERR outdated", "ERR no_mark", "ERR long_stop", "DONE", "ERR not_due",
+    "ERR unpainted",
+  ] {
     expect run.history.any(((_, reply)) => reply.starts_with(start))
   }
 }
 
 fn run_with_delays(seed: u64) -> Run {
   var run = Run(), rng = random.new(seed)
-  for id in 0..400 {
+  for id in 0..560 {
     run.take_step_with_delays(id, edit rng)
     run.expect_same_boxes()
     expect is_readable(run.world)
@@ -371,7 +396,7 @@ test "requests that are held up agree with the model" (seed: u64) {
 test "every kind of request is tried after its box has left" {
   set_time_limit(120s)
   var kinds = Set<Text>()
-  for seed in 0..30 { kinds.add_all(run_with_delays(u64(seed)).late_for_gone_box) }
+  for seed in 0..60 { kinds.add_all(run_with_delays(u64(seed)).late_for_gone_box) }
 
-  expect kinds.keys().sorted() == ["CONFIRM", "JOIN", "LEAVE", "MOVE", "REJOIN"]
+  expect kinds.keys().sorted() == ["CONFIRM", "JOIN", "LEAVE", "MOVE", "PAINTED", "REJOIN"]
 }

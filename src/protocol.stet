@@ -46,6 +46,7 @@ fn parse_command(words: [Str]) -> Command? {
     ["REJOIN", box, version, ..] =>
       :rejoin(try name.parse(box), try parse_version(version), try route.parse(words[3..]))
     ["LEAVE", box, version] => :leave(try name.parse(box), try parse_version(version))
+    ["PAINTED", box, version] => :painted(try name.parse(box), try parse_version(version))
     else => none
   }
 }
@@ -56,10 +57,12 @@ pub fn format_answer(answer: Answer) -> Text {
   match answer {
     :marked(box, mark, version) => "MARK {box} {mark} {version}"
     :left(box) => "LEFT {box}"
+    :done(box, mark) => "DONE {box} {mark}"
     :proposed(changes) => "PROPOSAL {changes[0].box} {changes[0].mark}{format_repaints(changes)}"
     :confirmed(changes, version) =>
       "CONFIRMED {changes[0].box} {changes[0].mark} {version}{format_repaints(changes)}"
-    :refused(reason) => "ERR {reason.name}"
+    :refused(:unpainted(lid)) => "ERR unpainted {lid}"
+    :refused(reason) => "ERR {reason}"
   }
 }
 

@@ -2,7 +2,7 @@
 //
 // Giving the box a mark displaces the boxes that it meets whose marks resemble that one. Each of
 // them then needs a new mark, which may displace others in turn. The search tries every such chain
-// with one other lid, then with two, and so on.
+// with one other lid, then with two, and so on. A lid that's due is never displaced.
 import ./lids { Lids }
 import ./name { Name }
 import ./palette { Mark }
@@ -20,7 +20,7 @@ type MarkIndex = Size  // a position in the palette
 const newcomer: BoxIndex = 0  // the box that's joining or moving
 
 // `mark` is the one that it has now, which is none for a box that's joining.
-data KnownBox { name: Name, route: Route, mark: MarkIndex? }
+data KnownBox { name: Name, route: Route, mark: MarkIndex?, held: MarkIndex? }
 data Visit { box: BoxIndex, stop: Stop }
 
 // The boxes that one box meets.
@@ -28,6 +28,7 @@ data Neighbors {
   boxes: Set<BoxIndex>,
   blocking: List<List<BoxIndex>>,  // for each mark, those whose own resembles it
   free_marks: List<MarkIndex>,     // the marks that none of them blocks
+  is_barred: List<Bool>,           // for each mark, whether a due lid keeps it from being used
 }
 
 type Search {
@@ -53,7 +54,7 @@ pub fn search(lids: Lids, box: Name, journey: Route, steps: Int = max_steps) -> 
   claim if result is some(changes) { lids.is_proposal_for(changes, box, journey) }
 
   var state = Search(lids, steps)
-  _ = state.index_of(box, journey, lids.boxes.get(box)?.mark)
+  _ = state.index_of(box, journey, lids.boxes.get(box)?.mark, none)
   for other_lids in 1..=max_other_lids {
     if state.complete_chain(1 + other_lids) {
       return proposal_for(lids, box, journey, state.chosen_marks())
@@ -102,6 +103,7 @@ fn Search.complete_chain(edit self, limit: Size) -> Bool {
     @steps_left -= 1
     if @steps_left < 0 { return false }
     if neighbors.blocking[mark].size >= limit or ruled_out.has(mark) { continue }
+    if neighbors.is_barred[mark] { continue }
 
     for other in neighbors.blocking[mark] { @chain.push_unique(other) }
     @chosen.push(mark)
@@ -157,11 +159,15 @@ fn Search.neighbors_of(edit self, box: BoxIndex) -> Frozen<Neighbors> {
   if @neighbors.get(box) is some(known) { return known }
 
   var blocking = List.filled(@marks_like.size, List<BoxIndex>())
+  var is_barred = List.filled(@marks_like.size, false)
   boxes = @boxes_met_by(box)
   for other in boxes {
     worn = @boxes[other].mark else panic("only the newcomer can have no mark")
     for mark in @marks_like[worn] { blocking[mark].push(other) }
     @steps_left -= @marks_like[worn].size
+    if @boxes[other].held is not none {
+      for mark in @marks_like[worn] { is_barred[mark] = true }
+    }
   }
 
   var free_marks = List<MarkIndex>()
@@ -170,7 +176,7 @@ fn Search.neighbors_of(edit self, box: BoxIndex) -> Frozen<Neighbors> {
   }
 
   @steps_left -= blocking.size
-  neighbors = Frozen.of(Neighbors { boxes, blocking, free_marks })
+  neighbors = Frozen.of(Neighbors { boxes, blocking, free_marks, is_barred })
   @neighbors[box] = neighbors
   neighbors
 }
@@ -196,7 +202,7 @@ fn Search.visits_to(edit self, place: Name) -> Frozen<List<Visit>> {
   var found = List<Visit>()
   for (name, lunchbox) in @lids.boxes_at(place) {
     @steps_left -= steps_per_row
-    box = @index_of(name, lunchbox.route, lunchbox.mark)
+    box = @index_of(name, lunchbox.route, lunchbox.mark, lunchbox.held)
     for stop in lunchbox.route {
       if stop.place == place and box != newcomer { found.push(Visit { box, stop }) }
     }
@@ -207,10 +213,16 @@ fn Search.visits_to(edit self, place: Name) -> Frozen<List<Visit>> {
   visits
 }
 
-fn Search.index_of(edit self, name: Name, journey: Route, mark: Mark?) -> BoxIndex {
+fn Search.index_of(edit self, name: Name, journey: Route, mark: Mark?, held: Mark?) -> BoxIndex {
   if @box_indexes.get(name) is some(known) { return known }
   index = @boxes.size
-  @boxes.push(KnownBox { name, route: journey, mark: mark.map(worn => @mark_indexes[worn]) })
+  @boxes.push(KnownBox {
+    name,
+    route: journey,
+    mark: mark.map(worn => @mark_indexes[worn]),
+    held: held.map(worn => @mark_indexes[worn]),
+  })
+
   @box_indexes[name] = index
   index
 }
