@@ -154,10 +154,11 @@ fn join(edit lids: Lids, box: Name, journey: Route, left_at: Version?) -> Answer
 
 fn propose(lids: Lids, box: Name, journey: Route) -> Answer fails Refusal {
   // A box that's moving may only need its own lid repainted.
-  if lids.free_mark(box, journey) is some(mark) {
-    return :proposed([lids.change_for(box, journey, mark)])
-  }
+  mark = lids.usable_mark(box, journey) catch :no_mark { return make_room(lids, box, journey) }
+  :proposed([lids.change_for(box, journey, mark)])
+}
 
+fn make_room(lids: Lids, box: Name, journey: Route) -> Answer fails Refusal {
   changes = repaint.search(lids, box, journey) else fail :no_mark
   if not lids.allows(changes) {
     panic("the search found a proposal that couldn't be confirmed")

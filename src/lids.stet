@@ -22,6 +22,7 @@ const everywhere = "*"  // No place can have this name.
 
 data BoxIndexes {
   place_and_mark: store.Index<(Name, Mark)>,
+  place_and_held: store.Index<(Name, Mark)>,
   due_at: store.Index<Text>,  // each place that a due lid stops at, and `everywhere`
 }
 
@@ -34,10 +35,13 @@ BoxIndexes is store.Indexes<Name, Lunchbox> {
     }
 
     for stop in box.route { @place_and_mark.add((stop.place, box.mark)) }
-    if box.held is none { return }
+    held = box.held else return
 
     @due_at.add(everywhere)
-    for stop in box.route { @due_at.add(stop.place) }
+    for stop in box.route {
+      @place_and_held.add((stop.place, held))
+      @due_at.add(stop.place)
+    }
   }
 }
 
@@ -249,6 +253,17 @@ pub fn Lids.free_mark(self, box: Name, journey: Route) -> Mark? {
   @palette.marks.first_where(mark => @find_clash(journey, mark, [box]) is none)
 }
 
+// Returns the simplest free mark that isn't blocked.
+pub fn Lids.usable_mark(self, box: Name, journey: Route) -> Mark fails Refusal {
+  simplest = @free_mark(box, journey) else fail :no_mark
+  lid = @first_blocker(box, journey, simplest) else return simplest
+  usable = @palette.marks.first_where(mark => {
+    @find_clash(journey, mark, [box]) is none and @first_blocker(box, journey, mark) is none
+  })
+
+  usable else fail :unpainted(lid)
+}
+
 // Returns every box that stops at a place, at any time.
 pub fn Lids.boxes_at(self, place: Name) -> List<(Name, Lunchbox)> {
   @boxes.all_by(it => it.place_and_mark).under(place).to_list()
@@ -263,6 +278,22 @@ pub fn Lids.change_for(self, box: Name, journey: Route, mark: Mark) -> Change {
 
 pub spec fn Lids.is_due(self, name: Name) -> Bool {
   @boxes.row(name) is some(box) and box.held is not none
+}
+
+// Returns the first other lid, by name, that meets this route and holds this mark or a look-alike.
+fn Lids.first_blocker(self, box: Name, journey: Route, mark: Mark) -> Name? {
+  var blockers = List<Name>()
+  for look_alike in @palette.marks_like(mark) {
+    for stop in journey {
+      for row in @boxes.all_with_key(it => it.place_and_held, (stop.place, look_alike)) {
+        if row.read(due => stop.is_met_by(due.route)) and row.key() != box {
+          blockers.push(row.key())
+        }
+      }
+    }
+  }
+
+  blockers.min()
 }
 
 // Counts the due lids that stop at a place, or with none, all of them.
@@ -293,7 +324,7 @@ pub fn Lids.join(edit self, box: Name, journey: Route, left_at: Version? = none)
     (some(actual), some(named)) => if actual != named { fail :changed }
   }
 
-  mark = @free_mark(box, journey) else fail :no_mark
+  mark = @usable_mark(box, journey)
   @put(box, journey, mark)
 }
 
@@ -304,6 +335,7 @@ pub fn Lids.move(edit self, box: Name, version: Version, journey: Route) -> Lunc
   Lunchbox { mark, held, .. } = @box_at(box, version)
   if held is not none { fail :unpainted(box) }
   if @find_clash(journey, mark, [box]) is not none { fail :no_mark }
+  if @first_blocker(box, journey, mark) is some(lid) { fail :unpainted(lid) }
   @put(box, journey, mark)
 }
 

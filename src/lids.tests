@@ -87,6 +87,22 @@ test "a proposal can't list a due lid" {
   expect lids.apply([lids.change_for("a", journey, "green-dot")]).held == "blue-dot"
 }
 
+// Adds a box with the first mark, and then has it repainted to another on this route.
+fn Lids.add_due(edit self, box: Name, stops: Str, mark: Mark) {
+  _ = @add(box, "home@06:00-06:00")
+  _ = @apply([@change_for(box, route_of(stops), mark)])
+}
+
+test "the lid that blocks a mark is the first in ASCII order, wherever it's met" {
+  var lids = empty_lids("red blue green")
+  lids.add_due("b_", "p@10:00-10:10", "blue-dot")
+  lids.add_due("b9", "p@10:00-10:10", "green-dot")
+  lids.add_due("b10", "q@23:00-01:00", "blue-dot")
+  lids.add_due("a", "p@10:11-10:20", "blue-dot")
+  expect lids.add("new", "p@10:00-10:10") fails :unpainted("b9")
+  expect lids.add("new", "p@10:00-10:10 q@00:30-00:40") fails :unpainted("b10")
+}
+
 test "a new palette has to suit the lids that are already painted" {
   var lids = empty_lids("red blue")
   for box in ["a", "b"] { _ = lids.add(box, "dadar@10:00-10:30") }

@@ -811,3 +811,51 @@ test "a box can't move until its lid is painted" {
       """)
   })
 }
+
+test "a held mark isn't given to a box that meets its lid" {
+  with_server(() => {
+    make_a_due()
+    expect_replies("""
+      r6 JOIN c v@12:00-12:05 -> ERR unpainted a
+      r7 JOIN d v@12:11-12:20 -> MARK d red-dot 6
+      r8 PAINTED a 5          -> DONE a blue-dot
+      r6 JOIN c v@12:00-12:05 -> ERR unpainted a
+      r9 JOIN c v@12:00-12:05 -> MARK c red-dot 7
+      """)
+  })
+}
+
+test "a box can't move to where its mark is held, until the due box leaves" {
+  with_server(() => {
+    make_a_due()
+    expect_replies("""
+      r6 MOVE a 5 w@09:00-09:10  -> ERR unpainted a
+      r7 JOIN e w@09:00-09:10    -> MARK e red-dot 6
+      r8 MOVE e 6 v@12:00-12:10  -> ERR unpainted a
+      r9 LEAVE a 5               -> LEFT a
+      q DUE *                    -> LIDS * 0
+      r10 PAINTED a 5            -> ERR unknown_box
+      r11 MOVE e 6 v@12:00-12:10 -> MARK e red-dot 7
+      """)
+  })
+}
+
+fn restart_with_palette(text: Str) {
+  write_file("palette.txt", text)
+  start([])
+}
+
+test "a moving box takes its old mark along to its new route" {
+  with_server(() => {
+    restart_with_palette("colors red pink blue green\nsymbols dot\nalike red pink")
+    expect_replies("""
+      r1 JOIN a x@10:00-10:10                 -> MARK a red-dot 1
+      r2 JOIN b y@10:00-10:10                 -> MARK b red-dot 2
+      r3 MOVE b 2 x@10:00-10:10 z@11:00-11:10 -> PROPOSAL b blue-dot b:red-dot:blue-dot
+      r3 CONFIRM                              -> CONFIRMED b blue-dot 3 b:red-dot:blue-dot
+      q DUE y                                 -> LIDS y 0
+      r4 JOIN c z@11:00-11:10                 -> MARK c green-dot 4
+      r5 JOIN d y@10:00-10:10                 -> MARK d red-dot 5
+      """)
+  })
+}

@@ -91,6 +91,16 @@ fn count_changes(world: World, painted: [Size]) -> Int {
   count
 }
 
+// Returns the first due lid that the box meets, and whose old mark looks like this one.
+fn first_blocker(world: World, pairs: [(Size, Size)], box: Size, mark: Size) -> Size? {
+  for other, lid in world {
+    does_meet = pairs.has((box, other)) or pairs.has((other, box))
+    if does_meet and lid?.old_mark is some(old_mark) and look_alike(mark, old_mark) { return other }
+  }
+
+  none
+}
+
 fn with_lid(world: World, box: Size, lid: Lid?) -> World {
   var changed = copy world
   changed[box] = lid
@@ -211,15 +221,26 @@ fn Run.expect_placed(edit self, id: Int, box: Size, stays: List<Stay>, reply: St
 
   options = List.filled_by(marks.size, mark => Lid { stays, mark, version: 0 })
   free = options.filter(lid => is_readable(with_lid(@world, box, lid)))
-  if free.first_where(lid => before is none or before?.mark == lid.mark) is some(lid) {
+  pairs = meetings(with_lid(@world, box, options[0]))
+
+  // A box has to make do with its own mark if that's free, and otherwise with any that is.
+  can_keep_own = free.any(lid => before?.mark == lid.mark)
+  choices = free.filter(lid => not can_keep_own or before?.mark == lid.mark)
+  usable = choices.first_where(lid => first_blocker(@world, pairs, box, lid.mark) is none)
+  if choices.first() is some(simplest) and usable is none {
+    blocker = first_blocker(@world, pairs, box, simplest.mark) else panic("it's blocked")
+    expect reply == "ERR unpainted {blocker}"
+    return
+  }
+
+  if usable is some(lid) and (before is none or can_keep_own) {
     @paint(box, lid)
     expect reply == "MARK {box} {marks[lid.mark]} {@last_version}"
     return
   }
 
   others = with_lid(@world, box, none)
-  paintings = readable_paintings(meetings(with_lid(@world, box, options[0])))
-    .filter(painted => spares_due_lids(others, painted))
+  paintings = readable_paintings(pairs).filter(painted => spares_due_lids(others, painted))
   fewest = fewest_repaints(others, paintings)
   if (fewest else 5) > 4 {
     expect reply == "ERR no_mark"
@@ -230,7 +251,9 @@ fn Run.expect_placed(edit self, id: Int, box: Size, stays: List<Stay>, reply: St
   expect offer.changes.size - 1 == fewest and is_readable(@world_after(offer))
 
   // A box that's moving keeps its mark, unless that would take more of the others' lids.
-  if before is some(own) {
+  if usable is some(lid) {
+    expect offer.changes[0].2.mark == lid.mark
+  } else if before is some(own) {
     can_keep =
       fewest_repaints(others, paintings.filter(painted => painted[box] == own.mark)) == fewest
     expect (offer.changes[0].2.mark == own.mark) == can_keep
