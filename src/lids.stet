@@ -421,6 +421,7 @@ pub fn Lids.allows(self, changes: Proposal) -> Bool {
       and change.before?.held is none
       and @palette.marks.has(change.mark)
       and @find_clash(change.route, change.mark, changing) is none
+      and @first_blocker(change.box, change.route, change.mark) is none
   })
 
   suit_each_other = changes.all(a => changes.all(b => {

@@ -859,3 +859,51 @@ test "a moving box takes its old mark along to its new route" {
       """)
   })
 }
+
+test "a proposal neither lists a due lid nor uses its old mark" {
+  with_server(() => {
+    make_a_due()
+    expect_replies("""
+      r6 JOIN g w@09:00-09:10               -> MARK g red-dot 6
+      r7 JOIN f w@09:00-09:10 v@12:00-12:10 -> ERR no_mark
+      r8 PAINTED a 5                        -> DONE a blue-dot
+      r9 JOIN f w@09:00-09:10 v@12:00-12:10 -> PROPOSAL f red-dot g:red-dot:blue-dot
+      """)
+  })
+}
+
+test "a proposal is outdated if one of its marks has been blocked since" {
+  with_server(() => {
+    restart_with_palette("colors red blue green\nsymbols dot")
+    expect_replies("""
+      r1 JOIN c y@10:00-10:10                 -> MARK c red-dot 1
+      r2 JOIN d z@10:00-10:10                 -> MARK d red-dot 2
+      r3 JOIN e z@10:00-10:10                 -> MARK e blue-dot 3
+      r4 JOIN b y@10:00-10:00                 -> MARK b blue-dot 4
+      r5 MOVE d 2 y@10:05-10:10 w@11:00-11:10 -> PROPOSAL d blue-dot d:red-dot:blue-dot
+      r6 MOVE b 4 z@10:00-10:10 w@11:00-11:10 -> PROPOSAL b green-dot b:blue-dot:green-dot
+      r6 CONFIRM                              -> CONFIRMED b green-dot 5 b:blue-dot:green-dot
+      r5 CONFIRM                              -> ERR outdated
+      r7 MOVE d 2 y@10:05-10:10 w@11:00-11:10 -> ERR unpainted b
+      r8 PAINTED b 5                          -> DONE b green-dot
+      r9 MOVE d 2 y@10:05-10:10 w@11:00-11:10 -> PROPOSAL d blue-dot d:red-dot:blue-dot
+      """)
+  })
+}
+
+test "a join that races a confirmation never gets the old mark" {
+  with_server(() => {
+    restart_with_palette("colors red blue green\nsymbols dot")
+    expect_replies("""
+      r1 JOIN a x@10:00-10:10                 -> MARK a red-dot 1
+      r2 JOIN b y@10:00-10:10                 -> MARK b red-dot 2
+      r3 MOVE b 2 x@10:00-10:10 y@10:00-10:10 -> PROPOSAL b blue-dot b:red-dot:blue-dot
+      """)
+    replies = simulate(only: [], () => {
+      tasks.all(() => send("asha", "r3 CONFIRM"), () => send("babu", "1 JOIN c y@10:00-10:10"))
+    })
+
+    expect replies == ("r3 CONFIRMED b blue-dot 3 b:red-dot:blue-dot", "1 MARK c green-dot 4")
+      or replies == ("r3 ERR outdated", "1 MARK c blue-dot 3")
+  })
+}

@@ -76,9 +76,11 @@ fn readable_paintings(pairs: [(Size, Size)]) -> List<List<Size>> {
   paintings
 }
 
-fn spares_due_lids(world: World, painted: [Size]) -> Bool {
+// Whether no due lid is repainted, and no box that's placed or repainted gets a blocked mark.
+fn spares_due_lids(world: World, pairs: [(Size, Size)], painted: [Size]) -> Bool {
   every box in 0..box_count {
-    world[box]?.old_mark is none or world[box]?.mark == painted[box]
+    world[box]?.mark == painted[box]
+      or (world[box]?.old_mark is none and first_blocker(world, pairs, box, painted[box]) is none)
   }
 }
 
@@ -240,7 +242,7 @@ fn Run.expect_placed(edit self, id: Int, box: Size, stays: List<Stay>, reply: St
   }
 
   others = with_lid(@world, box, none)
-  paintings = readable_paintings(pairs).filter(painted => spares_due_lids(others, painted))
+  paintings = readable_paintings(pairs).filter(painted => spares_due_lids(others, pairs, painted))
   fewest = fewest_repaints(others, paintings)
   if (fewest else 5) > 4 {
     expect reply == "ERR no_mark"
@@ -249,6 +251,7 @@ fn Run.expect_placed(edit self, id: Int, box: Size, stays: List<Stay>, reply: St
 
   offer = @read_offer(id, box, stays, reply)
   expect offer.changes.size - 1 == fewest and is_readable(@world_after(offer))
+  expect not @is_blocked(offer)
 
   // A box that's moving keeps its mark, unless that would take more of the others' lids.
   if usable is some(lid) {
@@ -292,6 +295,11 @@ fn Run.world_after(self, offer: Offer) -> World {
   world
 }
 
+fn Run.is_blocked(self, offer: Offer) -> Bool {
+  pairs = meetings(@world_after(offer))
+  offer.changes.any(((box, _, lid)) => first_blocker(@world, pairs, box, lid.mark) is not none)
+}
+
 // Whether the box could now be put on its route with its own mark, or without the others' lids.
 fn Run.is_needless(self, offer: Offer) -> Bool {
   (box, _, offered) = offer.changes[0]
@@ -304,7 +312,8 @@ fn Run.is_needless(self, offer: Offer) -> Bool {
 fn Run.confirm(edit self, offer: Offer) {
   reply = @send("{offer.id} CONFIRM")
   is_current = offer.changes.all(((box, times, _)) => @times_changed[box] == times)
-  if is_current and is_readable(@world_after(offer)) and not @is_needless(offer) {
+  fits = is_current and is_readable(@world_after(offer)) and not @is_blocked(offer)
+  if fits and not @is_needless(offer) {
     expect reply.starts_with("CONFIRMED")
     for (box, _, after) in offer.changes { @paint(box, after) }
   } else {

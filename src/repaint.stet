@@ -2,7 +2,8 @@
 //
 // Giving the box a mark displaces the boxes that it meets whose marks resemble that one. Each of
 // them then needs a new mark, which may displace others in turn. The search tries every such chain
-// with one other lid, then with two, and so on. A lid that's due is never displaced.
+// with one other lid, then with two, and so on. A lid that's due is never displaced, and no box
+// that meets it is given its old mark.
 import ./lids { Lids }
 import ./name { Name }
 import ./palette { Mark }
@@ -165,9 +166,9 @@ fn Search.neighbors_of(edit self, box: BoxIndex) -> Frozen<Neighbors> {
     worn = @boxes[other].mark else panic("only the newcomer can have no mark")
     for mark in @marks_like[worn] { blocking[mark].push(other) }
     @steps_left -= @marks_like[worn].size
-    if @boxes[other].held is not none {
-      for mark in @marks_like[worn] { is_barred[mark] = true }
-    }
+    held = @boxes[other].held else continue
+    for mark in @marks_like[worn] + @marks_like[held] { is_barred[mark] = true }
+    @steps_left -= @marks_like[held].size
   }
 
   var free_marks = List<MarkIndex>()
