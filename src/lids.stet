@@ -296,6 +296,20 @@ fn Lids.first_blocker(self, box: Name, journey: Route, mark: Mark) -> Name? {
   blockers.min()
 }
 
+// Returns the first due lid whose old mark could make this box look like one that it meets. That
+// may be its own.
+pub fn Lids.lid_to_wait_for(self, name: Name) -> Name? fails Refusal {
+  box = @boxes.get(name) else fail :unknown_box
+  var culprits = List<Name>()
+  if @first_blocker(name, box.route, box.mark) is some(lid) { culprits.push(lid) }
+  if box.held is some(held) {
+    if @first_blocker(name, box.route, held) is some(lid) { culprits.extend([lid, name]) }
+    if @find_clash(box.route, held, [name]) is not none { culprits.push(name) }
+  }
+
+  culprits.min()
+}
+
 // Counts the due lids that stop at a place, or with none, all of them.
 pub fn Lids.count_due(self, place: Name?) -> Int {
   @boxes.count_by(it => it.due_at, due_key(place))

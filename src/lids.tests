@@ -103,6 +103,18 @@ test "the lid that blocks a mark is the first in ASCII order, wherever it's met"
   expect lids.add("new", "p@10:00-10:10 q@00:30-00:40") fails :unpainted("b10")
 }
 
+test "two due lids that hold the same mark wait for the first of them, until either is painted" {
+  var lids = empty_lids("red blue green")
+  lids.add_due("b", "p@10:00-10:10", "blue-dot")
+  lids.add_due("a", "p@10:10-10:20", "green-dot")
+  lids.add_due("c", "p@10:21-10:30", "green-dot")
+  expect lids.lid_to_wait_for(each("a", "b")) == "a" and lids.lid_to_wait_for("c") is none
+
+  (box, version) = each(("b", 2), ("a", 4))
+  _ = lids.report_painted(box, version)
+  expect lids.lid_to_wait_for("a") is none and lids.lid_to_wait_for("b") is none
+}
+
 test "a new palette has to suit the lids that are already painted" {
   var lids = empty_lids("red blue")
   for box in ["a", "b"] { _ = lids.add(box, "dadar@10:00-10:30") }

@@ -78,7 +78,15 @@ test "a carrier is told when a request is malformed" {
       expect send("asha", "1 {request}") == "1 ERR malformed"
     }
 
-    for request in ["DUE", "DUE x*", "DUE x *", "DUE x a b", "PAINTED a", "PAINTED a 1 red-dot"] {
+    for request in [
+      "DUE",
+      "DUE x*",
+      "DUE x *",
+      "DUE x a b",
+      "PAINTED a",
+      "PAINTED a 1 red-dot",
+      "CHECK *",
+    ] {
       expect send("asha", "1 {request}") == "1 ERR malformed"
     }
   })
@@ -105,6 +113,7 @@ table FloodKind | request: Str {
   confirm       | "CONFIRM"
   show          | "SHOW a"
   due           | "DUE *"
+  check         | "CHECK a"
   malformed     | "PAINT a"
 }
 
@@ -751,6 +760,10 @@ test "a repaint is followed from its confirmation until it's painted" {
     expect_replies("""
       q DUE v        -> LIDS v 1 a:red-dot:blue-dot:5
       q DUE z        -> LIDS z 0
+      q CHECK n      -> WAIT n a
+      q CHECK a      -> WAIT a a
+      q CHECK b      -> CLEAR b
+      q CHECK h      -> ERR unknown_box
       r6 PAINTED a 1 -> ERR changed
       r7 PAINTED n 4 -> ERR not_due
       r8 PAINTED a 5 -> DONE a blue-dot
@@ -758,6 +771,7 @@ test "a repaint is followed from its confirmation until it's painted" {
       r8 PAINTED a 5 -> DONE a blue-dot
       r9 PAINTED a 5 -> ERR not_due
       q DUE *        -> LIDS * 0
+      q CHECK n      -> CLEAR n
       q SHOW a       -> BOX a blue-dot 5 x@10:00-10:10 v@12:00-12:10
       """)
   })
@@ -853,9 +867,11 @@ test "a moving box takes its old mark along to its new route" {
       r2 JOIN b y@10:00-10:10                 -> MARK b red-dot 2
       r3 MOVE b 2 x@10:00-10:10 z@11:00-11:10 -> PROPOSAL b blue-dot b:red-dot:blue-dot
       r3 CONFIRM                              -> CONFIRMED b blue-dot 3 b:red-dot:blue-dot
+      q CHECK a                               -> WAIT a b
       q DUE y                                 -> LIDS y 0
       r4 JOIN c z@11:00-11:10                 -> MARK c green-dot 4
       r5 JOIN d y@10:00-10:10                 -> MARK d red-dot 5
+      q CHECK c                               -> CLEAR c
       """)
   })
 }

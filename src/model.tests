@@ -379,14 +379,34 @@ fn Run.due_at(self, place: Int?) -> Text {
   "{listed.size}{listed.join("")}"
 }
 
+// Tries each pair of marks that the box and one that it meets may be carrying.
+fn Run.checked(self, box: Size, pairs: [(Size, Size)]) -> Text {
+  if @world[box] is none { return "ERR unknown_box" }
+  var culprits = List<Size>()
+  for (a, b) in pairs.filter(((a, b)) => a == box or b == box) {
+    (some(first), some(second)) = (@world[a], @world[b]) else panic("they meet")
+    for mark_a in [first.mark, first.old_mark else first.mark] {
+      for mark_b in [second.mark, second.old_mark else second.mark] {
+        if not look_alike(mark_a, mark_b) { continue }
+        if mark_a != first.mark { culprits.push(a) }
+        if mark_b != second.mark { culprits.push(b) }
+      }
+    }
+  }
+
+  if culprits.min() is some(lid) { "WAIT {box} {lid}" } else { "CLEAR {box}" }
+}
+
 fn Run.expect_same_boxes(self) {
   expect protocol.format_due(@state.lids, none, none) == "LIDS * {@due_at(none)}"
   for place in 0..place_count {
     expect protocol.format_due(@state.lids, "p{place}", none) == "LIDS p{place} {@due_at(place)}"
   }
 
+  pairs = meetings(@world)
   for box in 0..box_count {
     expect protocol.format_box(@state.lids, "{box}") == @shown(box)
+    expect protocol.format_check(@state.lids, "{box}") == @checked(box, pairs)
   }
 }
 

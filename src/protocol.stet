@@ -14,6 +14,7 @@ pub data Envelope { token: Text, id: Name, request: Request? }
 pub type Request =
   | show(box: Name)
   | due(place: Name?, after: Name?)  // With no place, it's about everywhere.
+  | check(box: Name)
   | command(Command)
   | confirm
 
@@ -29,6 +30,7 @@ fn parse_request(words: [Str]) -> Request? {
     ["SHOW", box] => :show(try name.parse(box))
     ["DUE", place] => parse_due(place, none)
     ["DUE", place, after] => parse_due(place, try name.parse(after))
+    ["CHECK", box] => :check(try name.parse(box))
     ["CONFIRM"] => :confirm
     else => :command(try parse_command(words))
   }
@@ -94,4 +96,10 @@ pub fn format_due(lids: Lids, place: Name?, after: Name?) -> Text {
   }
 
   text
+}
+
+// Returns the reply to CHECK.
+pub fn format_check(lids: Lids, name: Name) -> Text {
+  culprit = lids.lid_to_wait_for(name) catch reason { return format_answer(:refused(reason)) }
+  if culprit is some(lid) { "WAIT {name} {lid}" } else { "CLEAR {name}" }
 }

@@ -125,6 +125,7 @@ fn respond(key: RequestKey, request: Request) -> Text {
   match request {
     :show(box) => protocol.format_box(database.state().lids, box)
     :due(place, after) => protocol.format_due(database.state().lids, place, after)
+    :check(box) => protocol.format_check(database.state().lids, box)
     :command(command) => {
       answer = database.change(rules.no_caller(), (state, _) => state.handle(key, command))
       protocol.format_answer(answer)
