@@ -82,7 +82,9 @@ pub spec fn Lids.are_readable(self) -> Bool {
 // A mark that isn't in the palette would have no look-alikes, and so pass for readable.
 pub spec fn Lids.has_listed_marks(self) -> Bool {
   every name: Name {
-    if @boxes.row(name) is some(box) { @palette.marks.has(box.mark) }
+    if @boxes.row(name) is some(box) {
+      @palette.marks.has(box.mark) and if box.held is some(held) { @palette.marks.has(held) }
+    }
   }
 }
 
@@ -469,12 +471,17 @@ fn Lids.put(edit self, box: Name, journey: Route, mark: Mark, held: Mark? = none
 
 // ## Changing the palette
 
-pub type Misfit = unlisted_mark(box: Name, mark: Mark) | clash(box: Name, other: Name)
+pub type Misfit =
+  | unlisted_mark(box: Name, mark: Mark)
+  | unlisted_held_mark(box: Name, mark: Mark)
+  | clash(box: Name, other: Name)
 
 pub Misfit is Shown {
   fn text(self) -> LogLine {
     match self {
       :unlisted_mark(box, mark) => "box {box} has the mark {mark}, which isn't in it"
+      :unlisted_held_mark(box, mark) =>
+        "box {box} is still due to be repainted from {mark}, which isn't in it"
       :clash(box, other) => "boxes {box} and {other} meet, and their marks would look alike"
     }
   }
@@ -495,6 +502,10 @@ pub fn Lids.adopt(edit self, palette: Frozen<Palette>) fails Misfit {
   draft.palette = palette
   for (name, box) in @boxes.all().to_list() {
     if not palette.marks.has(box.mark) { fail :unlisted_mark(name, box.mark) }
+    if box.held is some(held) and not palette.marks.has(held) {
+      fail :unlisted_held_mark(name, held)
+    }
+
     if draft.find_clash(box.route, box.mark, [name]) is some(other) { fail :clash(name, other) }
   }
 

@@ -923,3 +923,35 @@ test "a join that races a confirmation never gets the old mark" {
       or replies == ("r3 ERR outdated", "1 MARK c blue-dot 3")
   })
 }
+
+test "a palette can't drop a held mark, but can give it a new look-alike" {
+  with_server(() => {
+    expect_replies("""
+      r1 JOIN a x@10:00-10:10                 -> MARK a red-dot 1
+      r2 JOIN b y@10:00-10:10                 -> MARK b red-dot 2
+      r3 MOVE b 2 x@10:00-10:10 z@11:00-11:10 -> PROPOSAL b blue-dot b:red-dot:blue-dot
+      r3 CONFIRM                              -> CONFIRMED b blue-dot 3 b:red-dot:blue-dot
+      r4 LEAVE a 1                            -> LEFT a
+      """)
+    send_sigterm()
+
+    write_file("palette.txt", "colors blue pink\nsymbols dot")
+    refused = run_command(arguments)
+    expect refused.exit_code == 2 and refused.stderr.contains("still due to be repainted")
+
+    restart_with_palette("colors red blue pink\nsymbols dot")
+    expect_replies("""
+      r5 JOIN c z@11:00-11:10 -> MARK c pink-dot 4
+      q CHECK c               -> CLEAR c
+      """)
+
+    restart_with_palette("colors red blue pink\nsymbols dot\nalike red pink")
+    expect_replies("""
+      q CHECK c      -> WAIT c b
+      r6 PAINTED b 3 -> DONE b blue-dot
+      """)
+
+    restart_with_palette("colors blue pink\nsymbols dot")
+    expect_replies("q CHECK c -> CLEAR c")
+  })
+}
