@@ -955,3 +955,43 @@ test "a palette can't drop a held mark, but can give it a new look-alike" {
     expect_replies("q CHECK c -> CLEAR c")
   })
 }
+
+// The last build without PAINTED wrote these, for make_a_due's requests with and without the
+// CONFIRM.
+const old_confirmed: [u8] = embed "../test/old_data/confirmed.journal"
+const old_proposed: [u8] = embed "../test/old_data/proposed.journal"
+
+fn with_server_on(journal: [u8], scenario: fn()) {
+  scenarios.run(
+    main,
+    settings: arguments.words().list(),
+    files: [
+      ("palette.txt", "colors red blue\nsymbols dot"),
+      ("carriers", "asha 0 {token_of("asha")}"),
+      ("data/state.0", ""),
+      ("data/state.1", journal),
+    ],
+    scenario,
+  )
+}
+
+test "a repaint that an older build confirmed counts as painted" {
+  with_server_on(old_confirmed, () => {
+    expect_replies("""
+      q DUE *                 -> LIDS * 0
+      r5 CONFIRM              -> CONFIRMED n red-dot 4 a:red-dot:blue-dot
+      q DUE *                 -> LIDS * 0
+      r6 JOIN c v@12:00-12:05 -> MARK c red-dot 6
+      """)
+  })
+}
+
+test "a repaint that an older build proposed is due once it's confirmed" {
+  with_server_on(old_proposed, () => {
+    expect_replies("""
+      q DUE *    -> LIDS * 0
+      r5 CONFIRM -> CONFIRMED n red-dot 4 a:red-dot:blue-dot
+      q DUE *    -> LIDS * 1 a:red-dot:blue-dot:5
+      """)
+  })
+}
