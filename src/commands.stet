@@ -47,6 +47,7 @@ pub spec fn is_truthful(answer: Answer, command: Command, before: Lids, after: L
       and command.asks_for(box.route)
       and box.mark == mark
       and box.version == version
+      and box.held is none
     :left(name) => command is :leave(named, version)
       and name == named
       and after.differs_only_at(before, name)
@@ -55,10 +56,8 @@ pub spec fn is_truthful(answer: Answer, command: Command, before: Lids, after: L
     :done(name, mark) => command is :painted(named, _)
       and name == named
       and after.differs_only_at(before, name)
-      and after.departures.row(name) == before.departures.row(name)
-      and before.boxes.row(name) is some(was)
-      and after.boxes.row(name) == some(Lunchbox { ..was, held: none })
-      and was.mark == mark
+      and after.has_painted(before, name)
+      and after.boxes.row(name)?.mark == some(mark)
     :proposed(changes) => identical(after, before)
       and command.asks_for(changes[0].route)
       and before.is_proposal_for(changes, command.box(), changes[0].route)
@@ -98,21 +97,34 @@ pub spec fn is_owed(answer: Answer, command: Command, lids: Lids) -> Bool {
     } else {
       answer is :refused(:not_due)
     }
-    :join(box, journey) | :rejoin(box, _, journey) => if lids.has_free_mark(box, journey) {
-      answer is :marked(_, mark, _) and lids.is_simplest(box, journey, mark)
+    :join(box, journey) | :rejoin(box, _, journey) => if lids.has_usable_mark(box, journey) {
+      answer is :marked(_, mark, _) and lids.is_simplest_usable(box, journey, mark)
     } else {
-      answer is :proposed(_) | :refused(:no_mark)
+      is_owed_without_usable_mark(answer, box, journey, lids)
     }
-    :move(box, _, journey) => if lids.boxes.row(box) is some(own)
-        and lids.is_free(box, journey, own.mark) {
-      answer is :marked(_, mark, _) and mark == own.mark
-    } else if lids.has_free_mark(box, journey) {
+    :move(box, _, journey) => if lids.is_due(box) {
+      answer == :refused(:unpainted(box))
+    } else if lids.boxes.row(box) is some(own) and lids.is_free(box, journey, own.mark) {
+      if lids.is_blocked(box, journey, own.mark) {
+        answer is :refused(:unpainted(lid)) and lids.is_first_blocker(lid, box, journey, own.mark)
+      } else {
+        answer is :marked(_, mark, _) and mark == own.mark
+      }
+    } else if lids.has_usable_mark(box, journey) {
       answer is :proposed(changes)
         and changes.size == 1
-        and lids.is_simplest(box, journey, changes[0].mark)
+        and lids.is_simplest_usable(box, journey, changes[0].mark)
     } else {
-      answer is :proposed(_) | :refused(:no_mark)
+      is_owed_without_usable_mark(answer, box, journey, lids)
     }
+  }
+}
+
+spec fn is_owed_without_usable_mark(answer: Answer, box: Name, journey: Route, lids: Lids) -> Bool {
+  if lids.has_free_mark(box, journey) {
+    answer is :refused(:unpainted(lid)) and lids.blocks_simplest(lid, box, journey)
+  } else {
+    answer is :proposed(_) | :refused(:no_mark)
   }
 }
 
@@ -188,7 +200,7 @@ pub proof fn a_late_command_changes_nothing(
   now: Lids,
 ) {
   require changed.follows(written) and now.follows(changed)
-  require command.is_current(written) and not changed.has_same_box(written, command.box())
+  require command.is_current(written) and changed.has_changed(written, command.box())
 
   claim every answer: Answer, after: Lids {
     if is_owed(answer, command, now) and is_truthful(answer, command, now, after) {

@@ -34,6 +34,12 @@ BoxIndexes is store.Indexes<Name, Lunchbox> {
           or (key.1 == box.mark and box.route.any(stop => stop.place == key.0)))
     }
 
+    claim every key: (Name, Mark) {
+      @place_and_held.has(key)
+        == ((old @place_and_held).has(key)
+          or (some(key.1) == box.held and box.route.any(stop => stop.place == key.0)))
+    }
+
     for stop in box.route { @place_and_mark.add((stop.place, box.mark)) }
     held = box.held else return
 
@@ -131,6 +137,7 @@ pub spec fn Lids.fits(self, changes: Proposal) -> Bool {
       @is_as_described(change)
         and not @is_due(change.box)
         and @palette.marks.has(change.mark)
+        and not @is_blocked(change.box, change.route, change.mark)
         and @confuses_none(change, changes)
     }
 }
@@ -197,10 +204,22 @@ spec fn Lids.stage(self, name: Name) -> Int {
   if @departures.row(name) is some(version) { 2 * version + 1 } else { -1 }
 }
 
+// Whether the named box is as it was, except that its lid is no longer due.
+pub spec fn Lids.has_painted(self, before: Lids, name: Name) -> Bool {
+  before.boxes.row(name) is some(was)
+    and @boxes.row(name) == some(Lunchbox { ..was, held: none })
+    and @departures.row(name) == before.departures.row(name)
+}
+
+// Whether the named box has joined, moved, left or been given a new mark. Painting isn't a change.
+pub spec fn Lids.has_changed(self, before: Lids, name: Name) -> Bool {
+  not @has_same_box(before, name) and not @has_painted(before, name)
+}
+
 // Whether every box that has changed has gone forward, so that it can't be taken for what it was.
 pub spec fn Lids.follows(self, before: Lids) -> Bool {
   every name: Name {
-    @has_same_box(before, name) or @stage(name) > before.stage(name)
+    not @has_changed(before, name) or @stage(name) > before.stage(name)
   }
 }
 
@@ -257,6 +276,13 @@ pub fn Lids.free_mark(self, box: Name, journey: Route) -> Mark? {
 
 // Returns the simplest free mark that isn't blocked.
 pub fn Lids.usable_mark(self, box: Name, journey: Route) -> Mark fails Refusal {
+  claim succeeds == @has_usable_mark(box, journey)
+  claim if succeeds { @is_simplest_usable(box, journey, result) }
+  claim (fails :no_mark) == not @has_free_mark(box, journey)
+  claim if fails and @has_free_mark(box, journey) {
+    fails :unpainted(lid) and @blocks_simplest(lid, box, journey)
+  }
+
   simplest = @free_mark(box, journey) else fail :no_mark
   lid = @first_blocker(box, journey, simplest) else return simplest
   usable = @palette.marks.first_where(mark => {
@@ -282,20 +308,80 @@ pub spec fn Lids.is_due(self, name: Name) -> Bool {
   @boxes.row(name) is some(box) and box.held is not none
 }
 
+// Whether a due lid meets another box on this route, and holds this mark or a look-alike.
+pub spec fn Lids.blocks(self, lid: Name, box: Name, journey: Route, mark: Mark) -> Bool {
+  lid != box
+    and @boxes.row(lid) is some(due)
+    and due.held is some(held)
+    and route.meet(journey, due.route)
+    and @palette.resembles(mark, held)
+}
+
+pub spec fn Lids.is_blocked(self, box: Name, journey: Route, mark: Mark) -> Bool {
+  any lid: Name { @blocks(lid, box, journey, mark) }
+}
+
+pub spec fn Lids.is_first_blocker(self, lid: Name, box: Name, journey: Route, mark: Mark) -> Bool {
+  @blocks(lid, box, journey, mark)
+    and every other: Name { lid <= other or not @blocks(other, box, journey, mark) }
+}
+
+// Whether this is the first lid that blocks the simplest free mark.
+pub spec fn Lids.blocks_simplest(self, lid: Name, box: Name, journey: Route) -> Bool {
+  any mark in @palette.marks {
+    @is_simplest(box, journey, mark) and @is_first_blocker(lid, box, journey, mark)
+  }
+}
+
+spec fn Lids.is_usable(self, box: Name, journey: Route, mark: Mark) -> Bool {
+  @is_free(box, journey, mark) and not @is_blocked(box, journey, mark)
+}
+
+pub spec fn Lids.has_usable_mark(self, box: Name, journey: Route) -> Bool {
+  any mark in @palette.marks { @is_usable(box, journey, mark) }
+}
+
+pub spec fn Lids.is_simplest_usable(self, box: Name, journey: Route, mark: Mark) -> Bool {
+  @is_usable(box, journey, mark) and any at in 0..@palette.marks.size {
+    @palette.marks[at] == mark
+      and every earlier in 0..at { not @is_usable(box, journey, @palette.marks[earlier]) }
+  }
+}
+
 // Returns the first other lid, by name, that meets this route and holds this mark or a look-alike.
 fn Lids.first_blocker(self, box: Name, journey: Route, mark: Mark) -> Name? {
-  var blockers = List<Name>()
-  for look_alike in @palette.marks_like(mark) {
-    for stop in journey {
-      for row in @boxes.all_with_key(it => it.place_and_held, (stop.place, look_alike)) {
-        if row.read(due => stop.is_met_by(due.route)) and row.key() != box {
-          blockers.push(row.key())
-        }
-      }
-    }
+  claim if result is some(lid) { @is_first_blocker(lid, box, journey, mark) }
+  claim (result is not none) == @is_blocked(box, journey, mark)
+
+  holders = @palette.marks_like(mark).flat_map(look_alike => @holders(journey, look_alike))
+  blockers = holders.filter(lid => lid != box)
+  prove every lid: Name {
+    if blockers.has(lid) { @blocks(lid, box, journey, mark) }
+  }
+
+  prove every lid: Name {
+    if @blocks(lid, box, journey, mark) { blockers.has(lid) }
   }
 
   blockers.min()
+}
+
+// Whether the named lid holds exactly this mark, and meets this route.
+spec fn Lids.holds(self, name: Name, journey: Route, mark: Mark) -> Bool {
+  @boxes.row(name) is some(box) and box.held == some(mark) and route.meet(journey, box.route)
+}
+
+// A lid comes once for each stop at which it's met.
+fn Lids.holders(self, journey: Route, mark: Mark) -> List<Name> {
+  claim every name in result { @holds(name, journey, mark) }
+  claim every name: Name {
+    if @holds(name, journey, mark) { result.has(name) }
+  }
+
+  journey.flat_map(stop => {
+    here = @boxes.all_with_key(it => it.place_and_held, (stop.place, mark)).keys()
+    here.filter(name => @boxes.get(name) is some(box) and stop.is_met_by(box.route))
+  })
 }
 
 // Returns the first due lid whose old mark could make this box look like one that it meets. That
@@ -400,15 +486,18 @@ pub fn Lids.apply(edit self, changes: Proposal) -> Lunchbox fails Refusal {
   @boxes.get(changes[0].box) else panic("it was just put there")
 }
 
-// Whether each box that's listed has the route and mark that are listed, and the rest are as
-// before.
+// Whether each box that's listed has the route and mark that are listed, and is due if it was
+// repainted, and the rest are as before.
 pub spec fn Lids.has_made(self, changes: [Change], before: Lids) -> Bool {
   identical(@palette, before.palette) and every name: Name {
     if changes.any(change => change.box == name) {
       @departures.row(name) is none
         and @boxes.row(name) is some(box)
         and changes.any(
-          change => change.box == name and change.route == box.route and change.mark == box.mark
+          change => change.box == name
+            and change.route == box.route
+            and change.mark == box.mark
+            and change.replaced_mark() == box.held
         )
     } else {
       @has_same_box(before, name)
@@ -416,11 +505,16 @@ pub spec fn Lids.has_made(self, changes: [Change], before: Lids) -> Bool {
   }
 }
 
-// A proposal for boxes that haven't changed is never refused if its outcome would be readable.
+// A proposal for boxes that haven't changed is never refused if its outcome would be readable,
+// unless a due lid stands in its way.
 pub proof fn a_harmless_proposal_fits(changes: Proposal, before: Lids, after: Lids) {
   require before.is_proposal_for(changes, changes[0].box, changes[0].route)
   require proposal.lists_each_box_once(changes)
   require every change in changes { before.palette.marks.has(change.mark) }
+  require every change in changes {
+    not before.is_due(change.box) and not before.is_blocked(change.box, change.route, change.mark)
+  }
+
   require after.has_made(changes, before) and after.are_readable()
 
   claim before.fits(changes)

@@ -173,8 +173,12 @@ pub fn State.confirm(edit self, key: RequestKey) -> Answer {
   // The box that was asked about is stored as the answer says, and no other box comes, goes or
   // moves.
   claim if (old @confirmations).row(key) is none and result is :confirmed(changes, version) {
-    @lids.boxes.row(changes[0].box)
-        == some(Lunchbox { route: changes[0].route, mark: changes[0].mark, version })
+    @lids.boxes.row(changes[0].box) == some(Lunchbox {
+      route: changes[0].route,
+      mark: changes[0].mark,
+      version,
+      held: changes[0].replaced_mark(),
+    })
       and every other: Name {
         other == changes[0].box
           or @lids.boxes.row(other)?.route == (old @lids).boxes.row(other)?.route
