@@ -348,6 +348,32 @@ pub spec fn Lids.is_simplest_usable(self, box: Name, journey: Route, mark: Mark)
   }
 }
 
+// Whether no box has been given a mark, or taken one to a new route, that a due lid then blocked.
+pub spec fn Lids.avoids_held_marks(self, before: Lids) -> Bool {
+  every name: Name {
+    if @boxes.row(name) is some(now) {
+      (before.boxes.row(name) is some(was) and was.route == now.route and was.mark == now.mark)
+        or not before.is_blocked(name, now.route, now.mark)
+    }
+  }
+}
+
+// Whether each lid with a new mark holds its old one, no other has come due, and each that was due
+// is as it was, or has been painted, or has left.
+pub spec fn Lids.tracks_old_marks(self, before: Lids) -> Bool {
+  every name: Name {
+    if @boxes.row(name) is some(now) {
+      if before.is_due(name) {
+        not @has_changed(before, name)
+      } else if before.boxes.row(name) is some(was) and was.mark != now.mark {
+        now.held == some(was.mark)
+      } else {
+        now.held is none
+      }
+    }
+  }
+}
+
 // Returns the first other lid, by name, that meets this route and holds this mark or a look-alike.
 fn Lids.first_blocker(self, box: Name, journey: Route, mark: Mark) -> Name? {
   claim if result is some(lid) { @is_first_blocker(lid, box, journey, mark) }
@@ -384,9 +410,44 @@ fn Lids.holders(self, journey: Route, mark: Mark) -> List<Name> {
   })
 }
 
+spec fn Lids.may_carry(self, name: Name, mark: Mark) -> Bool {
+  @boxes.row(name) is some(box) and (box.mark == mark or box.held == some(mark))
+}
+
+// Whether two boxes meet, and may be carrying these marks, which look alike.
+spec fn Lids.may_be_confused(self, a: Name, a_mark: Mark, b: Name, b_mark: Mark) -> Bool {
+  a != b
+    and @boxes.row(a) is some(first)
+    and @boxes.row(b) is some(second)
+    and route.meet(first.route, second.route)
+    and @may_carry(a, a_mark)
+    and @may_carry(b, b_mark)
+    and @palette.resembles(a_mark, b_mark)
+}
+
+// Whether a lid's old mark is part of a clash between the named box and another.
+spec fn Lids.holds_up(self, lid: Name, name: Name) -> Bool {
+  @boxes.row(lid)?.held is some(held)
+    and if lid == name {
+      any other: Name, mark: Mark { @may_be_confused(name, held, other, mark) }
+    } else {
+      any mark: Mark { @may_be_confused(name, mark, lid, held) }
+    }
+}
+
 // Returns the first due lid whose old mark could make this box look like one that it meets. That
 // may be its own.
 pub fn Lids.lid_to_wait_for(self, name: Name) -> Name? fails Refusal {
+  claim if @boxes.row(name) is none { fails :unknown_box } else { succeeds }
+  claim if succeeds and result is some(lid) {
+    @holds_up(lid, name) and every other: Name { lid <= other or not @holds_up(other, name) }
+  }
+
+  // A box that's clear looks like none that it meets, whichever lids have been painted.
+  claim if succeeds and result is none and @are_readable() {
+    every mine: Mark, other: Name, theirs: Mark { not @may_be_confused(name, mine, other, theirs) }
+  }
+
   box = @boxes.get(name) else fail :unknown_box
   var culprits = List<Name>()
   if @first_blocker(name, box.route, box.mark) is some(lid) { culprits.push(lid) }

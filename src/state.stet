@@ -58,11 +58,31 @@ pub State is saved_state.Stored {
     proved require kept_marks
     proved require after.lids.repaints_only_for_room(before.lids)
 
+    // A repainted lid holds its old mark until a carrier says otherwise, and none that it meets
+    // gets it.
+    proved require after.lids.tracks_old_marks(before.lids)
+    proved require after.accounts_for_due_lids(before)
+    proved require after.lids.avoids_held_marks(before.lids)
+
     answers_are_fixed = after.answers.all_old_rows(before.answers, _ => false)
       and after.confirmations.all_old_rows(before.confirmations, _ => false)
     kept_answers = tx.keeps_rule("an answer is never changed or forgotten", answers_are_fixed)
     proved require kept_answers
     proved require after.keeps_settled_answers(before)
+  }
+}
+
+// Whether each lid that was due still is, unless a new request has been answered DONE or LEFT for
+// it.
+spec fn State.accounts_for_due_lids(self, before: State) -> Bool {
+  every name: Name {
+    if before.lids.is_due(name) and not @lids.is_due(name) {
+      any key: RequestKey {
+        before.answers.row(key) is none
+          and @answers.row(key)?.answer is some(:done(box, _) | :left(box))
+          and box == name
+      }
+    }
   }
 }
 
