@@ -397,17 +397,19 @@ spec fn Lids.holds(self, name: Name, journey: Route, mark: Mark) -> Bool {
   @boxes.row(name) is some(box) and box.held == some(mark) and route.meet(journey, box.route)
 }
 
-// A lid comes once for each stop at which it's met.
+// Reading a box is the slow part, so each is read once, however many places it shares.
 fn Lids.holders(self, journey: Route, mark: Mark) -> List<Name> {
   claim every name in result { @holds(name, journey, mark) }
   claim every name: Name {
     if @holds(name, journey, mark) { result.has(name) }
   }
 
-  journey.flat_map(stop => {
-    here = @boxes.all_with_key(it => it.place_and_held, (stop.place, mark)).keys()
-    here.filter(name => @boxes.get(name) is some(box) and stop.is_met_by(box.route))
-  })
+  var nearby = Set<Name>()
+  for stop in journey {
+    nearby.extend(@boxes.all_with_key(it => it.place_and_held, (stop.place, mark)).keys())
+  }
+
+  nearby.keys().filter(name => @boxes.get(name) is some(box) and route.meet(journey, box.route))
 }
 
 spec fn Lids.may_carry(self, name: Name, mark: Mark) -> Bool {

@@ -38,11 +38,6 @@ pub fn Stop.overlaps(self, other: Stop) -> Bool {
   @covers(other.arrives) or other.covers(@arrives)
 }
 
-// Whether a box on this route is ever at this stop's place during it.
-pub fn Stop.is_met_by(self, route: Route) -> Bool {
-  route.any(theirs => @place == theirs.place and @overlaps(theirs))
-}
-
 // Whether boxes on these routes are ever at the same place at the same time.
 pub fn meet(a: Route, b: Route) -> Bool {
   claim result == any mine in a {
@@ -52,7 +47,7 @@ pub fn meet(a: Route, b: Route) -> Bool {
     }
   }
 
-  a.any(mine => mine.is_met_by(b))
+  a.any(mine => b.any(theirs => mine.place == theirs.place and mine.overlaps(theirs)))
 }
 
 // ## Long stops
