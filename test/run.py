@@ -22,6 +22,7 @@ WORDS = ["".join(pair) for pair in itertools.product("abcdefgh", repeat=2)]
 COLORS = [word + "c" * 13 for word in WORDS[:16]]
 SYMBOLS = [word + "s" * 13 for word in WORDS]
 DISTINCT_MARKS = 15 * 64
+HUB = "h" * 32
 
 phone = socket.socket(socket.AF_INET, socket.SOCK_DGRAM)
 phone.connect(("127.0.0.1", PORT))
@@ -113,6 +114,49 @@ def check_rejoin():
     assert rejoined[:3] == ["MARK", box, mark] and int(rejoined[3]) > int(version), rejoined
 
 
+def repaint(moves):
+    """Confirms each MOVE's proposal. Returns each box's entry in a list of due lids."""
+    moves = numbered(moves)
+    assert all(words[0] == "PROPOSAL" and len(words) == 4 for words in exchange(moves))
+    confirmed = exchange([(number, "CONFIRM") for number, _ in moves])
+    assert all(words[0] == "CONFIRMED" for words in confirmed)
+    return [f"{words[4]}:{words[3]}" for words in confirmed]
+
+
+def make_due_lids():
+    """Crowds a hub with lids that all hold the first mark. Returns their entries, by name."""
+    minutes = range(min(BOXES // 100, 24 * 60))
+    stops = [stop_text(HUB, minute, minute) for minute in minutes]
+    exchange(numbered(f"JOIN first{minute} {stops[minute]}" for minute in minutes))
+    due = []
+    while len(due) < BOXES // 10:
+        boxes = [f"d{len(due) + minute:031}" for minute in minutes]
+        joined = exchange(numbered(f"JOIN {box} {box}@06:00-06:00" for box in boxes))
+        due += repaint(f"MOVE {words[1]} {words[3]} {stop}" for words, stop in zip(joined, stops))
+    return due
+
+
+def quickly(request):
+    began = time.monotonic()
+    [reply] = timed(request.split()[0], numbered([request]))
+    assert time.monotonic() - began < 1, request
+    return reply
+
+
+def check_due_lids(due):
+    names = [entry.split(":")[0] for entry in due]
+    assert quickly(f"DUE {HUB}") == ["LIDS", HUB, str(len(due)), *due[:10]]
+    assert quickly(f"DUE {HUB} {names[-11]}") == ["LIDS", HUB, str(len(due)), *due[-10:]]
+    assert quickly("DUE * d")[2:] == [str(len(due) + 1), *due[:10]]  # check_proposal left one due.
+    assert quickly("CHECK first0") == ["WAIT", "first0", names[0]]
+    assert quickly(f"CHECK {names[-1]}")[:2] == ["WAIT", names[-1]]
+    assert quickly("CHECK b0") == ["CLEAR", "b0"]
+
+    box, _, mark, version = due[0].split(":")
+    assert quickly(f"PAINTED {box} {version}") == ["DONE", box, mark]
+    assert quickly(f"DUE {HUB}") == ["LIDS", HUB, str(len(due) - 1), *due[1:11]]
+
+
 def city_routes():
     """Each box has three stops on its way to work, and the same three on its way home."""
     rng = random.Random(1890)
@@ -153,6 +197,7 @@ try:
     answers = timed("the city joins", joins)
     assert all(words[0] == "MARK" for words in answers)
     check_readable(routes, [words[2] for words in answers])
+    due = make_due_lids()
 
     server.kill()
     server.wait()
@@ -160,6 +205,7 @@ try:
     assert timed("repeats after a kill", joins) == answers
     shown = timed("shows", numbered(f"SHOW b{box}" for box in range(BOXES)))
     assert [words[1:4] for words in shown] == [words[1:] for words in answers]
+    check_due_lids(due)
 
     server.terminate()
     assert server.wait(30) == 0
