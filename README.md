@@ -1,5 +1,5 @@
 # Marks for lunchbox lids
-A UDP server that gives each lunchbox a short mark, such as `red-circle`, which resembles that of no box it will meet at a sorting place. If no mark is free, it proposes a few lids to repaint, and changes them once the carrier confirms.
+A UDP server that gives each lunchbox a short mark, such as `red-circle`, which resembles that of no box it will meet at a sorting place. If no mark is free, it proposes a few lids to repaint, changes them once the carrier confirms, and keeps track of them until they're painted.
 
 ## Running it
 The carriers file has a line for each carrier, with a name, a 0 and a random token. palette.txt lists the colors, the symbols and their look-alikes. Both are read at startup. Answers are kept under the carrier's name, so if you change a name, change its token too, or a repeated request would be run again.
@@ -16,10 +16,9 @@ ask() { echo "$token $*" >&3; timeout 2 head -n 1 <&3; }
 ask r1 JOIN mehta andheri@09:40-09:55 fort@11:30-11:50  # r1 MARK mehta red-circle 1
 ask r2 JOIN khan dadar@10:10-10:25 fort@11:45-12:00     # r2 MARK khan blue-circle 2
 ask r3 JOIN rao kurla@10:00-10:15                       # r3 MARK rao red-circle 3
-ask r4 MOVE rao 3 andheri@09:50-10:05  # r4 PROPOSAL rao blue-circle rao:red-circle:blue-circle
-ask r4 CONFIRM                         # r4 CONFIRMED rao blue-circle 4 rao:red-circle:blue-circle
-kill $!
 ```
+
+The next section goes on from here, and `kill $!` stops the server.
 
 Nothing is encrypted, so phones should reach the server over a VPN or a private mobile network.
 
@@ -35,8 +34,39 @@ Nothing is encrypted, so phones should reach the server over a VPN or a private 
 
 When three quarters of the limit is in use, new changes (apart from a few LEAVEs) get `RETRY unavailable`, whichever carrier sends them, and the log says that memory is full. Nothing that was saved is lost, and SHOW and repeats are still answered. A restart doesn't free that memory, so start the server again with a higher limit.
 
+Data from earlier builds opens as it is, and the repaints confirmed in it count as painted. Once this build has saved a repaint or one of its new answers, going back takes a backup.
+
+## A repaint, from proposal to `CLEAR`
+1. **Get a proposal.** Rao's box is moving to where it would meet Mehta's, and both are `red-circle`. Nothing has changed yet, so don't paint.
+   ```bash
+   ask r4 MOVE rao 3 andheri@09:50-10:05  # r4 PROPOSAL rao blue-circle rao:red-circle:blue-circle
+   ```
+2. **Confirm it,** with the same id. Each lid in the list is now *due*. Its new mark counts, and its old one is *held*, so no later change gives that or a look-alike to a box that meets it.
+   ```bash
+   ask r4 CONFIRM       # r4 CONFIRMED rao blue-circle 4 rao:red-circle:blue-circle
+   ```
+3. **Check each box before you send it out.** Rao's lid may still be red, so it and Mehta's both have to wait for it.
+   ```bash
+   ask q1 CHECK rao     # q1 WAIT rao rao
+   ask q2 CHECK mehta   # q2 WAIT mehta rao
+   ```
+4. **Find the lids to paint.** Any carrier can list those that stop at a place, with their old marks, new marks and versions.
+   ```bash
+   ask q3 DUE andheri   # q3 LIDS andheri 1 rao:red-circle:blue-circle:4
+   ```
+5. **Paint the lid, and then report it,** with that version and a new id. A report can't be taken back.
+   ```bash
+   ask r5 PAINTED rao 4 # r5 DONE rao blue-circle
+   ```
+6. **Check again.** If `WAIT` names another lid, that needs painting too.
+   ```bash
+   ask q4 CHECK mehta   # q4 CLEAR mehta
+   ```
+
+**Report lids promptly, since those left due can cause `no_mark`.** A due lid takes up two marks, its box can't move, and no proposal can list it. So after `ERR no_mark`, look for due lids along the route, or by `DUE *`.
+
 ## The protocol
-A request is one datagram of words, `TOKEN ID REQUEST`, and its reply is `ID REPLY`. The phone picks a new id for each JOIN, MOVE, LEAVE or REJOIN, and never uses it for another. **It sends the same datagram again until it gets a reply other than `RETRY`.** Replies can come late or twice, so it ignores those with another id. It sends CONFIRM only once it has the `PROPOSAL`, and from then on ignores further copies of that, since they have the same id.
+A request is one datagram of words, `TOKEN ID REQUEST`, and its reply is `ID REPLY`. The phone picks a new id for each JOIN, MOVE, LEAVE, REJOIN or PAINTED, and never uses it for another. **It sends the same datagram again until it gets a reply other than `RETRY`.** Replies can come late or twice, so it ignores those with another id. It sends CONFIRM only once it has the `PROPOSAL`, and from then on ignores further copies of that, since they have the same id.
 
 | Request | Reply |
 |-|-|
@@ -46,11 +76,16 @@ A request is one datagram of words, `TOKEN ID REQUEST`, and its reply is `ID REP
 | `LEAVE box version` | `LEFT box` |
 | `REJOIN box version stop…` | As for JOIN. It brings back a box that left at that version |
 | `SHOW box` | `BOX box mark version stop…`, or `GONE box version` if it has left |
+| `PAINTED box version` | `DONE box mark`. The lid is no longer due, and keeps its version |
+| `DUE place`, or `DUE *` for everywhere | `LIDS place count box:old-mark:new-mark:version…`. It counts all the due lids that stop there, and lists the first ten by name, in ASCII order |
+| `DUE place box` | The same, but it lists the first ten after that name, which needn't be a box's |
+| `CHECK box` | `CLEAR box`, or `WAIT box lid` if a due lid's old mark could make this box look like one that it meets. `lid` is the first of those by name, and may be the box's own |
 
 - A stop is `place@HH:MM-HH:MM`, and a route has 1 to 24 of them. Include the way home.
 - A stop may last up to 12 hours, and may run over midnight. Send a longer stay as two stops.
 - A repaint is `box:old-mark:new-mark`. A proposal changes nothing and reserves nothing, so paint only after `CONFIRMED`.
-- A box gets a new version whenever it moves or is repainted.
+- A box gets a new version whenever it moves or a repaint of it is confirmed.
+- SHOW, DUE and CHECK change nothing, and use up no id.
 - Ids, boxes and places have 1 to 32 letters, digits, `-`, `_` or `.`. Capitals in them are read, and sent back, as small letters.
 - A datagram gets no reply if its token or id is invalid, or if it isn't UTF-8 or has over 4,096 bytes.
 
@@ -61,9 +96,11 @@ A request is one datagram of words, `TOKEN ID REQUEST`, and its reply is `ID REP
 | `ERR exists`, `ERR unknown_box` | A box already has that name, or none has |
 | `ERR has_left` | A box of that name has left, perhaps since this JOIN was sent. If it's really coming back, send REJOIN |
 | `ERR changed` | That isn't the box's current version, which `SHOW` gives |
-| `ERR no_mark` | No mark is free, and no way was found to free one by repainting up to four other lids |
+| `ERR unpainted lid` | That lid is due. It's the moving box's own, or its old mark blocks the mark that the box would get. Once it's reported painted, send the request again with a new id |
+| `ERR not_due` | The lid isn't waiting to be painted. Someone may have reported it already |
+| `ERR no_mark` | No mark is free, and no way was found to free one by repainting up to four other lids. Due lids may be the cause |
 | `ERR no_proposal` | This carrier got no proposal under that id. If the id was new, it's now used up |
-| `ERR outdated` | The proposal no longer fits, or its repainting is no longer needed. Send its request again with a new id |
+| `ERR outdated` | The proposal no longer fits, or a due lid now blocks one of its marks, or its repainting is no longer needed. Send its request again with a new id |
 | `ERR id_reused` | This carrier has used that id for a different request |
 | `ERR quota` | This carrier has used 100,000 ids, and needs a new name and a new token in the carriers file |
 | `RETRY busy` | An earlier request from this carrier, or a copy of this one, is still being worked on. A carrier who sends each datagram once, and waits for its reply before the next, never gets this |
@@ -73,28 +110,38 @@ A request is one datagram of words, `TOKEN ID REQUEST`, and its reply is `ID REP
 ## What's proved
 The proofs take the libraries for the store and for tokens on trust. They're about requests once they've been parsed and answers before they're written as text, and they don't rule out a panic, which saves nothing and gets no reply.
 
-**Marks**
-- No change leaves a box with a mark that isn't in the palette, or two boxes that are at one place in the same minute with the same mark or look-alikes. Reading the palette from its file is only tested.
-- An existing mark changes only in a confirmation, and only to make room for a box that joins, or that moves and can't keep its mark. No other lid is repainted if, at that moment, a mark is free for that box.
-- A new palette changes no box, and is accepted just if the lids that are painted suit it.
+A mark is *free* for a box if it resembles the current mark of no box that it would meet, and *blocked* if it resembles the held mark of one.
 
-**JOIN, REJOIN, MOVE and LEAVE,** with a new id and within the carrier's quota
+**Marks**
+- No change leaves a box with a mark or a held mark that isn't in the palette, or two boxes that are at one place in the same minute with the same mark or look-alikes. Reading the palette from its file is only tested.
+- An existing mark changes only in a confirmation, and only to make room for a box that joins, or that moves and can't keep its mark. No other lid is repainted if, at that moment, a mark is free for that box.
+- A new palette changes no box, and is accepted just if it has every current and held mark, and the current marks of boxes that meet don't look alike in it.
+
+**Due lids**
+- A lid that gets a new mark becomes due, and holds the one that it had. No other lid does.
+- A due lid keeps its route, both marks and its version until a PAINTED or a LEAVE for it is accepted. That DUE lists it, and that it survives a crash, are only tested.
+- No change gives a box a mark, or takes its mark to a new route, where a lid that was already due blocks it.
+- A box that's `CLEAR` looks like no box that it meets, whichever due lids have been painted. `WAIT` names the first due lid whose old mark is part of such a clash, so it's never said without one.
+
+**JOIN, REJOIN, MOVE, LEAVE and PAINTED,** with a new id and within the carrier's quota
 - The answer is about the box that was named. The route that's stored or proposed is the one that was sent, and the mark and version in a `MARK` are the ones stored.
 - No other box is added, removed or changed. A proposal or a refusal changes no box at all.
 - A request gets `long_stop` just if one of its stops lasts over 12 hours. That catches swapped times in any stay of under 12 hours.
 - Any other request is refused unless it suits its box as that is now: a JOIN needs a name that no box has had, and the others need the right version. If it does:
   - A LEAVE is accepted.
-  - A JOIN or REJOIN gets the simplest free mark, whenever one is free.
-  - A moving box keeps its mark whenever no box on its new route stands in the way. Otherwise, if a mark is free, it's offered the simplest, and no other lid is repainted.
+  - A PAINTED is accepted if the lid is due, and otherwise gets `not_due`. `DONE` gives the stored mark, and only ends the lid's being due.
+  - A JOIN or REJOIN gets the simplest free mark that isn't blocked, whenever there's one.
+  - A moving box that's due gets `unpainted`. Any other keeps its mark if that's free on its new route, unless it's blocked, and then `unpainted` names the first lid that blocks it. If it isn't free, the box is offered the simplest free mark that isn't blocked, and no other lid is repainted.
+  - If a box needs a mark and all the free ones are blocked, `unpainted` names the first lid that blocks the simplest.
   - If no mark is free, the answer is a proposal or `no_mark`. That the search finds a proposal is only tested.
 
 **Proposals**
 - A proposal gives the true old marks of its other boxes, and leaves them on their routes. It's needed when it's offered.
-- The first CONFIRM of a carrier's own proposal is accepted just if it still fits and is still needed. It fits if none of its boxes has changed, and its marks are in the palette and would confuse no boxes that meet. It's needed unless its box could keep its mark, or it lists other lids while a mark is free. Accepting it makes exactly the changes that it lists, and no other box comes, goes or moves.
+- The first CONFIRM of a carrier's own proposal is accepted just if it still fits and is still needed. It fits if none of its boxes has changed or is due, and its marks are in the palette, aren't blocked, and would confuse no boxes that meet. It's needed unless its box's own mark is free, or it lists other lids while any mark is, blocked or not. Accepting it makes exactly the changes that it lists, and no other box comes, goes or moves.
 
 **Repeats and delays**
-- A repeated request, other than SHOW, changes nothing and gets its first answer, whatever has happened since. That includes refusals. `RETRY` isn't an answer.
-- A box never goes back to a version that it has had, or to never having joined. So a request or a confirmation that suited its boxes when it was written changes none if one of them has since joined, moved, left or been repainted. For a box that left under a build without REJOIN, this rests on finding its LEAVE at startup, which is only tested.
+- A repeated request, other than SHOW, DUE or CHECK, changes nothing and gets its first answer, whatever has happened since. That includes refusals. `RETRY` isn't an answer.
+- A box never goes back to a version that it has had, or to never having joined. So a request or a confirmation that suited its boxes when it was written changes none if one of them has since joined, moved, left or been given a new mark. For a box that left under a build without REJOIN, this rests on finding its LEAVE at startup, which is only tested.
 
 **Datagrams**
 - Only a datagram with a listed token is run or answered. It's run under that carrier's name, and the whole reply goes to its sender, under the request's id.
@@ -106,11 +153,11 @@ Each proposal from the search is checked to have at most four other lids, to lis
 
 ## What's only tested
 - The search finds a proposal if there is one, repaints the fewest lids, and lets a moving box keep its mark if that repaints no more of the others. These are compared with a brute-force model, on nine boxes. In a crowded area, the search stops after a fixed amount of work, and may miss a proposal that exists. In two trials with crowded stations, 50 times the work found one for 1 of 80 boxes that had been refused.
-- Which of `exists`, `has_left`, `unknown_box` and `changed` a request is refused with, and what SHOW says.
+- Which of `exists`, `has_left`, `unknown_box` and `changed` a request is refused with, and what SHOW and DUE say.
 - Answers survive a crash, a power cut or a failing disk, and each change is saved with its answer, whole or not at all.
-- The text of the protocol, reading the files at startup, the limit on each carrier's pace, and requests that arrive together.
+- Opening an earlier build's data, the text of the protocol, reading the files at startup, the limit on each carrier's pace, and requests that arrive together.
 - One carrier's flood of requests keeps another waiting for under a second. After 120 JOINs for a full station, another carrier's SHOW took 0.01 s and their JOIN 0.1 s. Each further carrier with a search in progress adds about 0.1 s to a change. A burst of 3,000 datagrams on the same machine overflowed the socket's buffer, and a request that's lost there has to be sent again.
-- Size. With slow/city.sh's 200,000 boxes, a JOIN took about 1 ms and the server used about 130 MB. A search that gave up took about 0.2 s.
+- Size. With slow/city.sh's 200,000 boxes, a JOIN took about 1 ms and the server used about 130 MB. A search that gave up took about 0.2 s. With another 20,000 lids due at one hub, DUE took under 0.01 s and CHECK 0.01 s. CHECK reads each due lid at its box's places that holds a mark like the box's, so its time grows with those.
 
 ## The code
-In src/, **lids** holds the boxes and the rule about their marks, using **route** and **palette**. **repaint** searches for a **proposal**, which lids checks again when it's confirmed. **commands** decides each answer and says what that has to be, and **state** keeps the answers and has the rules on every change. **protocol** and **server** handle the datagrams.
+In src/, **lids** holds the boxes and the rules about their marks and due lids, using **route** and **palette**. **repaint** searches for a **proposal**, which lids checks again when it's confirmed. **commands** decides each answer and says what that has to be, and **state** keeps the answers and has the rules on every change. **protocol** and **server** handle the datagrams.
