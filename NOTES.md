@@ -1,7 +1,8 @@
 # Notes
 
 ## Open questions about the spec
-None.
+- **What should a returning box get if its old mark is no longer safe?** The ticket gives the mark back on any route, but by then a box that it meets may carry or hold that mark, or a look-alike. Rules 1 and 8 outrank the ticket, so such a box is answered as a new one would be, and its lid may need painting. It isn't told to wait for a due lid if another mark will do.
+- **Should a box that left while it was due be due again when it's back?** It isn't, since leaving ends that (rule 10). Its old mark is the confirmed one, which may never have been painted, and CHECK doesn't know. So README.md tells carriers to compare the lid with the reply.
 
 ## Rules that must always hold
 1. Two boxes that are at the same sorting place at the same time never carry the same mark, or a listed look-alike.
@@ -14,6 +15,8 @@ None.
 8. While my lid is due, no later change gives its old mark, or a look-alike, to a box that meets it.
 9. A box that's `CLEAR` looks like no box that it meets, whichever due lids have been painted.
 10. A confirmed repaint stays listed, even after a crash, until it's reported painted or the box leaves.
+11. The mark that my box left with is remembered until it comes back, even after a crash.
+12. Giving my box its old mark back changes no other box.
 
 ## Other rules
 - Any listed carrier may see or change any box, and report any lid painted.
@@ -31,8 +34,9 @@ None.
 - After the refusals for `long_stop`, names and versions, the first of these that applies decides a JOIN, REJOIN or MOVE. The first lid is the first by name, in ASCII order.
   1. A moving box that's due gets `ERR unpainted`, with its own name.
   2. A moving box whose mark is free keeps it. If that's blocked, it gets `ERR unpainted`, with the first lid that blocks it.
-  3. If some marks are free, the box gets the simplest that isn't blocked. If all are blocked, it gets `ERR unpainted`, with the first lid that blocks the simplest.
-  4. Otherwise it gets a proposal that lists no due lid and leaves none of its boxes with a blocked mark, or else `ERR no_mark`.
+  3. A returning box gets the mark that it last left with, if that's in the palette, is free and isn't blocked. A box that left under a build that didn't keep its mark has none.
+  4. If some marks are free, the box gets the simplest that isn't blocked. If all are blocked, it gets `ERR unpainted`, with the first lid that blocks the simplest.
+  5. Otherwise it gets a proposal that lists no due lid and leaves none of its boxes with a blocked mark, or else `ERR no_mark`.
 - A box that moves and is repainted takes its old mark along, even to where a due lid holds the same one. That isn't refused, and CHECK tells both boxes to wait.
 - A proposal doesn't expire. It's outdated for good if, when it's confirmed, one of its boxes has changed, or has joined and left, or one of its marks can no longer be used or is blocked. It's also outdated if at that moment it lists another box's lid while a mark is free, or its moving box could keep its mark with no lid repainted, even if that mark is blocked.
 - A proposal that repaints only the moving box isn't outdated just because a simpler mark has come free.
@@ -40,7 +44,9 @@ None.
 - However many requests one carrier sends at once, another's is answered within about a second. If the flood overflows the socket and that request is lost, it's enough that the phone sends it again.
 - Each carrier has one request worked on at a time. Any other that arrives meanwhile gets `RETRY busy`, even a SHOW or a copy that the network made. That changes nothing, uses up no id, and doesn't count toward the 120 a minute.
 - Where two proposals repaint as many other lids, one in which the moving box keeps its mark is preferred.
-- Requests and answers are kept for good, including the names and routes of boxes that have left. A box that rejoins gets the simplest free mark that isn't blocked, which may not be its old one.
+- Requests and answers are kept for good, including the names and routes of boxes that have left.
+- A box that's away reserves nothing. Others may be given its mark, and a palette may drop it. If a later palette has the mark again, the box can still get it back.
+- If no mark is free for a returning box, its proposal is the one that a new box would get. That may happen to give it its old mark, but no lid is repainted for the sake of that.
 - The operator lists the colors, symbols and look-alikes, in a palette. That has at most 1,024 marks, and a color's or a symbol's name has at most 15 small letters.
 - The server won't start with a palette that drops a mark in use, or makes two boxes that meet look alike. It names such a box, which has to LEAVE under the old palette and REJOIN under the new.
 - Nor will it start with a palette that drops a held mark, until that lid has been reported painted under the old palette, or has left. A new look-alike of a held mark doesn't stop it.
