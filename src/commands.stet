@@ -51,7 +51,7 @@ pub spec fn is_truthful(answer: Answer, command: Command, before: Lids, after: L
     :left(name) => command is :leave(named, version)
       and name == named
       and after.differs_only_at(before, name)
-      and after.departures.row(name) == some(version)
+      and after.departures.row(name)?.version == some(version)
       and after.boxes.row(name) is none
     :done(name, mark) => command is :painted(named, _)
       and name == named
@@ -73,7 +73,7 @@ pub spec fn Command.is_current(self, lids: Lids) -> Bool {
   match self {
     :join(box, _) => lids.boxes.row(box) is none and lids.departures.row(box) is none
     :rejoin(box, version, _) =>
-      lids.boxes.row(box) is none and lids.departures.row(box) == some(version)
+      lids.boxes.row(box) is none and lids.departures.row(box)?.version == some(version)
     :move(box, version, _) | :leave(box, version) | :painted(box, version) =>
       lids.boxes.row(box)?.version == some(version)
   }

@@ -18,6 +18,14 @@ pub data Lunchbox {
   held: Mark? = none,  // while the lid is due to be repainted, the old mark that it may still carry
 }
 
+// What a box had when it left. The builds that saved only the version didn't keep its mark.
+pub data Departure { version: Version, mark: Mark? }
+
+pub Departure is store.Row {
+  version = 2
+  fn upgrade(take old: Version) -> Departure { Departure { version: old, mark: none } }
+}
+
 const everywhere = "*"  // No place can have this name.
 
 data BoxIndexes {
@@ -56,8 +64,8 @@ pub type Lids {
   pub readonly boxes: store.Table<Name, Lunchbox, store.InMemory, BoxIndexes> = store.Table(),
   last_version: Version = 0,
 
-  // Each box that has left and hasn't come back, and the version that it had when it left.
-  pub readonly departures: store.Table<Name, Version> = store.Table(),
+  // Each box that has left and hasn't come back.
+  pub readonly departures: store.Table<Name, Departure> = store.Table(),
 }
 
 pub Lids is store.Tables
@@ -116,7 +124,7 @@ pub spec fn Lids.differs_only_at(self, before: Lids, name: Name) -> Bool {
 
 // Whether a change was made for its box as that is now.
 pub spec fn Lids.is_as_described(self, change: Change) -> Bool {
-  @boxes.row(change.box) == change.before and @departures.row(change.box) == change.left_at
+  @boxes.row(change.box) == change.before and @departures.row(change.box)?.version == change.left_at
 }
 
 // Whether a proposal is to put this box on this route, and only to repaint the others that it
@@ -193,7 +201,7 @@ spec fn Lids.can_keep_mark(self, name: Name, journey: Route) -> Bool {
 pub spec fn Lids.has_issued_its_versions(self) -> Bool {
   every name: Name {
     (@boxes.row(name)?.version else 0) <= @last_version
-      and (@departures.row(name) else 0) <= @last_version
+      and (@departures.row(name)?.version else 0) <= @last_version
   }
 }
 
@@ -201,7 +209,7 @@ pub spec fn Lids.has_issued_its_versions(self) -> Bool {
 // next.
 spec fn Lids.stage(self, name: Name) -> Int {
   if @boxes.row(name) is some(box) { return 2 * box.version }
-  if @departures.row(name) is some(version) { 2 * version + 1 } else { -1 }
+  if @departures.row(name) is some(left) { 2 * left.version + 1 } else { -1 }
 }
 
 // Whether the named box is as it was, except that its lid is no longer due.
@@ -299,7 +307,8 @@ pub fn Lids.boxes_at(self, place: Name) -> List<(Name, Lunchbox)> {
 
 // Returns a change that gives a box this route and mark, and only applies to the box as it is now.
 pub fn Lids.change_for(self, box: Name, journey: Route, mark: Mark) -> Change {
-  Change { box, before: @boxes.get(box), route: journey, mark, left_at: @departures.get(box) }
+  left_at = @departures.get(box)?.version
+  Change { box, before: @boxes.get(box), route: journey, mark, left_at }
 }
 
 // ## Due lids
@@ -482,7 +491,7 @@ pub fn Lids.join(edit self, box: Name, journey: Route, left_at: Version? = none)
   claim if (old self).are_readable() { @are_readable() }
 
   if @boxes.has(box) { fail :exists }
-  match (@departures.get(box), left_at) {
+  match (@departures.get(box)?.version, left_at) {
     (none, none) => {}
     (none, some(_)) => fail :unknown_box
     (some(_), none) => fail :has_left
@@ -507,9 +516,9 @@ pub fn Lids.move(edit self, box: Name, version: Version, journey: Route) -> Lunc
 pub fn Lids.leave(edit self, box: Name, version: Version) fails Refusal {
   claim if (old self).are_readable() { @are_readable() }
 
-  _ = @box_at(box, version)
+  mark = @box_at(box, version).mark
   @boxes.remove(box)
-  @departures.put(box, version)
+  @departures.put(box, Departure { version, mark })
 }
 
 // Records that a due lid has been painted, and returns its new mark. It keeps its version.
@@ -526,8 +535,8 @@ pub fn Lids.report_painted(edit self, box: Name, version: Version) -> Mark fails
 pub fn Lids.recall_departure(edit self, box: Name, version: Version) {
   require version <= @last_version
 
-  if not @boxes.has(box) and (@departures.get(box) else -1) < version {
-    @departures.put(box, version)
+  if not @boxes.has(box) and (@departures.get(box)?.version else -1) < version {
+    @departures.put(box, Departure { version, mark: none })
   }
 }
 
@@ -590,7 +599,7 @@ pub fn Lids.allows(self, changes: Proposal) -> Bool {
   changing = changes.map(change => change.box)
   suits_the_rest = changes.all(change => {
     @boxes.get(change.box) == change.before
-      and @departures.get(change.box) == change.left_at
+      and @departures.get(change.box)?.version == change.left_at
       and change.before?.held is none
       and @palette.marks.has(change.mark)
       and @find_clash(change.route, change.mark, changing) is none

@@ -42,13 +42,26 @@ test "a box comes back only at the version that it last left at" {
   journey = route_of("dadar@10:00-10:30")
   expect lids.join("a", journey, left_at: 1) fails :unknown_box
   for version in 1..=2 {
-    expect lids.join("a", journey, lids.departures.get("a")).version == version
+    expect lids.join("a", journey, lids.departures.get("a")?.version).version == version
     expect lids.join("a", journey, left_at: version) fails :exists
     lids.leave("a", version)
   }
 
   expect lids.join("a", journey) fails :has_left
   expect lids.join("a", journey, left_at: each(1, 3)) fails :changed
+}
+
+test "the mark that a box left with is kept until it comes back" {
+  var lids = empty_lids("red blue")
+  for box in ["a", "b"] { _ = lids.add(box, "dadar@10:00-10:30") }
+
+  lids.leave("b", 2)
+  lids.adopt(palette_of("colors red\nsymbols dot"))
+  expect lids.join("b", route_of("dadar@10:00-10:30"), left_at: 2) fails :no_mark
+  expect lids.departures.get("b") == Departure { version: 2, mark: "blue-dot" }
+
+  _ = lids.join("b", route_of("fort@10:00-10:30"), left_at: 2)
+  expect lids.departures.get("b") is none
 }
 
 test "a proposal is checked against the palette that's in use when it's confirmed" {

@@ -995,3 +995,25 @@ test "a repaint that an older build proposed is due once it's confirmed" {
       """)
   })
 }
+
+// ## Boxes that come back
+
+// The last build that forgot a departing box's mark wrote this, once a and b had joined at x, and
+// b had left.
+const old_left: [u8] = embed "../test/old_data/left.journal"
+
+test "a box that left under an older build comes back as a new one would" {
+  with_server_on(old_left, () => {
+    if each(false, true) {
+      expect_replies("r9 LEAVE a 1 -> LEFT a")
+      kill()
+      start([])
+    }
+
+    expect_replies("""
+      q SHOW b                    -> GONE b 2
+      r3 LEAVE b 2                -> LEFT b
+      r4 REJOIN b 2 y@11:00-11:10 -> MARK b red-dot 3
+      """)
+  })
+}

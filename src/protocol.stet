@@ -82,7 +82,7 @@ fn format_repaints(changes: Proposal) -> Text {
 
 // Returns the reply to SHOW.
 pub fn format_box(lids: Lids, name: Name) -> Text {
-  if lids.departures.get(name) is some(version) { return "GONE {name} {version}" }
+  if lids.departures.get(name) is some(left) { return "GONE {name} {left.version}" }
   box = lids.boxes.get(name) else return format_answer(:refused(:unknown_box))
   "BOX {name} {box.mark} {box.version} {route.format(box.route)}"
 }

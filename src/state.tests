@@ -1,4 +1,5 @@
 import ./helpers { empty_lids, lids_with, route_of }
+import ./lids { Departure }
 import ./proposal { Proposal }
 
 test "a carrier at their quota still gets old answers, and other carriers go on" {
@@ -40,7 +41,7 @@ test "departures that an older build didn't record are recalled from its answers
   refused = Answered { command: :leave("stranger", 9), answer: :refused(:unknown_box) }
   state.answers.put(("babu", "1"), refused)
   state.recall_departures()
-  expect state.lids.departures.all().to_list() == [("gone", 3)]
+  expect state.lids.departures.all().to_list() == [("gone", Departure { version: 3, mark: none })]
 }
 
 // Returns what a build with no limit on stops saved for "r1 JOIN a x@10:30-10:00".
