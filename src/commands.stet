@@ -97,10 +97,12 @@ pub spec fn is_owed(answer: Answer, command: Command, lids: Lids) -> Bool {
     } else {
       answer is :refused(:not_due)
     }
-    :join(box, journey) | :rejoin(box, _, journey) => if lids.has_usable_mark(box, journey) {
-      answer is :marked(_, mark, _) and lids.is_simplest_usable(box, journey, mark)
+    :join(box, journey) => is_owed_as_new_box(answer, box, journey, lids)
+    :rejoin(box, _, journey) => if lids.departures.row(box)?.mark is some(own)
+        and lids.can_have_back(box, journey, own) {
+      answer is :marked(_, mark, _) and mark == own
     } else {
-      is_owed_without_usable_mark(answer, box, journey, lids)
+      is_owed_as_new_box(answer, box, journey, lids)
     }
     :move(box, _, journey) => if lids.is_due(box) {
       answer == :refused(:unpainted(box))
@@ -117,6 +119,14 @@ pub spec fn is_owed(answer: Answer, command: Command, lids: Lids) -> Bool {
     } else {
       is_owed_without_usable_mark(answer, box, journey, lids)
     }
+  }
+}
+
+spec fn is_owed_as_new_box(answer: Answer, box: Name, journey: Route, lids: Lids) -> Bool {
+  if lids.has_usable_mark(box, journey) {
+    answer is :marked(_, mark, _) and lids.is_simplest_usable(box, journey, mark)
+  } else {
+    is_owed_without_usable_mark(answer, box, journey, lids)
   }
 }
 

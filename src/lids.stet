@@ -482,6 +482,27 @@ pub fn Lids.list_due(self, place: Name?, after: Name?, limit: Int) -> List<(Name
 
 fn due_key(place: Name?) -> Text { place else everywhere }
 
+// ## Boxes that come back
+
+// Whether the named box left with this mark, and could safely take it on this route.
+pub spec fn Lids.can_have_back(self, box: Name, journey: Route, mark: Mark) -> Bool {
+  @departures.row(box)?.mark == some(mark)
+    and @palette.marks.has(mark)
+    and @is_usable(box, journey, mark)
+}
+
+// Returns the mark that a box left with. Nothing reserved that while it was away, so it may now be
+// out of the palette, or be carried or held by a box on this route, and then the result is none.
+fn Lids.mark_to_give_back(self, box: Name, journey: Route) -> Mark? {
+  claim every mark: Mark { (result == some(mark)) == @can_have_back(box, journey, mark) }
+
+  mark = try @departures.get(box)?.mark
+  is_safe = @palette.marks.has(mark)
+    and @find_clash(journey, mark, [box]) is none
+    and @first_blocker(box, journey, mark) is none
+  if is_safe { mark } else { none }
+}
+
 // ## Changes
 
 // A box that has left comes back only if `left_at` is the version that it had then. Otherwise a
@@ -498,7 +519,7 @@ pub fn Lids.join(edit self, box: Name, journey: Route, left_at: Version? = none)
     (some(actual), some(named)) => if actual != named { fail :changed }
   }
 
-  mark = @usable_mark(box, journey)
+  mark = @mark_to_give_back(box, journey) else @usable_mark(box, journey)
   @put(box, journey, mark)
 }
 

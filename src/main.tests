@@ -998,8 +998,153 @@ test "a repaint that an older build proposed is due once it's confirmed" {
 
 // ## Boxes that come back
 
-// The last build that forgot a departing box's mark wrote this, once a and b had joined at x, and
-// b had left.
+// Leaves both boxes away, a with red-dot and b with blue-dot.
+fn send_both_away() {
+  expect_replies("""
+    r1 JOIN a x@10:00-10:10 -> MARK a red-dot 1
+    r2 JOIN b x@10:00-10:10 -> MARK b blue-dot 2
+    r3 LEAVE b 2            -> LEFT b
+    r4 LEAVE a 1            -> LEFT a
+    """)
+}
+
+test "boxes that come back get their own marks, even after a crash" {
+  with_server(() => {
+    send_both_away()
+    if each(false, true) { power_loss() } else { kill() }
+    start([])
+    expect_replies("""
+      q SHOW b                    -> GONE b 2
+      r5 REJOIN b 2 x@10:00-10:10 -> MARK b blue-dot 3
+      r6 REJOIN a 1 x@10:00-10:10 -> MARK a red-dot 4
+      r5 REJOIN b 2 x@10:00-10:10 -> MARK b blue-dot 3
+      q DUE *                     -> LIDS * 0
+      q CHECK b                   -> CLEAR b
+      """)
+  })
+}
+
+test "a box gets its old mark on a new route, however often it was refused" {
+  with_server(() => {
+    send_both_away()
+    expect_replies("""
+      r5 JOIN b y@11:00-11:10     -> ERR has_left
+      r6 REJOIN b 1 y@11:00-11:10 -> ERR changed
+      r7 REJOIN b 2 y@11:10-11:00 -> ERR long_stop
+      r8 REJOIN b 2 y@11:00-11:10 -> MARK b blue-dot 3
+      q SHOW b                    -> BOX b blue-dot 3 y@11:00-11:10
+      r9 JOIN c y@11:00-11:10     -> MARK c red-dot 4
+      """)
+  })
+}
+
+test "a box gets the mark that it last left with" {
+  with_server(() => {
+    expect_replies("""
+      r1 JOIN a x@10:00-10:10     -> MARK a red-dot 1
+      r2 JOIN b y@10:00-10:10     -> MARK b red-dot 2
+      r3 LEAVE b 2                -> LEFT b
+      r4 REJOIN b 2 y@10:00-10:10 -> MARK b red-dot 3
+      r5 MOVE b 3 x@10:00-10:10   -> PROPOSAL b blue-dot b:red-dot:blue-dot
+      r5 CONFIRM                  -> CONFIRMED b blue-dot 4 b:red-dot:blue-dot
+      r6 PAINTED b 4              -> DONE b blue-dot
+      r7 LEAVE b 4                -> LEFT b
+      r8 REJOIN b 4 y@10:00-10:10 -> MARK b blue-dot 5
+      """)
+  })
+}
+
+test "a box gets its old mark just if the palette has that when it comes back" {
+  with_server(() => {
+    send_both_away()
+    if each(false, true) { restart_with_palette("colors white\nsymbols dot") }
+
+    (colors, mark) = each(("red green", "red-dot"), ("green red blue", "blue-dot"))
+    restart_with_palette("colors {colors}\nsymbols dot")
+    expect_replies("r5 REJOIN b 2 x@10:00-10:10 -> MARK b {mark} 3")
+  })
+}
+
+test "a box doesn't get its old mark where it would meet that or a look-alike" {
+  with_server(() => {
+    send_both_away()
+    first = each("blue", "navy")
+    others = if first == "blue" { "navy" } else { "blue" }
+    restart_with_palette("colors {first} {others} red\nsymbols dot\nalike blue navy")
+    expect_replies("""
+      r5 JOIN c x@10:10-10:20     -> MARK c {first}-dot 3
+      r6 REJOIN b 2 x@10:00-10:10 -> MARK b red-dot 4
+      q SHOW c                    -> BOX c {first}-dot 3 x@10:10-10:20
+      r7 LEAVE b 4                -> LEFT b
+      r8 REJOIN b 4 y@10:00-10:10 -> MARK b red-dot 5
+      """)
+  })
+}
+
+test "a box doesn't get its old mark where a due lid holds it" {
+  with_server(() => {
+    make_a_due()
+    expect_replies("r6 REJOIN h 2 v@12:00-12:10 -> ERR unpainted a")
+
+    restart_with_palette("colors green red blue\nsymbols dot")
+    if each(false, true) {
+      expect_replies("r7 REJOIN h 2 v@12:00-12:10 -> MARK h green-dot 6")
+    } else {
+      expect_replies("""
+        r7 PAINTED a 5              -> DONE a blue-dot
+        r8 REJOIN h 2 v@12:00-12:10 -> MARK h red-dot 6
+        """)
+    }
+  })
+}
+
+test "a box that left while it was due gets its confirmed mark, and isn't due" {
+  with_server(() => {
+    make_a_due()
+    expect_replies("""
+      r6 LEAVE a 5                -> LEFT a
+      r7 REJOIN a 5 w@09:00-09:10 -> MARK a blue-dot 6
+      q DUE *                     -> LIDS * 0
+      """)
+  })
+}
+
+test "of a returning box and a new one that want the same mark at once, only one gets it" {
+  with_server(() => {
+    send_both_away()
+    restart_with_palette("colors blue red\nsymbols dot")
+    replies = simulate(only: [], () => {
+      tasks.all(
+        () => send("asha", "r5 REJOIN b 2 x@10:00-10:10"),
+        () => send("babu", "1 JOIN c x@10:00-10:10"),
+      )
+    })
+
+    expect replies == ("r5 MARK b blue-dot 3", "1 MARK c red-dot 4")
+      or replies == ("r5 MARK b red-dot 4", "1 MARK c blue-dot 3")
+  })
+}
+
+test "whatever fails as a box leaves or comes back, it gets its old mark" {
+  with_server(() => {
+    for box in ["a", "b"] { _ = send("asha", "{box} JOIN {box} x@10:00-10:10") }
+
+    steps = [("1 LEAVE b 2", "1 LEFT b"), ("2 REJOIN b 2 y@11:00-11:10", "2 MARK b blue-dot 3")]
+    failing = each(0, 1)
+    for index, (request, answer) in steps {
+      if index == failing {
+        reply = simulate(() => send_aside("asha", request))
+        expect reply is "" | "1 RETRY unavailable" | "2 RETRY unavailable" or reply == answer
+      }
+
+      expect send("asha", request) == answer
+    }
+  })
+}
+
+// The last build that forgot a departing box's mark wrote these, for send_both_away's first two
+// requests and its first three.
+const old_joined: [u8] = embed "../test/old_data/joined.journal"
 const old_left: [u8] = embed "../test/old_data/left.journal"
 
 test "a box that left under an older build comes back as a new one would" {
@@ -1014,6 +1159,15 @@ test "a box that left under an older build comes back as a new one would" {
       q SHOW b                    -> GONE b 2
       r3 LEAVE b 2                -> LEFT b
       r4 REJOIN b 2 y@11:00-11:10 -> MARK b red-dot 3
+      """)
+  })
+}
+
+test "a box that joined under an older build, and left under this one, gets its old mark" {
+  with_server_on(old_joined, () => {
+    expect_replies("""
+      r3 LEAVE b 2                -> LEFT b
+      r4 REJOIN b 2 y@11:00-11:10 -> MARK b blue-dot 3
       """)
   })
 }

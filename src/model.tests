@@ -119,10 +119,13 @@ data Written { id: Int, box: Size, times_changed: Int, text: Text, stays: List<S
 
 type HeldUp = request(Written) | confirmation(Offer)
 
+// What a REJOIN found of its box's old mark.
+type Return = simplest | not_simplest | taken | blocked
+
 type Run {
   state: State = State(),
   world: World = List.filled(box_count, none),
-  left_at: Map<Size, Int> = Map(),
+  away: Map<Size, Lid> = Map(),  // each box that has left, as it was then
   times_changed: List<Int> = List.filled(box_count, 0),
   last_version: Int = 0,
   held_up: List<HeldUp> = [],
@@ -130,6 +133,7 @@ type Run {
   history: List<(Text, Text)> = [],
   repaint_counts: Set<Int> = Set(),
   late_for_gone_box: Set<Text> = Set(),  // the kinds of request that came after their box had left
+  returns: Set<Return> = Set(),
 }
 
 fn Run.new() -> Run {
@@ -158,14 +162,14 @@ fn Run.paint(edit self, box: Size, lid: Lid) {
   @last_version += 1
   old_mark = if @world[box]?.mark == lid.mark { none } else { @world[box]?.mark }
   @world[box] = Lid { ..lid, version: @last_version, old_mark }
-  @left_at.swap_remove(box)
+  @away.swap_remove(box)
   @times_changed[box] += 1
 }
 
 // Returns the start of a JOIN, a REJOIN or a MOVE, whichever the box needs.
 fn Run.command_to_place(self, box: Size) -> Text {
   if @world[box] is some(lid) { return "MOVE {box} {lid.version}" }
-  if @left_at.get(box) is some(version) { "REJOIN {box} {version}" } else { "JOIN {box}" }
+  if @away.get(box) is some(lid) { "REJOIN {box} {lid.version}" } else { "JOIN {box}" }
 }
 
 fn Run.write_placing(self, id: Int, box: Size, edit rng: random.Rng) -> Written {
@@ -206,7 +210,7 @@ fn Run.deliver(edit self, request: Written) {
     lid.old_mark = none
   } else if request.stays.is_empty() {
     expect reply == "LEFT {box}"
-    @left_at[box] = @world[box]?.version else panic("it hasn't changed")
+    @away[box] = @world[box] else panic("it hasn't changed")
     @world[box] = none
     @times_changed[box] += 1
   } else {
@@ -224,6 +228,20 @@ fn Run.expect_placed(edit self, id: Int, box: Size, stays: List<Stay>, reply: St
   options = List.filled_by(marks.size, mark => Lid { stays, mark, version: 0 })
   free = options.filter(lid => is_readable(with_lid(@world, box, lid)))
   pairs = meetings(with_lid(@world, box, options[0]))
+
+  // A box that comes back gets its old mark, unless it could then be taken for another.
+  if @away.get(box)?.mark is some(own) {
+    if not free.has(options[own]) {
+      @returns.add(:taken)
+    } else if first_blocker(@world, pairs, box, own) is not none {
+      @returns.add(:blocked)
+    } else {
+      @returns.add(if free[0].mark == own { :simplest } else { :not_simplest })
+      @paint(box, options[own])
+      expect reply == "MARK {box} {marks[own]} {@last_version}"
+      return
+    }
+  }
 
   // A box has to make do with its own mark if that's free, and otherwise with any that is.
   can_keep_own = free.any(lid => before?.mark == lid.mark)
@@ -360,7 +378,7 @@ fn Run.take_step_with_delays(edit self, id: Int, edit rng: random.Rng) {
 }
 
 fn Run.shown(self, box: Size) -> Text {
-  if @left_at.get(box) is some(version) { return "GONE {box} {version}" }
+  if @away.get(box) is some(lid) { return "GONE {box} {lid.version}" }
   lid = @world[box] else return "ERR unknown_box"
   "BOX {box} {marks[lid.mark]} {lid.version} {text_of(lid.stays)}"
 }
@@ -421,6 +439,7 @@ test "every reply and every lid agrees with the model" {
 
   // The steps have to reach the cases that they're meant to try.
   expect run.repaint_counts.keys().sorted() == [0, 1, 2, 3, 4]
+  expect run.returns.has_all(Set.of(Return.all))
   for start in [
     "CONFIRMED", "ERR outdated", "ERR no_mark", "ERR long_stop", "DONE", "ERR not_due",
     "ERR unpainted",
