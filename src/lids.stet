@@ -484,6 +484,15 @@ fn due_key(place: Name?) -> Text { place else everywhere }
 
 // ## Boxes that come back
 
+// Whether each box that has just left is stored with the mark that it had, and each that's still
+// away has the one that it was stored with.
+pub spec fn Lids.remembers_marks(self, before: Lids) -> Bool {
+  every name: Name {
+    had = before.boxes.row(name)?.mark else before.departures.row(name)?.mark
+    @boxes.row(name) is not none or @departures.row(name)?.mark == had
+  }
+}
+
 // Whether the named box left with this mark, and could safely take it on this route.
 pub spec fn Lids.can_have_back(self, box: Name, journey: Route, mark: Mark) -> Bool {
   @departures.row(box)?.mark == some(mark)
@@ -556,7 +565,9 @@ pub fn Lids.report_painted(edit self, box: Name, version: Version) -> Mark fails
 pub fn Lids.recall_departure(edit self, box: Name, version: Version) {
   require version <= @last_version
 
-  if not @boxes.has(box) and (@departures.get(box)?.version else -1) < version {
+  // A departure with a mark is newer than any that a build failed to record.
+  known = @departures.get(box)
+  if not @boxes.has(box) and known?.mark is none and (known?.version else -1) < version {
     @departures.put(box, Departure { version, mark: none })
   }
 }

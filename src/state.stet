@@ -64,6 +64,9 @@ pub State is saved_state.Stored {
     proved require after.accounts_for_due_lids(before)
     proved require after.lids.avoids_held_marks(before.lids)
 
+    // The mark that a box left with is remembered until it comes back.
+    proved require after.lids.remembers_marks(before.lids)
+
     answers_are_fixed = after.answers.all_old_rows(before.answers, _ => false)
       and after.confirmations.all_old_rows(before.confirmations, _ => false)
     kept_answers = tx.keeps_rule("an answer is never changed or forgotten", answers_are_fixed)

@@ -44,6 +44,13 @@ test "departures that an older build didn't record are recalled from its answers
   expect state.lids.departures.all().to_list() == [("gone", Departure { version: 3, mark: none })]
 }
 
+test "recalling departures forgets no mark" {
+  var state = State { lids: lids_with("red", ["a p@10:00-10:30"]) }
+  expect state.handle(("asha", "1"), :leave("a", 1)) == :left("a")
+  state.recall_departures()
+  expect state.lids.departures.get("a") == Departure { version: 1, mark: "red-dot" }
+}
+
 // Returns what a build with no limit on stops saved for "r1 JOIN a x@10:30-10:00".
 fn state_with_long_stop() -> State {
   var state = State { lids: lids_with("red blue", ["a x@10:30-10:00"]) }
