@@ -167,6 +167,14 @@ def city_routes():
         yield [(place, at, at + 15) for place, at in zip(places + places[::-1], starts)]
 
 
+def check_returns(shown):
+    """Brings back the boxes that have left, last first, so that simpler marks are still free."""
+    away = shown[::-1]
+    rejoins = numbered(" ".join(["REJOIN", words[1], *words[3:]]) for words in away)
+    replies = timed("the city comes back", rejoins)
+    assert [words[:3] for words in replies] == [["MARK", *words[1:3]] for words in away]
+
+
 def check_readable(routes, marks):
     stays = collections.defaultdict(list)
     for route, mark in zip(routes, marks):
@@ -206,6 +214,13 @@ try:
     shown = timed("shows", numbered(f"SHOW b{box}" for box in range(BOXES)))
     assert [words[1:4] for words in shown] == [words[1:] for words in answers]
     check_due_lids(due)
+
+    left = timed("the city leaves", numbered(f"LEAVE {words[1]} {words[3]}" for words in shown))
+    assert all(words[0] == "LEFT" for words in left)
+    server.kill()
+    server.wait()
+    server = start()
+    check_returns(shown)
 
     server.terminate()
     assert server.wait(30) == 0
