@@ -18,7 +18,7 @@ ask r2 JOIN khan dadar@10:10-10:25 fort@11:45-12:00     # r2 MARK khan blue-circ
 ask r3 JOIN rao kurla@10:00-10:15                       # r3 MARK rao red-circle 3
 ```
 
-The next section goes on from here, and `kill $!` stops the server.
+The next two sections go on from here, and `kill $!` stops the server.
 
 Nothing is encrypted, so phones should reach the server over a VPN or a private mobile network.
 
@@ -34,7 +34,7 @@ Nothing is encrypted, so phones should reach the server over a VPN or a private 
 
 When three quarters of the limit is in use, new changes (apart from a few LEAVEs) get `RETRY unavailable`, whichever carrier sends them, and the log says that memory is full. Nothing that was saved is lost, and SHOW and repeats are still answered. A restart doesn't free that memory, so start the server again with a higher limit.
 
-Data from earlier builds opens as it is, and the repaints confirmed in it count as painted. Once this build has saved a repaint or one of its new answers, going back takes a backup.
+Data from earlier builds opens as it is, and the repaints confirmed in it count as painted. The boxes that left under those builds have no remembered mark. Take a backup before you upgrade, since they may refuse the data once this build has used it.
 
 ## A repaint, from proposal to `CLEAR`
 1. **Get a proposal.** Rao's box is moving to where it would meet Mehta's, and both are `red-circle`. Nothing has changed yet, so don't paint.
@@ -65,6 +65,24 @@ Data from earlier builds opens as it is, and the repaints confirmed in it count 
 
 **Report lids promptly, since those left due can cause `no_mark`.** A due lid takes up two marks, its box can't move, and no proposal can list it. So after `ERR no_mark`, look for due lids along the route, or by `DUE *`.
 
+## A box that comes back
+**A returning box gets the mark that it last left with,** on any route, even if a simpler one is free. `SHOW` gives the version to send.
+
+```bash
+ask r6 LEAVE khan 2                      # r6 LEFT khan
+ask q5 SHOW khan                         # q5 GONE khan 2
+ask r7 REJOIN khan 2 sion@10:00-10:15    # r7 MARK khan blue-circle 5
+```
+
+Its mark isn't reserved while it's away, though. The REJOIN is answered like a new box's JOIN, usually with the simplest mark that it can have, if:
+- a box that it would meet now has that mark or a look-alike, or is due and still holds one
+- the palette no longer has the mark
+- it left before the server began to remember marks.
+
+**Always compare the lid with the mark in the reply.** If they're the same, the lid needs no painting. If they differ, paint it before the box goes out, as you would a new one. The reply doesn't say which it is, and neither do `DUE` and `CHECK`: a returning lid isn't due, and needs no `PAINTED`. After a `PROPOSAL`, wait for `CONFIRMED`, and compare the lid with that.
+
+A box that left while its lid was due comes back with the *new* mark from that repaint. So if nobody painted it, it needs painting now.
+
 ## The protocol
 A request is one datagram of words, `TOKEN ID REQUEST`, and its reply is `ID REPLY`. The phone picks a new id for each JOIN, MOVE, LEAVE, REJOIN or PAINTED, and never uses it for another. **It sends the same datagram again until it gets a reply other than `RETRY`.** Replies can come late or twice, so it ignores those with another id. It sends CONFIRM only once it has the `PROPOSAL`, and from then on ignores further copies of that, since they have the same id.
 
@@ -74,7 +92,7 @@ A request is one datagram of words, `TOKEN ID REQUEST`, and its reply is `ID REP
 | `MOVE box version stop…` | The same. `MARK` means that the box keeps its mark |
 | `CONFIRM`, with the id that got the proposal | `CONFIRMED box mark version repaint…` |
 | `LEAVE box version` | `LEFT box` |
-| `REJOIN box version stop…` | As for JOIN. It brings back a box that left at that version |
+| `REJOIN box version stop…` | As for JOIN, but with the box's old mark if it can have that. It brings back a box that left at that version |
 | `SHOW box` | `BOX box mark version stop…`, or `GONE box version` if it has left |
 | `PAINTED box version` | `DONE box mark`. The lid is no longer due, and keeps its version |
 | `DUE place`, or `DUE *` for everywhere | `LIDS place count box:old-mark:new-mark:version…`. It counts all the due lids that stop there, and lists the first ten by name, in ASCII order |
@@ -123,6 +141,9 @@ A mark is *free* for a box if it resembles the current mark of no box that it wo
 - No change gives a box a mark, or takes its mark to a new route, where a lid that was already due blocks it.
 - A box that's `CLEAR` looks like no box that it meets, whichever due lids have been painted. `WAIT` names the first due lid whose old mark is part of such a clash, so it's never said without one.
 
+**Boxes that are away**
+- A box that leaves is stored with the mark that it had then, and no change or new palette alters that until it comes back. That this survives a crash is only tested.
+
 **JOIN, REJOIN, MOVE, LEAVE and PAINTED,** with a new id and within the carrier's quota
 - The answer is about the box that was named. The route that's stored or proposed is the one that was sent, and the mark and version in a `MARK` are the ones stored.
 - No other box is added, removed or changed. A proposal or a refusal changes no box at all.
@@ -130,7 +151,8 @@ A mark is *free* for a box if it resembles the current mark of no box that it wo
 - Any other request is refused unless it suits its box as that is now: a JOIN needs a name that no box has had, and the others need the right version. If it does:
   - A LEAVE is accepted.
   - A PAINTED is accepted if the lid is due, and otherwise gets `not_due`. `DONE` gives the stored mark, and only ends the lid's being due.
-  - A JOIN or REJOIN gets the simplest free mark that isn't blocked, whenever there's one.
+  - A REJOIN gets the mark that was stored when its box left, whenever that's in the palette, is free and isn't blocked.
+  - A JOIN, or any other REJOIN, gets the simplest free mark that isn't blocked, whenever there's one.
   - A moving box that's due gets `unpainted`. Any other keeps its mark if that's free on its new route, unless it's blocked, and then `unpainted` names the first lid that blocks it. If it isn't free, the box is offered the simplest free mark that isn't blocked, and no other lid is repainted.
   - If a box needs a mark and all the free ones are blocked, `unpainted` names the first lid that blocks the simplest.
   - If no mark is free, the answer is a proposal or `no_mark`. That the search finds a proposal is only tested.
@@ -157,7 +179,7 @@ Each proposal from the search is checked to have at most four other lids, to lis
 - Answers survive a crash, a power cut or a failing disk, and each change is saved with its answer, whole or not at all.
 - Opening an earlier build's data, the text of the protocol, reading the files at startup, the limit on each carrier's pace, and requests that arrive together.
 - One carrier's flood of requests keeps another waiting for under a second. After 120 JOINs for a full station, another carrier's SHOW took 0.01 s and their JOIN 0.1 s. Each further carrier with a search in progress adds about 0.1 s to a change. A burst of 3,000 datagrams on the same machine overflowed the socket's buffer, and a request that's lost there has to be sent again.
-- Size. With slow/city.sh's 200,000 boxes, a JOIN took about 1 ms and the server used about 130 MB. A search that gave up took about 0.2 s. With another 20,000 lids due at one hub, DUE took under 0.01 s and CHECK 0.01 s. CHECK reads each due lid at its box's places that holds a mark like the box's, so its time grows with those.
+- Size. With slow/city.sh's 200,000 boxes, a JOIN took about 1 ms and the server used about 130 MB. A search that gave up took about 0.2 s. All 200,000 left in 10 s, and came back to their old marks in 13 s. With another 20,000 lids due at one hub, DUE took under 0.01 s and CHECK 0.01 s. CHECK reads each due lid at its box's places that holds a mark like the box's, so its time grows with those.
 
 ## The code
 In src/, **lids** holds the boxes and the rules about their marks and due lids, using **route** and **palette**. **repaint** searches for a **proposal**, which lids checks again when it's confirmed. **commands** decides each answer and says what that has to be, and **state** keeps the answers and has the rules on every change. **protocol** and **server** handle the datagrams.
