@@ -126,47 +126,58 @@ A request is one datagram of words, `TOKEN ID REQUEST`, and its reply is `ID REP
 | `RETRY unavailable` | The change may or may not have been saved. A retry will tell |
 
 ## What's proved
-The proofs take the libraries for the store and for tokens on trust. They're about requests once they've been parsed and answers before they're written as text, and they don't rule out a panic, which saves nothing and gets no reply.
+These limits apply to every rule below:
+- **The rules are about the marks that the server has stored.** Unless a lid is due, the server assumes that its stored mark is the one painted on it. Joining or coming back doesn't make a lid due, even if it needs painting.
+- Reading requests and the palette file, writing replies as text, and surviving a crash are only tested.
+- The libraries for the store and for tokens are taken on trust. A panic isn't ruled out, and it saves nothing and gets no reply.
 
-A mark is *free* for a box if it resembles the current mark of no box that it would meet, and *blocked* if it resembles the held mark of one.
+A mark is *free* for a box if no box that it would meet has that mark or a look-alike. It's *blocked* if a due lid that the box would meet still holds that mark or a look-alike. It can be both.
 
 **Marks**
-- No change leaves a box with a mark or a held mark that isn't in the palette, or two boxes that are at one place in the same minute with the same mark or look-alikes. Reading the palette from its file is only tested.
-- An existing mark changes only in a confirmation, and only to make room for a box that joins, or that moves and can't keep its mark. No other lid is repainted if, at that moment, a mark is free for that box.
+- Two boxes that are at one place in the same minute never have the same mark or look-alikes.
+- Every box's mark, and every held mark, is in the palette.
+- A box's mark changes only in a confirmation, unless the box leaves and comes back. A REJOIN may give it another mark without one.
+- Lids are repainted only when a box joins or comes back, or moves and can't keep its mark. No other lid is repainted if, at that moment, a mark is free for that box. That a proposal lists no more lids than it needs is only tested, and only for when it's offered.
 - A new palette changes no box, and is accepted just if it has every current and held mark, and the current marks of boxes that meet don't look alike in it.
 
 **Due lids**
-- A lid that gets a new mark becomes due, and holds the one that it had. No other lid does.
-- A due lid keeps its route, both marks and its version until a PAINTED or a LEAVE for it is accepted. That DUE lists it, and that it survives a crash, are only tested.
-- No change gives a box a mark, or takes its mark to a new route, where a lid that was already due blocks it.
-- A box that's `CLEAR` looks like no box that it meets, whichever due lids have been painted. `WAIT` names the first due lid whose old mark is part of such a clash, so it's never said without one.
+- A lid becomes due just when a confirmation lists it for repainting, and it then holds the mark that it had.
+- A due lid keeps its route, both marks and its version until a PAINTED or a LEAVE for it is accepted. That DUE lists it is only tested.
+- No box is given a blocked mark, or moves to where its new or kept mark is blocked. Boxes in one proposal may still take each other's old marks.
+- A box that's `CLEAR` looks like no box that it meets, whichever due lids have been painted. **That doesn't cover a new or returning lid that's still to be painted.**
+- `WAIT` is said only if a due lid's old mark could make the box look like one that it meets, and it names the first such lid by name.
 
 **Boxes that are away**
-- A box that leaves is stored with the mark that it had then, and no change or new palette alters that until it comes back. That this survives a crash is only tested.
+- The mark that a box leaves with is remembered until it comes back, even under a new palette. If its lid was due, that's the new mark, whether or not it was painted.
 
 **JOIN, REJOIN, MOVE, LEAVE and PAINTED,** with a new id and within the carrier's quota
 - The answer is about the box that was named. The route that's stored or proposed is the one that was sent, and the mark and version in a `MARK` are the ones stored.
 - No other box is added, removed or changed. A proposal or a refusal changes no box at all.
 - A request gets `long_stop` just if one of its stops lasts over 12 hours. That catches swapped times in any stay of under 12 hours.
-- Any other request is refused unless it suits its box as that is now: a JOIN needs a name that no box has had, and the others need the right version. If it does:
+- A JOIN needs a name that no box has had. A REJOIN needs a box that's away, and the version that it left at. The others need a box that isn't away, and its current version. A request is refused without that. With it, and with no long stop:
   - A LEAVE is accepted.
   - A PAINTED is accepted if the lid is due, and otherwise gets `not_due`. `DONE` gives the stored mark, and only ends the lid's being due.
   - A REJOIN gets the mark that was stored when its box left, whenever that's in the palette, is free and isn't blocked.
   - A JOIN, or any other REJOIN, gets the simplest free mark that isn't blocked, whenever there's one.
-  - A moving box that's due gets `unpainted`. Any other keeps its mark if that's free on its new route, unless it's blocked, and then `unpainted` names the first lid that blocks it. If it isn't free, the box is offered the simplest free mark that isn't blocked, and no other lid is repainted.
+  - A moving box that's due gets `unpainted`.
+  - Any other moving box keeps its mark if that's free on its new route and isn't blocked. If it's free but blocked, `unpainted` names the first lid that blocks it.
+  - A moving box whose mark isn't free is offered the simplest free mark that isn't blocked, whenever there's one, and no other lid is repainted.
   - If a box needs a mark and all the free ones are blocked, `unpainted` names the first lid that blocks the simplest.
   - If no mark is free, the answer is a proposal or `no_mark`. That the search finds a proposal is only tested.
 
 **Proposals**
-- A proposal gives the true old marks of its other boxes, and leaves them on their routes. It's needed when it's offered.
-- The first CONFIRM of a carrier's own proposal is accepted just if it still fits and is still needed. It fits if none of its boxes has changed or is due, and its marks are in the palette, aren't blocked, and would confuse no boxes that meet. It's needed unless its box's own mark is free, or it lists other lids while any mark is, blocked or not. Accepting it makes exactly the changes that it lists, and no other box comes, goes or moves.
+- A proposal gives the true old marks of its other boxes, and leaves them on their routes.
+- The first CONFIRM of a carrier's own proposal is accepted just if it still fits and is still needed.
+  - It *fits* if none of its boxes has changed or is due, and its marks are in the palette, aren't blocked, and would confuse no boxes that meet.
+  - It's *needed* unless the moving box's own mark is free, or it lists other lids while some mark is free. A free mark counts here even if it's blocked. No proposal is offered that isn't needed.
+- Accepting it makes exactly the changes that it lists, and no other box comes, goes or moves.
 
 **Repeats and delays**
 - A repeated request, other than SHOW, DUE or CHECK, changes nothing and gets its first answer, whatever has happened since. That includes refusals. `RETRY` isn't an answer.
-- A box never goes back to a version that it has had, or to never having joined. So a request or a confirmation that suited its boxes when it was written changes none if one of them has since joined, moved, left or been given a new mark. For a box that left under a build without REJOIN, this rests on finding its LEAVE at startup, which is only tested.
+- A box never goes back to a version that it has had, or to never having joined. So a request or a confirmation that was right when it was sent, but was held up, changes nothing if one of its boxes has since joined, moved, left or been given a new mark. For a box that left under a build without REJOIN, this rests on finding its LEAVE at startup, which is only tested.
 
 **Datagrams**
-- Only a datagram with a listed token is run or answered. It's run under that carrier's name, and the whole reply goes to its sender, under the request's id.
+- Only a datagram with a listed token is run or answered. It's run under that carrier's name. A reply goes only to the sender, whole and under the request's id. That every such datagram gets a reply is only tested.
 - The change that's made is the one that was parsed, and its answer is given only once the store has reported it as saved.
 - A request that's turned away with `RETRY busy` or `RETRY too_fast` hasn't been run. When that happens is only tested.
 
