@@ -1,5 +1,37 @@
 # Reviews
 
+## 2027-01-09, at 59c3313
+**Two bugs were found, both about time on a busy railway line.** No wrong answer, lost data or panic was seen. All of this was tried on the built server, over UDP, where the review below hadn't looked.
+
+- Up to 200,000 boxes that share stations at different times of day, with restarts and new palettes.
+- About 59,000 proposals and `no_mark`s against a separate solver, on up to 60 boxes with look-alikes, due lids and stops over midnight. All agreed, including 209 that repaint four other lids.
+- 40 upgrades through up to five earlier builds in turn, with proposals left open and every change repeated in each later build. Going back to an earlier build was refused, and the data still opened in this one.
+- 40 kills and shutdowns with 40 requests in flight, as the journal grew and was rewritten. All 244,000 answers were kept.
+- Failing writes, a restart with memory full, and data that was reached through a link, or moved or replaced while in use.
+- A carrier's 100,000th id and those after it, 150 carriers at once, a stranger's flood, IPv6, a wildcard address, and palettes with up to 1,024 marks that all look alike.
+
+### Bugs
+Both use palette.txt and this *line*, whose times are in minutes after midnight. A box on the train that starts at `t` has 24 stops. For `k` from 0 to 11, it's at station `s{k}` from `t+3k` to `t+3k+2`. Twelve hours after each of those, it's at `s{11-k}`. There are 200 trains, one every 3 minutes from 06:00. JOIN one box to each train in turn, until each has 100. All 20,000 get a `MARK`, which takes about 8 minutes.
+
+1. **Adding a symbol to the palette keeps the server down for minutes.**
+   - **Input:** stop the server, add the line `symbols kite` to the palette, and start it again.
+   - **Right answer:** it's serving within seconds. A restart with the same palette takes 0.2 s, and a new symbol with no look-alike can't make any lids clash. It's also the natural thing to do when carriers get `ERR no_mark`.
+   - **What it did:** it took **125 s** to begin listening. Until then, a phone gets no reply, and the log doesn't say why.
+   - **Other sizes:** 60,000 boxes on 25 lines, each with 80 trains of 30 boxes, took 149 s. 200,000 boxes with only six stops, on 100 lines with 80 trains of 25, took 35 s. Each restarts in under a second with the same palette.
+2. **One carrier's JOIN keeps another waiting for over two seconds.** This is the milder one, and the answers were right.
+   - **Input:** JOIN 108 more boxes with the one stop `office@12:30-12:45`, which fills it. One carrier then sends a JOIN for an empty train at 05:57, with that office in place of its 13th stop. After 0.05 s, another sends `JOIN q thane@10:00-10:10`, or any place that no box uses.
+   - **Right answer:** the second is answered within about a second, as NOTES.md requires. README.md says "under a second", and that each carrier's search adds about 0.1 s.
+   - **What it did:** the second waited **2.2 s**, in each of three tries. Alone, it takes under 0.01 s. The first got a proposal for one other lid, and a JOIN for the office alone gets the same proposal in under 0.01 s. SHOW wasn't held up.
+   - **Other sizes:** with 880 marks, and 50 trains of 492 boxes, the wait was 2.5 s. With palette.txt and 120 trains of 100, such a JOIN took 1 s.
+
+### For the owner to decide
+These are in addition to the seven below, which are still open.
+
+1. **A MOVE frees the old route at once, though the box may still be on it today.** After `JOIN a x`, `MOVE a 1 y` and `JOIN b x`, all at 10:00-10:10, both are `red-dot` and `CLEAR`. If a's move is for tomorrow, they meet at x today. Should README.md say to send a MOVE or LEAVE only once the box is home?
+2. **A short token is accepted, and guesses aren't slowed or logged.** With `asha 0 7391` in the carriers file, a stranger found the token in half a second, and any carrier may change any box. README.md's own tokens are safe. Should the server refuse short ones?
+3. **A mistyped `--data` starts an empty server,** which gives out marks that are already on lids. The log warns of it, and says to set `DATA_THERE=1`, but README.md doesn't. Should it?
+4. **A rush at a full station holds up questions too.** With 150 carriers each sending one JOIN there, another's SHOW waited 6.6 s. With 20, it didn't wait. README.md only says that changes wait. Is that acceptable in the morning, when carriers need CHECK?
+
 ## 2027-01-09, at d34abbd
 **No bug was found.** All of this was tried on the built server, over UDP.
 
