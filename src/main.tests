@@ -1098,13 +1098,13 @@ test "a box doesn't get its old mark where a due lid holds it" {
   })
 }
 
-test "a box that left while it was due gets its confirmed mark, and isn't due" {
+test "a box that left while it was due gets its confirmed mark, and is due again" {
   with_server(() => {
     make_a_due()
     expect_replies("""
       r6 LEAVE a 5                -> LEFT a
       r7 REJOIN a 5 w@09:00-09:10 -> MARK a blue-dot 6
-      q DUE *                     -> LIDS * 0
+      q DUE *                     -> LIDS * 1 a:red-dot:blue-dot:6
       """)
   })
 }
@@ -1168,6 +1168,177 @@ test "a box that joined under an older build, and left under this one, gets its 
     expect_replies("""
       r3 LEAVE b 2                -> LEFT b
       r4 REJOIN b 2 y@11:00-11:10 -> MARK b blue-dot 3
+      """)
+  })
+}
+
+// ## Lids that come back due
+
+test "a box whose mark was taken while it was away is due until it's painted" {
+  with_server(() => {
+    expect_replies("""
+      r1 JOIN a x@10:00-10:10     -> MARK a red-dot 1
+      r2 LEAVE a 1                -> LEFT a
+      r3 JOIN b x@10:00-10:10     -> MARK b red-dot 2
+      r4 REJOIN a 1 x@10:00-10:10 -> MARK a blue-dot 3
+      """)
+    if each(false, true) { power_loss() } else { kill() }
+    start([])
+    expect_replies("""
+      q DUE *                     -> LIDS * 1 a:red-dot:blue-dot:3
+      q CHECK a                   -> WAIT a a
+      q CHECK b                   -> WAIT b a
+      r5 MOVE a 3 y@10:00-10:10   -> ERR unpainted a
+      r6 PAINTED a 3              -> DONE a blue-dot
+      r4 REJOIN a 1 x@10:00-10:10 -> MARK a blue-dot 3
+      q DUE *                     -> LIDS * 0
+      q CHECK b                   -> CLEAR b
+      """)
+  })
+}
+
+// Sends b away while it's due to be repainted from red-dot to blue-dot.
+fn leave_while_due() {
+  expect_replies("""
+    r1 JOIN a x@10:00-10:10   -> MARK a red-dot 1
+    r2 JOIN b y@10:00-10:10   -> MARK b red-dot 2
+    r3 MOVE b 2 x@10:00-10:10 -> PROPOSAL b blue-dot b:red-dot:blue-dot
+    r3 CONFIRM                -> CONFIRMED b blue-dot 3 b:red-dot:blue-dot
+    r4 LEAVE b 3              -> LEFT b
+    """)
+}
+
+test "a box that left unpainted comes back due, but not once it has been painted" {
+  with_server(() => {
+    leave_while_due()
+    kill()
+    start([])
+    expect_replies("""
+      q DUE *                     -> LIDS * 0
+      r5 REJOIN b 3 x@10:00-10:10 -> MARK b blue-dot 4
+      q DUE x                     -> LIDS x 1 b:red-dot:blue-dot:4
+      q CHECK a                   -> WAIT a b
+      q CHECK b                   -> WAIT b b
+      r6 PAINTED b 4              -> DONE b blue-dot
+      r7 LEAVE b 4                -> LEFT b
+      r8 REJOIN b 4 x@10:00-10:10 -> MARK b blue-dot 5
+      q DUE *                     -> LIDS * 0
+      q CHECK b                   -> CLEAR b
+      """)
+  })
+}
+
+test "a box that's given the mark that it held holds the one that it left with" {
+  with_server(() => {
+    leave_while_due()
+    expect_replies("""
+      r5 JOIN c x@10:00-10:10     -> MARK c blue-dot 4
+      r6 LEAVE a 1                -> LEFT a
+      r7 REJOIN b 3 x@10:00-10:10 -> MARK b red-dot 5
+      q DUE *                     -> LIDS * 1 b:blue-dot:red-dot:5
+      q CHECK c                   -> WAIT c b
+      """)
+  })
+}
+
+test "a box that's given a third mark holds the one that it held" {
+  with_server(() => {
+    leave_while_due()
+    restart_with_palette("colors red green blue\nsymbols dot")
+    expect_replies("""
+      r5 JOIN c x@10:00-10:10     -> MARK c green-dot 4
+      r6 JOIN d x@10:00-10:10     -> MARK d blue-dot 5
+      r7 LEAVE c 4                -> LEFT c
+      r8 REJOIN b 3 x@10:00-10:10 -> MARK b green-dot 6
+      q DUE *                     -> LIDS * 1 b:red-dot:green-dot:6
+      """)
+  })
+}
+
+test "a returning box holds only a mark that's in the palette" {
+  with_server(() => {
+    leave_while_due()
+    expect_replies("r5 LEAVE a 1 -> LEFT a")
+    (colors, mark, due) = each(
+      ("green blue", "blue-dot", "0"),
+      ("green red", "green-dot", "1 b:red-dot:green-dot:4"),
+      ("red green", "red-dot", "0"),
+      ("green", "green-dot", "0"),
+    )
+    restart_with_palette("colors {colors}\nsymbols dot")
+    expect_replies("""
+      r6 REJOIN b 3 x@10:00-10:10 -> MARK b {mark} 4
+      q DUE *                     -> LIDS * {due}
+      """)
+  })
+}
+
+test "a box that a proposal brings back with another mark is due from the confirmation" {
+  with_server(() => {
+    expect_replies("""
+      r1 JOIN a x@10:00-10:10                   -> MARK a red-dot 1
+      r2 JOIN b x@10:00-10:10                   -> MARK b blue-dot 2
+      r3 LEAVE b 2                              -> LEFT b
+      r4 JOIN e v@10:00-10:10                   -> MARK e red-dot 3
+      r5 JOIN d y@10:00-10:10 v@10:00-10:10     -> MARK d blue-dot 4
+      r6 REJOIN b 2 x@10:00-10:10 y@10:00-10:10 -> PROPOSAL b red-dot a:red-dot:blue-dot
+      q DUE *                                   -> LIDS * 0
+      r6 CONFIRM                                -> CONFIRMED b red-dot 5 a:red-dot:blue-dot
+      q DUE *                                   -> LIDS * 2 a:red-dot:blue-dot:6 b:blue-dot:red-dot:5
+      q CHECK d                                 -> WAIT d b
+      """)
+  })
+}
+
+test "whatever fails as an unpainted box leaves or comes back, it's due once it's back" {
+  with_server(() => {
+    make_a_due()
+    steps = [("1 LEAVE a 5", "1 LEFT a"), ("2 REJOIN a 5 w@09:00-09:10", "2 MARK a blue-dot 6")]
+    failing = each(0, 1)
+    for index, (request, answer) in steps {
+      if index == failing {
+        reply = simulate(() => send_aside("asha", request))
+        expect reply is "" | "1 RETRY unavailable" | "2 RETRY unavailable" or reply == answer
+      }
+
+      expect send("asha", request) == answer
+    }
+
+    expect_replies("q DUE * -> LIDS * 1 a:red-dot:blue-dot:6")
+  })
+}
+
+// The last build that forgot a departing box's held mark wrote these. The first is for
+// leave_while_due's requests. In the second, b has the open proposal r6, as in the test of one that
+// brings a box back, and f has come back with blue-dot after leaving with red-dot.
+const old_left_due: [u8] = embed "../test/old_data/left_due.journal"
+const old_returning: [u8] = embed "../test/old_data/returning.journal"
+
+test "a box that left due under an older build is due only if it gets another mark" {
+  with_server_on(old_left_due, () => {
+    if each(false, true) {
+      expect_replies("""
+        r5 REJOIN b 3 x@10:00-10:10 -> MARK b blue-dot 4
+        q DUE *                     -> LIDS * 0
+        """)
+    } else {
+      expect_replies("""
+        r5 JOIN c x@10:00-10:10     -> MARK c blue-dot 4
+        r6 LEAVE a 1                -> LEFT a
+        r7 REJOIN b 3 x@10:00-10:10 -> MARK b red-dot 5
+        q DUE *                     -> LIDS * 1 b:blue-dot:red-dot:5
+        """)
+    }
+  })
+}
+
+test "a box that an older build brought back isn't due, but one that it only proposed to is" {
+  with_server_on(old_returning, () => {
+    expect_replies("""
+      r10 REJOIN f 5 w@10:00-10:10 -> MARK f blue-dot 7
+      q DUE *                      -> LIDS * 0
+      r6 CONFIRM                   -> CONFIRMED b red-dot 8 a:red-dot:blue-dot
+      q DUE *                      -> LIDS * 2 a:red-dot:blue-dot:9 b:blue-dot:red-dot:8
       """)
   })
 }
