@@ -493,6 +493,20 @@ pub spec fn Lids.remembers_marks(self, before: Lids) -> Bool {
   }
 }
 
+// Whether no box has just come back without being due, if its lid may carry another mark that's in
+// the palette.
+pub spec fn Lids.forgets_no_painting(self, before: Lids) -> Bool {
+  every name: Name, mark: Mark {
+    if before.boxes.row(name) is none
+        and before.departures.row(name) is some(left)
+        and left.mark == some(mark)
+        and @palette.marks.has(mark)
+        and @boxes.row(name) is some(now) {
+      now.mark == mark or @is_due(name)
+    }
+  }
+}
+
 // Whether the named box left with this mark, and could safely take it on this route.
 pub spec fn Lids.can_have_back(self, box: Name, journey: Route, mark: Mark) -> Bool {
   @departures.row(box)?.mark == some(mark)

@@ -125,7 +125,8 @@ type Return = simplest | not_simplest | taken | blocked
 type Run {
   state: State = State(),
   world: World = List.filled(box_count, none),
-  away: Map<Size, Lid> = Map(),  // each box that has left, as it was then
+  away: Map<Size, Lid> = Map(),     // each box that has left, as it was then
+  on_lid: Map<Size, Size> = Map(),  // the mark that's really painted, where that can be known
   times_changed: List<Int> = List.filled(box_count, 0),
   last_version: Int = 0,
   held_up: List<HeldUp> = [],
@@ -160,7 +161,10 @@ fn Run.send(edit self, request: Str) -> Text {
 
 fn Run.paint(edit self, box: Size, lid: Lid) {
   @last_version += 1
-  old_mark = if @world[box]?.mark == lid.mark { none } else { @world[box]?.mark }
+  earlier = @world[box] else @away.get(box)
+  old_mark =
+    [earlier?.old_mark, earlier?.mark].filter_map(it => it).first_where(it => it != lid.mark)
+  if earlier is none { @on_lid[box] = lid.mark }
   @world[box] = Lid { ..lid, version: @last_version, old_mark }
   @away.swap_remove(box)
   @times_changed[box] += 1
@@ -207,10 +211,15 @@ fn Run.deliver(edit self, request: Written) {
     edit lid = @world[box] else panic("it hasn't changed")
     expect reply
       == if lid.old_mark is none { "ERR not_due" } else { "DONE {box} {marks[lid.mark]}" }
+    if lid.old_mark is not none { @on_lid[box] = lid.mark }
     lid.old_mark = none
   } else if request.stays.is_empty() {
     expect reply == "LEFT {box}"
-    @away[box] = @world[box] else panic("it hasn't changed")
+    lid = @world[box] else panic("it hasn't changed")
+    @away[box] = lid
+
+    // README.md gives this limit: the lid already has its new mark, and nobody has reported that.
+    if lid.old_mark is not none and @on_lid.get(box) == lid.mark { @on_lid.swap_remove(box) }
     @world[box] = none
     @times_changed[box] += 1
   } else {
@@ -415,13 +424,25 @@ fn Run.checked(self, box: Size, pairs: [(Size, Size)]) -> Text {
   if culprits.min() is some(lid) { "WAIT {box} {lid}" } else { "CLEAR {box}" }
 }
 
+// This goes by the paint on the lids, and not by the rules for which of them are due.
+fn Run.expect_no_false_clear(self, pairs: [(Size, Size)]) {
+  for (a, b) in pairs {
+    (some(on_a), some(on_b)) = (@on_lid.get(a), @on_lid.get(b)) else continue
+    if not look_alike(on_a, on_b) { continue }
+    for box in [a, b] {
+      expect protocol.format_check(@state.lids, "{box}") != "CLEAR {box}"
+    }
+  }
+}
+
 fn Run.expect_same_boxes(self) {
+  pairs = meetings(@world)
+  @expect_no_false_clear(pairs)
   expect protocol.format_due(@state.lids, none, none) == "LIDS * {@due_at(none)}"
   for place in 0..place_count {
     expect protocol.format_due(@state.lids, "p{place}", none) == "LIDS p{place} {@due_at(place)}"
   }
 
-  pairs = meetings(@world)
   for box in 0..box_count {
     expect protocol.format_box(@state.lids, "{box}") == @shown(box)
     expect protocol.format_check(@state.lids, "{box}") == @checked(box, pairs)

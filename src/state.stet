@@ -66,6 +66,7 @@ pub State is saved_state.Stored {
 
     // The mark that a box left with is remembered until it comes back.
     proved require after.lids.remembers_marks(before.lids)
+    proved require after.lids.forgets_no_painting(before.lids)
 
     answers_are_fixed = after.answers.all_old_rows(before.answers, _ => false)
       and after.confirmations.all_old_rows(before.confirmations, _ => false)
