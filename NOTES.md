@@ -1,8 +1,7 @@
 # Notes
 
 ## Open questions about the spec
-- **What should a returning box get if its old mark is no longer safe?** The ticket gives the mark back on any route, but by then a box that it meets may carry or hold that mark, or a look-alike. Rules 1 and 8 outrank the ticket, so such a box is answered as a new one would be, and its lid may need painting. It isn't told to wait for a due lid if another mark will do.
-- **Should a box that left while it was due be due again when it's back?** It isn't, since leaving ends that (rule 10). Its old mark is the confirmed one, which may never have been painted, and CHECK doesn't know. So README.md tells carriers to compare the lid with the reply.
+None.
 
 ## Rules that must always hold
 1. Two boxes that are at the same sorting place at the same time never carry the same mark, or a listed look-alike.
@@ -17,6 +16,8 @@
 10. A confirmed repaint stays listed, even after a crash, until it's reported painted or the box leaves.
 11. The mark that my box left with is remembered until it comes back, even after a crash.
 12. Giving my box its old mark back changes no other box.
+13. If my box comes back with another mark than it left with, and that one's still in the palette, it stays due until it's reported painted or leaves, even after a crash.
+14. Leaving and coming back never makes the server forget that my lid needs painting, while its marks are in the palette.
 
 ## Other rules
 - Any listed carrier may see or change any box, and report any lid painted.
@@ -30,6 +31,7 @@
 - A box that has left comes back only by REJOIN, with the version at which it left.
 - A move that needs a new mark gets a proposal, even if a mark is free. The box stays on its old route until that's confirmed.
 - The new marks count from the confirmation, which makes each lid in its list of repaints *due*. Until that's reported painted or its box leaves, its old mark is *held* on the box's current route. Repaints that were confirmed under a build without PAINTED count as painted.
+- A returning box that holds a mark is due from its `MARK` or `CONFIRMED`, and every rule for due lids applies to it. Which mark it holds goes by the palette at that moment. It holds that even where a box that it meets carries or holds the same one, and CHECK then tells both to wait.
 - A mark is *free* for a box if it resembles the current mark of no box that it would meet, and *blocked* if it resembles the held mark of one. It can be both. Boxes within one proposal may take each other's old marks.
 - After the refusals for `long_stop`, names and versions, the first of these that applies decides a JOIN, REJOIN or MOVE. The first lid is the first by name, in ASCII order.
   1. A moving box that's due gets `ERR unpainted`, with its own name.

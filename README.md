@@ -34,7 +34,7 @@ Nothing is encrypted, so phones should reach the server over a VPN or a private 
 
 When three quarters of the limit is in use, new changes (apart from a few LEAVEs) get `RETRY unavailable`, whichever carrier sends them, and the log says that memory is full. Nothing that was saved is lost, and SHOW and repeats are still answered. A restart doesn't free that memory, so start the server again with a higher limit.
 
-Data from earlier builds opens as it is, and the repaints confirmed in it count as painted. The boxes that left under those builds have no remembered mark. Take a backup before you upgrade, since they may refuse the data once this build has used it.
+Data from earlier builds opens as it is, and the repaints confirmed in it count as painted. A box that left under one of them has only the marks that it remembered, and one that's already back doesn't become due. Take a backup before you upgrade, since they may refuse the data once this build has used it.
 
 ## A repaint, from proposal to `CLEAR`
 1. **Get a proposal.** Rao's box is moving to where it would meet Mehta's, and both are `red-circle`. Nothing has changed yet, so don't paint.
@@ -79,9 +79,25 @@ Its mark isn't reserved while it's away, though. The REJOIN is answered like a n
 - the palette no longer has the mark
 - it left before the server began to remember marks.
 
-**Always compare the lid with the mark in the reply.** If they're the same, the lid needs no painting. If they differ, paint it before the box goes out, as you would a new one. The reply doesn't say which it is, and neither do `DUE` and `CHECK`: a returning lid isn't due, and needs no `PAINTED`. After a `PROPOSAL`, wait for `CONFIRMED`, and compare the lid with that.
+**CHECK a returning box before it goes out, and report its painting.** If its lid may carry another mark than it's given, it's due from the `MARK` or `CONFIRMED`. That reply doesn't say so, or list its own lid among the repaints, but `DUE` lists it.
 
-A box that left while its lid was due comes back with the *new* mark from that repaint. So if nobody painted it, it needs painting now.
+```bash
+ask r8 LEAVE khan 5                      # r8 LEFT khan
+ask r9 REJOIN khan 5 andheri@10:00-10:15 # r9 MARK khan red-circle 6
+ask q6 CHECK khan                        # q6 WAIT khan khan
+ask q7 DUE andheri                       # q7 LIDS andheri 1 khan:blue-circle:red-circle:6
+ask r10 PAINTED khan 6                   # r10 DONE khan red-circle
+```
+
+`CLEAR` only means that it can't be confused today, so look at `DUE` too. Send `PAINTED` once the lid has the new mark, even if it already had.
+
+The lid holds the first of these that's in the palette and differs from the mark that it's given:
+1. the mark that it held, if it left while it was due
+2. the mark that it left with. If it was due, that's the *new* mark from that repaint.
+
+**The server can't know every lid, so compare it with the reply as well.**
+- **A lid holds only one mark.** If it was painted but never reported before it left, it may carry a mark that isn't held, and CHECK can then say `CLEAR` for lids that look alike. The same goes for any due lid that left with its new mark already on it. So report a painting before you send LEAVE.
+- A box isn't due for a mark that has been dropped from the palette, or that an earlier build didn't remember.
 
 ## The protocol
 A request is one datagram of words, `TOKEN ID REQUEST`, and its reply is `ID REPLY`. The phone picks a new id for each JOIN, MOVE, LEAVE, REJOIN or PAINTED, and never uses it for another. **It sends the same datagram again until it gets a reply other than `RETRY`.** Replies can come late or twice, so it ignores those with another id. It sends CONFIRM only once it has the `PROPOSAL`, and from then on ignores further copies of that, since they have the same id.
@@ -127,7 +143,7 @@ A request is one datagram of words, `TOKEN ID REQUEST`, and its reply is `ID REP
 
 ## What's proved
 These limits apply to every rule below:
-- **The rules are about the marks that the server has stored.** Unless a lid is due, the server assumes that its stored mark is the one painted on it. Joining or coming back doesn't make a lid due, even if it needs painting.
+- **The rules are about the marks that the server has stored.** Unless a lid is due, the server assumes that its stored mark is the one painted on it. A new box isn't due, though its lid needs painting.
 - Reading requests and the palette file, writing replies as text, and surviving a crash are only tested.
 - The libraries for the store and for tokens are taken on trust. A panic isn't ruled out, and it saves nothing and gets no reply.
 
@@ -141,14 +157,15 @@ A mark is *free* for a box if no box that it would meet has that mark or a look-
 - A new palette changes no box, and is accepted just if it has every current and held mark, and the current marks of boxes that meet don't look alike in it.
 
 **Due lids**
-- A lid becomes due just when a confirmation lists it for repainting, and it then holds the mark that it had.
+- A lid that isn't away becomes due just when a confirmation lists it for repainting, and it then holds the mark that it had.
 - A due lid keeps its route, both marks and its version until a PAINTED or a LEAVE for it is accepted. That DUE lists it is only tested.
 - No box is given a blocked mark, or moves to where its new or kept mark is blocked. Boxes in one proposal may still take each other's old marks.
-- A box that's `CLEAR` looks like no box that it meets, whichever due lids have been painted. **That doesn't cover a new or returning lid that's still to be painted.**
+- A box that's `CLEAR` looks like no box that it meets, whichever due lids have been painted. **That doesn't cover a new lid that's still to be painted, or a returning one that carries a mark which it doesn't hold.**
 - `WAIT` is said only if a due lid's old mark could make the box look like one that it meets, and it names the first such lid by name.
 
 **Boxes that are away**
-- The mark that a box leaves with is remembered until it comes back, even under a new palette. If its lid was due, that's the new mark, whether or not it was painted.
+- The mark that a box leaves with, and any that it holds, are remembered until it comes back, even under a new palette.
+- A box comes back due if either of those is in the palette and differs from the mark that it's given, whether by `MARK` or by `CONFIRMED`. Which one it holds, and that it's otherwise not due, are only tested.
 
 **JOIN, REJOIN, MOVE, LEAVE and PAINTED,** with a new id and within the carrier's quota
 - The answer is about the box that was named. The route that's stored or proposed is the one that was sent, and the mark and version in a `MARK` are the ones stored.

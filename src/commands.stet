@@ -47,7 +47,7 @@ pub spec fn is_truthful(answer: Answer, command: Command, before: Lids, after: L
       and command.asks_for(box.route)
       and box.mark == mark
       and box.version == version
-      and box.held is none
+      and box.held == if command is :move(..) { none } else { before.held_on_arrival(name, mark) }
     :left(name) => command is :leave(named, version)
       and name == named
       and after.differs_only_at(before, name)

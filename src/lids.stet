@@ -18,8 +18,9 @@ pub data Lunchbox {
   held: Mark? = none,  // while the lid is due to be repainted, the old mark that it may still carry
 }
 
-// What a box had when it left. The builds that saved only the version didn't keep its mark.
-pub data Departure { version: Version, mark: Mark? }
+// What a box had when it left. Earlier builds didn't keep its held mark, or even its mark.
+pub data Departure { version: Version, mark: Mark?, held: Mark? = none }
+  where held is none or mark is not none
 
 pub Departure is store.Row {
   version = 2
@@ -367,17 +368,17 @@ pub spec fn Lids.avoids_held_marks(self, before: Lids) -> Bool {
   }
 }
 
-// Whether each lid with a new mark holds its old one, no other has come due, and each that was due
-// is as it was, or has been painted, or has left.
+// Whether each lid with a new mark holds its old one, no other has come due except by coming back,
+// and each that was due is as it was, or has been painted, or has left.
 pub spec fn Lids.tracks_old_marks(self, before: Lids) -> Bool {
   every name: Name {
     if @boxes.row(name) is some(now) {
       if before.is_due(name) {
         not @has_changed(before, name)
-      } else if before.boxes.row(name) is some(was) and was.mark != now.mark {
-        now.held == some(was.mark)
+      } else if before.boxes.row(name) is some(was) {
+        now.held == if was.mark == now.mark { none } else { some(was.mark) }
       } else {
-        now.held is none
+        now.held == before.held_on_arrival(name, now.mark)
       }
     }
   }
@@ -484,12 +485,17 @@ fn due_key(place: Name?) -> Text { place else everywhere }
 
 // ## Boxes that come back
 
-// Whether each box that has just left is stored with the mark that it had, and each that's still
-// away has the one that it was stored with.
+// Whether each box that has just left is stored with the mark that it had and any that it held, and
+// each that's still away has those that it was stored with.
 pub spec fn Lids.remembers_marks(self, before: Lids) -> Bool {
   every name: Name {
-    had = before.boxes.row(name)?.mark else before.departures.row(name)?.mark
-    @boxes.row(name) is not none or @departures.row(name)?.mark == had
+    (left, earlier) = (@departures.row(name), before.departures.row(name))
+    @boxes.row(name) is not none
+      or if before.boxes.row(name) is some(was) {
+        left?.mark == some(was.mark) and left?.held == was.held
+      } else {
+        left?.mark == earlier?.mark and left?.held == earlier?.held
+      }
   }
 }
 
@@ -499,7 +505,7 @@ pub spec fn Lids.forgets_no_painting(self, before: Lids) -> Bool {
   every name: Name, mark: Mark {
     if before.boxes.row(name) is none
         and before.departures.row(name) is some(left)
-        and left.mark == some(mark)
+        and (left.mark == some(mark) or left.held == some(mark))
         and @palette.marks.has(mark)
         and @boxes.row(name) is some(now) {
       now.mark == mark or @is_due(name)
@@ -526,6 +532,23 @@ fn Lids.mark_to_give_back(self, box: Name, journey: Route) -> Mark? {
   if is_safe { mark } else { none }
 }
 
+// Returns the mark that a box has to hold if it joins or comes back with this one. That's another
+// that its lid may still carry, so a new box has none.
+pub fn Lids.held_on_arrival(self, box: Name, given: Mark) -> Mark? {
+  left = try @departures.get(box)
+  if left.held is some(held) and held != given and @palette.marks.has(held) { return held }
+  if left.mark is some(mark) and mark != given and @palette.marks.has(mark) { mark } else { none }
+}
+
+// Returns the mark that a change's box has to hold once it's made.
+pub fn Lids.held_after(self, change: Change) -> Mark? {
+  if change.before is none {
+    @held_on_arrival(change.box, change.mark)
+  } else {
+    change.replaced_mark()
+  }
+}
+
 // ## Changes
 
 // A box that has left comes back only if `left_at` is the version that it had then. Otherwise a
@@ -543,7 +566,7 @@ pub fn Lids.join(edit self, box: Name, journey: Route, left_at: Version? = none)
   }
 
   mark = @mark_to_give_back(box, journey) else @usable_mark(box, journey)
-  @put(box, journey, mark)
+  @put(box, journey, mark, @held_on_arrival(box, mark))
 }
 
 // Gives a box a new route, if it can keep its mark there.
@@ -560,9 +583,9 @@ pub fn Lids.move(edit self, box: Name, version: Version, journey: Route) -> Lunc
 pub fn Lids.leave(edit self, box: Name, version: Version) fails Refusal {
   claim if (old self).are_readable() { @are_readable() }
 
-  mark = @box_at(box, version).mark
+  Lunchbox { mark, held, .. } = @box_at(box, version)
   @boxes.remove(box)
-  @departures.put(box, Departure { version, mark })
+  @departures.put(box, Departure { version, mark, held })
 }
 
 // Records that a due lid has been painted, and returns its new mark. It keeps its version.
@@ -595,17 +618,18 @@ pub fn Lids.apply(edit self, changes: Proposal) -> Lunchbox fails Refusal {
   claim if succeeds { @has_made(changes, old self) } else { identical(self, old self) }
 
   if not @allows(changes) { fail :outdated }
+  held_marks = changes.map(change => @held_after(change))
   for done, change in changes {
     invariant @has_made(changes[..done], old self)
 
-    _ = @put(change.box, change.route, change.mark, change.replaced_mark())
+    _ = @put(change.box, change.route, change.mark, held_marks[done])
   }
 
   @boxes.get(changes[0].box) else panic("it was just put there")
 }
 
-// Whether each box that's listed has the route and mark that are listed, and is due if it was
-// repainted, and the rest are as before.
+// Whether each box that's listed has the route and mark that are listed, and is due if its lid
+// may carry another, and the rest are as before.
 pub spec fn Lids.has_made(self, changes: [Change], before: Lids) -> Bool {
   identical(@palette, before.palette) and every name: Name {
     if changes.any(change => change.box == name) {
@@ -615,7 +639,7 @@ pub spec fn Lids.has_made(self, changes: [Change], before: Lids) -> Bool {
           change => change.box == name
             and change.route == box.route
             and change.mark == box.mark
-            and change.replaced_mark() == box.held
+            and before.held_after(change) == box.held
         )
     } else {
       @has_same_box(before, name)

@@ -64,7 +64,7 @@ pub State is saved_state.Stored {
     proved require after.accounts_for_due_lids(before)
     proved require after.lids.avoids_held_marks(before.lids)
 
-    // The mark that a box left with is remembered until it comes back.
+    // The marks that a box left with are remembered, and it comes back due if its lid may be wrong.
     proved require after.lids.remembers_marks(before.lids)
     proved require after.lids.forgets_no_painting(before.lids)
 
@@ -201,7 +201,7 @@ pub fn State.confirm(edit self, key: RequestKey) -> Answer {
       route: changes[0].route,
       mark: changes[0].mark,
       version,
-      held: changes[0].replaced_mark(),
+      held: (old @lids).held_after(changes[0]),
     })
       and every other: Name {
         other == changes[0].box
