@@ -1109,6 +1109,22 @@ test "a box that left while it was due gets its confirmed mark, and is due again
   })
 }
 
+test "a proposal gives a returning box its old mark, if that repaints no more of the others" {
+  with_server(() => {
+    expect_replies("""
+      r1 JOIN a x@10:00-10:10                   -> MARK a red-dot 1
+      r2 JOIN b x@10:00-10:10                   -> MARK b blue-dot 2
+      r3 LEAVE b 2                              -> LEFT b
+      r4 JOIN c y@10:00-10:10                   -> MARK c red-dot 3
+      r5 JOIN d y@10:00-10:10                   -> MARK d blue-dot 4
+      r6 LEAVE c 3                              -> LEFT c
+      r7 REJOIN b 2 x@10:00-10:10 y@10:00-10:10 -> PROPOSAL b blue-dot d:blue-dot:red-dot
+      r7 CONFIRM                                -> CONFIRMED b blue-dot 5 d:blue-dot:red-dot
+      q DUE *                                   -> LIDS * 1 d:blue-dot:red-dot:6
+      """)
+  })
+}
+
 test "of a returning box and a new one that want the same mark at once, only one gets it" {
   with_server(() => {
     send_both_away()
