@@ -280,10 +280,11 @@ fn Run.expect_placed(edit self, id: Int, box: Size, stays: List<Stay>, reply: St
   expect offer.changes.size - 1 == fewest and is_readable(@world_after(offer))
   expect not @is_blocked(offer)
 
-  // A box that's moving keeps its mark, unless that would take more of the others' lids.
+  // A box that's moving or coming back keeps its mark, unless that would take more of the others'
+  // lids.
   if usable is some(lid) {
     expect offer.changes[0].2.mark == lid.mark
-  } else if before is some(own) {
+  } else if (before else @away.get(box)) is some(own) {
     can_keep =
       fewest_repaints(others, paintings.filter(painted => painted[box] == own.mark)) == fewest
     expect (offer.changes[0].2.mark == own.mark) == can_keep
