@@ -15,7 +15,7 @@ None.
 9. A box that's `CLEAR` looks like no box that it meets, whichever due lids have been painted.
 10. A confirmed repaint stays listed, even after a crash, until it's reported painted or the box leaves.
 11. The mark that my box left with is remembered until it comes back, even after a crash.
-12. Giving my box its old mark back changes no other box.
+12. No extra lid is repainted to give my box its old mark back.
 13. If my box comes back with another mark than it left with, and that one's still in the palette, it stays due until it's reported painted or leaves, even after a crash.
 14. Leaving and coming back never makes the server forget that my lid needs painting, while its marks are in the palette.
 
@@ -45,10 +45,9 @@ None.
 - A CONFIRM with a new id uses that id up, so a request that it overtook gets `ERR id_reused`, and has to be sent with another.
 - However many requests one carrier sends at once, another's is answered within about a second. If the flood overflows the socket and that request is lost, it's enough that the phone sends it again.
 - Each carrier has one request worked on at a time. Any other that arrives meanwhile gets `RETRY busy`, even a SHOW or a copy that the network made. That changes nothing, uses up no id, and doesn't count toward the 120 a minute.
-- Where two proposals repaint as many other lids, one in which the moving box keeps its mark is preferred.
+- Where two proposals repaint as many other lids, one in which a moving box keeps its mark, or a returning box gets the one that it left with, is preferred.
 - Requests and answers are kept for good, including the names and routes of boxes that have left.
 - A box that's away reserves nothing. Others may be given its mark, and a palette may drop it. If a later palette has the mark again, the box can still get it back.
-- If no mark is free for a returning box, its proposal is the one that a new box would get. That may happen to give it its old mark, but no lid is repainted for the sake of that.
 - The operator lists the colors, symbols and look-alikes, in a palette. That has at most 1,024 marks, and a color's or a symbol's name has at most 15 small letters.
 - The server won't start with a palette that drops a mark in use, or makes two boxes that meet look alike. It names such a box, which has to LEAVE under the old palette and REJOIN under the new.
 - Nor will it start with a palette that drops a held mark, until that lid has been reported painted under the old palette, or has left. A new look-alike of a held mark doesn't stop it.

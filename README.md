@@ -79,6 +79,8 @@ Its mark isn't reserved while it's away, though. The REJOIN is answered like a n
 - the palette no longer has the mark
 - it left before the server began to remember marks.
 
+If no mark is free, its proposal gives it the old one wherever that repaints no more of the other lids.
+
 **CHECK a returning box before it goes out, and report its painting.** If its lid may carry another mark than it's given, it's due from the `MARK` or `CONFIRMED`. That reply doesn't say so, or list its own lid among the repaints, but `DUE` lists it.
 
 ```bash
@@ -202,7 +204,7 @@ A mark is *free* for a box if no box that it would meet has that mark or a look-
 Each proposal from the search is checked to have at most four other lids, to list no box twice, and to fit when it's offered.
 
 ## What's only tested
-- The search finds a proposal if there is one, repaints the fewest lids, and lets a moving box keep its mark if that repaints no more of the others. These are compared with a brute-force model, on nine boxes. In a crowded area, the search stops after a fixed amount of work, and may miss a proposal that exists. In two trials with crowded stations, 50 times the work found one for 1 of 80 boxes that had been refused.
+- The search finds a proposal if there is one, repaints the fewest lids, and lets a moving or returning box keep its mark if that repaints no more of the others. These are compared with a brute-force model, on nine boxes. In a crowded area, the search stops after a fixed amount of work, and may miss a proposal that exists. In two trials with crowded stations, 50 times the work found one for 1 of 80 boxes that had been refused.
 - Which of `exists`, `has_left`, `unknown_box` and `changed` a request is refused with, and what SHOW and DUE say.
 - Answers survive a crash, a power cut or a failing disk, and each change is saved with its answer, whole or not at all.
 - Opening an earlier build's data, the text of the protocol, reading the files at startup, the limit on each carrier's pace, and requests that arrive together.

@@ -18,9 +18,9 @@ const steps_per_row = 20  // Reading a box from the store costs about this many.
 type BoxIndex = Size   // a position in Search.boxes
 type MarkIndex = Size  // a position in the palette
 
-const newcomer: BoxIndex = 0  // the box that's joining or moving
+const newcomer: BoxIndex = 0  // the box that's joining, moving or coming back
 
-// `mark` is the one that it has now, which is none for a box that's joining.
+// `mark` is the one that it has now, or that it left with. A new box has none.
 data KnownBox { name: Name, route: Route, mark: MarkIndex?, held: MarkIndex? }
 data Visit { box: BoxIndex, stop: Stop }
 
@@ -50,12 +50,12 @@ type Search {
 }
 
 // Returns none if it finds no way to put the box on this route. Where it makes no difference to the
-// other lids, a box that's moving keeps its own mark.
+// other lids, a box that's moving or coming back keeps its own mark.
 pub fn search(lids: Lids, box: Name, journey: Route, steps: Int = max_steps) -> Proposal? {
   claim if result is some(changes) { lids.is_proposal_for(changes, box, journey) }
 
   var state = Search(lids, steps)
-  _ = state.index_of(box, journey, lids.boxes.get(box)?.mark, none)
+  _ = state.index_of(box, journey, own_mark(lids, box), none)
   for other_lids in 1..=max_other_lids {
     if state.complete_chain(1 + other_lids) {
       return proposal_for(lids, box, journey, state.chosen_marks())
@@ -63,6 +63,12 @@ pub fn search(lids: Lids, box: Name, journey: Route, steps: Int = max_steps) -> 
   }
 
   none
+}
+
+// The palette may have dropped the mark of a box that's away.
+fn own_mark(lids: Lids, box: Name) -> Mark? {
+  mark = try (lids.boxes.get(box)?.mark else lids.departures.get(box)?.mark)
+  if lids.palette.marks.has(mark) { mark } else { none }
 }
 
 // This takes only names and marks from the search, so that a mistake there can't change a route.
@@ -135,7 +141,8 @@ fn Search.marks_to_try(
   var marks = List<MarkIndex>()
   if box == newcomer and @boxes[box].mark is some(own) { marks.push(own) }
   if can_displace {
-    return marks + List.filled_by(@marks_like.size, mark => MarkIndex(mark))
+    all = List.filled_by(@marks_like.size, mark => MarkIndex(mark))
+    return marks + all.filter(mark => not marks.has(mark))
   }
 
   // Then only a mark that's free will do, or one that a box in the chain is about to free.

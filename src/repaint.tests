@@ -1,4 +1,4 @@
-import ./helpers { lids_with, route_of }
+import ./helpers { lids_with, palette_of, route_of }
 
 // Every stop here is at ten, so a route is just its places.
 fn at_ten(places: Str) -> Text { places.words().map(place => "{place}@10:00-10:30").join(" ") }
@@ -37,6 +37,14 @@ test "a box that moves keeps its own mark if that repaints no more of the others
   var lids = lids_at_ten("red blue", boxes)
   lids.leave("b", 2)
   expect proposed(lids, "mover", "p r") == "mover=blue-dot c=red-dot"
+}
+
+test "a box whose old mark has been dropped gets the proposal that a new one would" {
+  boxes = [("a", "p"), ("b", "q"), ("c", "q r"), ("away", "q")]
+  var lids = lids_at_ten("red blue green", boxes)
+  lids.leave("away", 4)
+  lids.adopt(palette_of("colors red blue\nsymbols dot"))
+  expect proposed(lids, "away", "p r") == "away=red-dot a=blue-dot"
 }
 
 // Two rows of boxes, in which each meets the next. One row begins with red and the other with blue,
