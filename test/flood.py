@@ -1,8 +1,8 @@
 #!/usr/bin/env python3
-"""Has one carrier flood the built server at a full station, and times another's requests.
+"""Has one carrier flood a full station, and then many rush it, and times another's requests.
 
-PROGRAM is the server's path, and PORT is a free port. It writes its files in the current folder,
-which should be empty.
+PROGRAM is the server's path, and PORT is a free port. RUSH sets how many carriers rush. It writes
+its files in the current folder, which should be empty.
 """
 import itertools
 import os
@@ -15,7 +15,8 @@ import time
 
 PORT = int(os.environ["PORT"])
 PALETTE = pathlib.Path(__file__).resolve().parent.parent / "palette.txt"
-CARRIERS = 30
+RUSH = int(os.environ.get("RUSH", 150))
+CARRIERS = RUSH + 100
 
 rng = random.Random(1890)
 ids = itertools.count()
@@ -42,6 +43,9 @@ class Phone:
         """Sends a request once, and returns its reply's words."""
         number = next(ids) if number is None else number
         self.send(number, request)
+        return self.receive(number)
+
+    def receive(self, number):
         answered, *words = self.socket.recv(4_096).decode().split()
         assert int(answered) == number
         return words
@@ -53,9 +57,15 @@ def through_dadar():
     return f"from{rng.randrange(12)}@09:30-09:45 {dadar} to{rng.randrange(4)}@11:00-11:15"
 
 
+def report_painted(phone):
+    for entry in phone.ask("DUE *")[3:]:
+        box, _, mark, version = entry.split(":")
+        assert phone.ask(f"PAINTED {box} {version}") == ["DONE", box, mark]
+
+
 def fill_dadar():
     """Returns a route for which there's no mark."""
-    phones = [Phone() for _ in range(4)]  # One carrier would be too fast.
+    phones = [Phone() for _ in range(8)]  # One carrier would be too fast.
     for box, phone in enumerate(itertools.cycle(phones)):
         number, route = next(ids), through_dadar()
         reply = phone.ask(f"JOIN b{box} {route}", number)
@@ -63,17 +73,22 @@ def fill_dadar():
             return route
         if reply[0] == "PROPOSAL":
             reply = phone.ask("CONFIRM", number)
+            report_painted(phone)
         assert reply[0] in ["MARK", "CONFIRMED"], reply
 
 
+def expect_quickly(label, phone, request, kind):
+    began = time.monotonic()
+    reply = phone.ask(request)
+    took = time.monotonic() - began
+    print(f"{label}: {reply[0]} in {took:.2f} s", flush=True)
+    assert reply[0] == kind and took < 1, (reply, took)
+
+
 def check_another_carrier(label):
-    phone, quiet = Phone(), f"quiet{next(ids)}"
-    for request, kind in [("SHOW b0", "BOX"), (f"JOIN {quiet} thane@10:00-10:10", "MARK")]:
-        began = time.monotonic()
-        reply = phone.ask(request)
-        took = time.monotonic() - began
-        print(f"{label}: {reply[0]} in {took:.2f} s", flush=True)
-        assert reply[0] == kind and took < 1, (reply, took)
+    phone = Phone()
+    expect_quickly(label, phone, "SHOW b0", "BOX")
+    expect_quickly(label, phone, f"JOIN quiet{next(ids)} thane@10:00-10:10", "MARK")
 
 
 def check_burst_of_joins():
@@ -109,6 +124,22 @@ def check_steady_flood(kind, full_route):
         sender.join()
 
 
+def check_rush():
+    """Has many carriers each send one JOIN that needs a search, while another asks questions."""
+    rush = [(Phone(), next(ids)) for _ in range(RUSH)]
+    for phone, number in rush:
+        phone.send(number, f"JOIN rush{number} {through_dadar()}")
+
+    asker = Phone()
+    for request, kind in [("CHECK b0", "CLEAR"), ("SHOW b0", "BOX"), ("DUE *", "LIDS")] * 8:
+        expect_quickly("a rush", asker, request, kind)
+        time.sleep(0.5)
+
+    for phone, number in rush:
+        reply = phone.receive(number)
+        assert reply in [["ERR", "no_mark"], ["RETRY", "unavailable"]] or reply[0] == "PROPOSAL"
+
+
 def check_never_busy():
     """Sends each request the moment that the last one's reply has come."""
     phone = Phone()
@@ -130,5 +161,6 @@ try:
     check_burst_of_joins()
     for kind in ["JOIN", "MOVE", "REJOIN"]:
         check_steady_flood(kind, full_route)
+    check_rush()
 finally:
     server.kill()
