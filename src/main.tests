@@ -12,8 +12,10 @@ const carriers: List<Text> = ["asha", "babu", "chand"]
 
 fn token_of(carrier: Str) -> Text { "{carrier}-0123456789abcdef" }
 
-fn with_server(scenario: fn()) {
-  tokens = carriers.map(carrier => "{carrier} 0 {token_of(carrier)}\n").join("")
+fn with_server(scenario: fn()) { with_server_for(carriers, scenario) }
+
+fn with_server_for(listed: [Text], scenario: fn()) {
+  tokens = listed.map(carrier => "{carrier} 0 {token_of(carrier)}\n").join("")
   scenarios.run(
     main,
     settings: arguments.words().list(),
@@ -146,6 +148,49 @@ test "whatever one carrier sends at once, another waits for at most one of their
       },
     )
   })
+}
+
+// Has this many carriers each send one request at once, while a disk that takes `delay` stands in
+// for whatever makes changes slow.
+fn rush(count: Size, kinds: (FloodKind, FloodKind), delay: Duration) {
+  crowd = List.filled_by(count, i => "carrier{i}")
+  with_server_for(carriers + crowd, () => {
+    expect send("chand", "1 JOIN a dadar@10:00-10:30") == "1 MARK a red-dot 1"
+    expect send("chand", "2 JOIN b kurla@10:00-10:30") == "2 MARK b red-dot 2"
+    set_disk_fault(:slow(delay))
+    _ = tasks.all(
+      () => tasks.map_index(count, i => {
+        kind = if i % 2 == 0 { kinds.0 } else { kinds.1 }
+        udp_connect_to(crowd[i], 8090)
+        reply = write_bytes(crowd[i], "{token_of(crowd[i])} r {kind.request}", 60s)
+        expect reply.bytes().starts_with("r ")
+      }),
+      () => for (request, reply) in [
+        ("CHECK b", "CLEAR b"),
+        ("SHOW b", "BOX b red-dot 2 kurla@10:00-10:30"),
+        ("DUE *", "LIDS * 0"),
+      ] {
+        wait(100ms)
+        began = checkpoint().at
+        expect send("babu", "q {request}") == "q {reply}"
+        expect checkpoint().at - began < 1_000
+      },
+    )
+  })
+}
+
+test "however many carriers send at once, each gets a reply, and questions don't wait" (
+  count: u8,
+  kinds: (FloodKind, FloodKind),
+  outlasts_timeout: Bool,
+) {
+  set_time_limit(120s)
+  rush(count, kinds, if outlasts_timeout { 15s } else { 2s })
+}
+
+test "a rush of changes holds up no question, and one that runs out of time gets a reply" {
+  set_time_limit(120s)
+  rush(each(1, 300), (:join, :confirm), each(2s, 15s))
 }
 
 test "a request that gets RETRY busy changes nothing, and uses up no id and no allowance" {
