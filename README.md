@@ -34,6 +34,8 @@ Nothing is encrypted, so phones should reach the server over a VPN or a private 
 
 When three quarters of the limit is in use, new changes (apart from a few LEAVEs) get `RETRY unavailable`, whichever carrier sends them, and the log says that memory is full. Nothing that was saved is lost, and SHOW and repeats are still answered. A restart doesn't free that memory, so start the server again with a higher limit.
 
+**A rush of up to 2,000 carriers, who each send a JOIN at once, holds up no SHOW, DUE or CHECK** for more than about a second. Changes wait their turn, and each gets a reply. At a full station about eight are answered each second, and those that are still waiting after 10 s get `RETRY unavailable`. What limits the rush is the socket's buffer, since a datagram that doesn't fit is lost, and has to be sent again. That figure is for three stops each, and for the 1 MiB buffer that the server asks for. So on Linux set `net.core.rmem_max` to at least that, or with the usual 208 KB expect a fifth as many.
+
 Data from earlier builds opens as it is, and the repaints confirmed in it count as painted. A box that left under one of them has only the marks that it remembered, and one that's already back doesn't become due. Take a backup before you upgrade, since they may refuse the data once this build has used it.
 
 ## A repaint, from proposal to `CLEAR`
@@ -141,7 +143,7 @@ A request is one datagram of words, `TOKEN ID REQUEST`, and its reply is `ID REP
 | `ERR quota` | This carrier has used 100,000 ids, and needs a new name and a new token in the carriers file |
 | `RETRY busy` | An earlier request from this carrier, or a copy of this one, is still being worked on. A carrier who sends each datagram once, and waits for its reply before the next, never gets this |
 | `RETRY too_fast` | This carrier is sending over 120 requests a minute |
-| `RETRY unavailable` | The change may or may not have been saved. A retry will tell |
+| `RETRY unavailable` | The change may or may not have been saved, as when it has waited its turn for 10 s. A retry will tell |
 
 ## What's proved
 These limits apply to every rule below:
@@ -209,6 +211,7 @@ Each proposal from the search is checked to have at most four other lids, to lis
 - Answers survive a crash, a power cut or a failing disk, and each change is saved with its answer, whole or not at all.
 - Opening an earlier build's data, the text of the protocol, reading the files at startup, the limit on each carrier's pace, and requests that arrive together.
 - One carrier's flood of requests keeps another waiting for under a second. After 120 JOINs for a full station, another carrier's SHOW took 0.01 s and their JOIN 0.1 s. Each further carrier with a search in progress adds about 0.1 s to a change. A burst of 3,000 datagrams on the same machine overflowed the socket's buffer, and a request that's lost there has to be sent again.
+- A rush of carriers. With 150 JOINs for a full station CHECK took 0.01 s, and with 2,000 it took 0.06 s, and each JOIN got a reply. Of 4,000, over a third were lost from the socket's buffer.
 - Size. With slow/city.sh's 200,000 boxes, a JOIN took about 1 ms and the server used about 130 MB. A search that gave up took about 0.2 s. All 200,000 left in 10 s, and came back to their old marks in 13 s. With another 20,000 lids due at one hub, DUE took under 0.01 s and CHECK 0.01 s. CHECK reads each due lid at its box's places that holds a mark like the box's, so its time grows with those.
 
 ## The code

@@ -414,6 +414,8 @@ test "a carrier whose request has timed out is busy only until it has been saved
 
     set_disk_fault(:ok)
     wait(20s)
+    late_reply = send_bytes("asha", "")
+    expect late_reply == "1 MARK a red-dot 1"
     expect send("asha", "1 JOIN a dadar@10:00-10:30") == "1 MARK a red-dot 1"
   })
 }

@@ -13,11 +13,15 @@ import ./state { database, RequestKey, State }
 
 const max_datagram_size = 4_096  // The longest request has under 1,400 bytes.
 
-// While this many are in progress, later datagrams wait in the socket's buffer or are dropped.
-const max_requests_at_once = 64
+// Each carrier can keep one worker waiting for a change, so there are this many more than carriers.
+// While all are in use, later datagrams wait in the socket's buffer or are dropped.
+const spare_workers = 64
 
 // A shutdown waits this long for a request that has begun, too.
 const request_timeout = 10s
+
+// A reply has time of its own, so that a request which has run out of time still gets one.
+const reply_timeout = 1s
 
 const carrier_rate = rate.Rate { name: "requests", n: 120, per: 1m, burst: 120 }
 
@@ -33,7 +37,7 @@ pub fn serve(socket: net.Socket, carriers: Tokens) -> Bool {
   claim never uses saved_state.Store except [handle_datagram]
 
   tasks.workers<Datagram>(
-    max_tasks: max_requests_at_once,
+    max_tasks: carriers.names().size + spare_workers,
     limits: tasks.request_limits,
     () => next_datagram(socket),
     datagram => tasks.uncanceled(
@@ -82,7 +86,10 @@ fn handle_datagram(socket: net.Socket, carriers: Tokens, datagram: Datagram) {
   reply = reply_to((carrier, envelope.id), envelope.request)
 
   // If the reply is lost, the phone asks again.
-  _ = Udp.reply(socket, datagram.sender, "{envelope.id} {reply}\n")
+  _ = tasks.uncanceled(
+    reply_timeout,
+    () => Udp.reply(socket, datagram.sender, "{envelope.id} {reply}\n"),
+  )
 }
 
 fn reply_to(key: RequestKey, request: Request?) -> Text {
