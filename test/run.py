@@ -8,14 +8,11 @@ import collections
 import itertools
 import os
 import random
-import socket
-import subprocess
 import time
 
-PORT = int(os.environ["PORT"])
+from phones import exchange, numbered, phone, start, stop_text, timed, write_carriers
+
 BOXES = int(os.environ.get("BOXES", 10_000))
-CARRIERS = 5_000
-IN_FLIGHT = 32
 
 # The largest palette, with the longest names. Its first two colors look alike.
 WORDS = ["".join(pair) for pair in itertools.product("abcdefgh", repeat=2)]
@@ -23,62 +20,6 @@ COLORS = [word + "c" * 13 for word in WORDS[:16]]
 SYMBOLS = [word + "s" * 13 for word in WORDS]
 DISTINCT_MARKS = 15 * 64
 HUB = "h" * 32
-
-phone = socket.socket(socket.AF_INET, socket.SOCK_DGRAM)
-phone.connect(("127.0.0.1", PORT))
-phone.settimeout(2)
-ids = itertools.count()
-
-
-def token(carrier):
-    return f"{carrier % CARRIERS:032}"
-
-
-def start():
-    options = f"--listen 127.0.0.1:{PORT} --data data --palette palette --carriers carriers"
-    server = subprocess.Popen([os.environ["PROGRAM"], *options.split()], stdout=subprocess.PIPE)
-    assert server.stdout.readline().startswith(b"listening")
-    return server
-
-
-def exchange(requests):
-    """Sends each (id, request) until it's answered, as a phone does. Returns the replies' words."""
-    unsent, waiting, replies, silences = collections.deque(requests), {}, {}, 0
-    while unsent or waiting:
-        while unsent and len(waiting) < IN_FLIGHT:
-            number, request = unsent.popleft()
-            waiting[number] = f"{token(number)} {number:032} {request}".encode()
-            phone.send(waiting[number])
-        try:
-            datagram = phone.recv(65_536)
-        except socket.timeout:
-            silences += 1
-            assert silences < 15, "the server has stopped answering"
-            for again in waiting.values():
-                phone.send(again)
-            continue
-        silences = 0
-        assert len(datagram) <= 1_232, "a reply may be fragmented"
-        number, *words = datagram.decode().split()
-        if words != ["RETRY", "busy"] and waiting.pop(int(number), None):
-            replies[int(number)] = words
-    return [replies[number] for number, _ in requests]
-
-
-def numbered(requests):
-    return [(next(ids), request) for request in requests]
-
-
-def timed(label, requests):
-    began = time.monotonic()
-    replies = exchange(requests)
-    kinds = dict(collections.Counter(words[0] for words in replies))
-    print(f"{label}: {time.monotonic() - began:.2f} s, {kinds}", flush=True)
-    return replies
-
-
-def stop_text(place, arrives, leaves):
-    return f"{place}@{arrives // 60:02}:{arrives % 60:02}-{leaves // 60:02}:{leaves % 60:02}"
 
 
 def check_longest_routes():
@@ -187,8 +128,7 @@ def check_readable(routes, marks):
 
 with open("palette", "w") as file:
     print("colors", *COLORS, "\nsymbols", *SYMBOLS, "\nalike", *COLORS[:2], file=file)
-with open("carriers", "w") as file:
-    file.writelines(f"carrier{carrier} 0 {token(carrier)}\n" for carrier in range(CARRIERS))
+write_carriers()
 
 server = start()
 try:
