@@ -4,8 +4,10 @@
 PROGRAM is the server's path, and PORT is a free port. TRAINS sets how many trains there are, up to
 200, with 100 boxes on each. It writes its files in the current folder, which should be empty.
 """
+import itertools
 import os
 import pathlib
+import random
 import re
 import time
 
@@ -25,7 +27,7 @@ def train(start):
     return [stop_text(place, at % 1440, (at + 2) % 1440) for place, at in out + home]
 
 
-def restart(palette):
+def restart(palette, seconds=10):
     """Returns what the server logged if it refused the palette, and None if it's serving."""
     global server
     if server:
@@ -38,7 +40,7 @@ def restart(palette):
     is_serving = server.stdout.readline().startswith(b"listening")
     took = time.monotonic() - began
     print(f"{'started' if is_serving else 'refused'} in {took:.2f} s", flush=True)
-    assert took < 10, palette
+    assert took < seconds, palette
     if not is_serving:
         assert server.wait() == 2
         return pathlib.Path("log").read_text()
@@ -76,10 +78,92 @@ def check_new_symbol(marks):
     assert {marks[box].split("-")[1] for box in pair} == {"circle", "cross"}
 
 
+class Palette:
+    """The shipped palette, to be edited."""
+
+    def __init__(self):
+        lines = [line.split() for line in SHIPPED.splitlines() if line]
+        self.colors = [word for kind, *words in lines if kind == "colors" for word in words]
+        self.symbols = [word for kind, *words in lines if kind == "symbols" for word in words]
+        self.alike = [words for kind, *words in lines if kind == "alike"]
+
+    def text(self):
+        lines = [["colors", *self.colors], ["symbols", *self.symbols]]
+        lines += [["alike", *words] for words in self.alike if len(words) > 1]
+        return "\n".join(" ".join(line) for line in lines)
+
+    def add_symbols(self, count):
+        """There's room for 78."""
+        names = ["".join(pair) for pair in itertools.product("abcdefghi", repeat=2)][:count]
+        self.symbols += names
+        return names
+
+    def drop_symbol(self, symbol):
+        self.symbols.remove(symbol)
+        self.alike = [
+            [word for word in words if symbol not in word.split("-")] for words in self.alike
+        ]
+
+    def confuses(self, a, b):
+        def are_alike(x, y):
+            return x == y or any(x in words and y in words for words in self.alike)
+
+        return are_alike(a, b) or all(map(are_alike, a.split("-"), b.split("-")))
+
+    def suits(self, crowd):
+        listed = {f"{color}-{symbol}" for color in self.colors for symbol in self.symbols}
+        pairs = itertools.combinations(crowd, 2)
+        return crowd <= listed and not any(self.confuses(a, b) for a, b in pairs)
+
+
+def draw_palette(rng):
+    palette = Palette()
+    added = palette.add_symbols(rng.choice([0, 1, 78]))
+    if rng.randrange(2):
+        palette.alike.append([rng.choice(palette.symbols[:8]), *added])
+    if rng.randrange(2):
+        palette.alike.append(rng.sample(palette.symbols[:16], 2))
+    if rng.randrange(2):
+        palette.alike.pop(rng.randrange(len(palette.alike)))
+    if rng.randrange(2):
+        palette.drop_symbol(rng.choice(["ring", "sun", "circle"]))
+    if rng.randrange(2):
+        rng.shuffle(palette.colors)
+        rng.shuffle(palette.symbols)
+    return palette
+
+
+def check_most_look_alikes():
+    """Starts with over a thousand marks that all look alike, and again once those are saved."""
+    palette = Palette()
+    palette.add_symbols(78)
+    palette.alike = [palette.colors, palette.symbols]
+    for _ in range(2):
+        assert restart(palette.text(), seconds=5) is None
+
+
+def check_any_palette(marks):
+    # Each train has the same marks, and they're all at the office too.
+    crowd = set(marks.values())
+    assert len(crowd) == 108
+
+    rng, outcomes = random.Random(1890), set()
+    for _ in range(12):
+        palette = draw_palette(rng)
+        refusal = restart(palette.text())
+        assert (refusal is None) == palette.suits(crowd), (refusal, palette.text())
+        if refusal and "meet" in refusal:
+            assert palette.confuses(*(marks[box] for box in named_pair(refusal))), refusal
+        outcomes.add(refusal and "meet" in refusal)
+    assert outcomes == {None, False, True}, "the palettes have to reach every outcome"
+
+
 write_carriers()
 try:
+    check_most_look_alikes()
     assert restart(SHIPPED) is None
     marks = fill_line()
+    check_any_palette(marks)
     check_new_symbol(marks)
 finally:
     if server:
