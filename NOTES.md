@@ -18,6 +18,7 @@ None.
 12. No extra lid is repainted to give my box its old mark back.
 13. If my box comes back with another mark than it left with, and that one's still in the palette, it stays due until it's reported painted or leaves, even after a crash.
 14. Leaving and coming back never makes the server forget that my lid needs painting, while its marks are in the palette.
+15. No new palette is accepted that makes two boxes that meet look alike.
 
 ## Other rules
 - Any listed carrier may see or change any box, and report any lid painted.
@@ -52,3 +53,4 @@ None.
 - The operator lists the colors, symbols and look-alikes, in a palette. That has at most 1,024 marks, and a color's or a symbol's name has at most 15 small letters.
 - The server won't start with a palette that drops a mark in use, or makes two boxes that meet look alike. It names such a box, which has to LEAVE under the old palette and REJOIN under the new.
 - Nor will it start with a palette that drops a held mark, until that lid has been reported painted under the old palette, or has left. A new look-alike of a held mark doesn't stop it.
+- Whatever a new palette adds, drops or reorders, the server is serving, or has refused it, within seconds.

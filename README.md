@@ -215,4 +215,4 @@ Each proposal from the search is checked to have at most four other lids, to lis
 - Size. With slow/city.sh's 200,000 boxes, a JOIN took about 1 ms and the server used about 130 MB. A search that gave up took about 0.2 s. All 200,000 left in 10 s, and came back to their old marks in 13 s. With another 20,000 lids due at one hub, DUE took under 0.01 s and CHECK 0.01 s. CHECK reads each due lid at its box's places that holds a mark like the box's, so its time grows with those.
 
 ## The code
-In src/, **lids** holds the boxes and the rules about their marks and due lids, using **route** and **palette**. **repaint** searches for a **proposal**, which lids checks again when it's confirmed. **commands** decides each answer and says what that has to be, and **state** keeps the answers and has the rules on every change. **protocol** and **server** handle the datagrams.
+In src/, **lids** holds the boxes and the rules about their marks and due lids, using **route** and **palette**, and a **timetable** of all the boxes to check a new palette. **repaint** searches for a **proposal**, which lids checks again when it's confirmed. **commands** decides each answer and says what that has to be, and **state** keeps the answers and has the rules on every change. **protocol** and **server** handle the datagrams.

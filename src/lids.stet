@@ -5,7 +5,8 @@ import ./name { Name }
 import ./palette { Mark, Palette }
 import ./proposal { Change, Proposal }
 import ./refusal { Refusal }
-import ./route { Route }
+import ./route { Route, Stop }
+import ./timetable { Timetable }
 
 // Each change to a box gives it a version that no box has had before. So a request that was held
 // up can't match a box that has changed since, even one that has left and joined again.
@@ -734,16 +735,53 @@ pub fn Lids.adopt(edit self, palette: Frozen<Palette>) fails Misfit {
   spec adopted = Lids { ..old self, palette }
   claim succeeds == (adopted.are_readable() and adopted.has_listed_marks())
 
-  var draft = copy self
-  draft.palette = palette
-  for (name, box) in @boxes.all().to_list() {
+  var visits = Timetable()
+  for row in @boxes.all() {
+    invariant every mark: Mark, place: Name, other: Name, stop: Stop {
+      visits.lists(mark, place, other, stop)
+        == (stop.place == place
+          and not _rest.rows_left().has(other)
+          and @boxes.row(other) is some(done)
+          and done.mark == mark
+          and done.route.has(stop))
+    }
+
+    (name, box) = (row.key(), row.value())
     if not palette.marks.has(box.mark) { fail :unlisted_mark(name, box.mark) }
     if box.held is some(held) and not palette.marks.has(held) {
       fail :unlisted_held_mark(name, held)
     }
 
-    if draft.find_clash(box.route, box.mark, [name]) is some(other) { fail :clash(name, other) }
+    visits.add(name, box.mark, box.route)
   }
 
+  prove every mark: Mark, place: Name, name: Name, stop: Stop {
+    visits.lists(mark, place, name, stop)
+      == (stop.place == place
+        and @boxes.row(name) is some(box)
+        and box.mark == mark
+        and box.route.has(stop))
+  }
+
+  prove every a: Name, b: Name {
+    if @boxes.row(a) is some(first)
+        and @boxes.row(b) is some(second)
+        and a != b
+        and route.meet(first.route, second.route) {
+      visits.has_meeting(a, first.mark, b, second.mark)
+    }
+  }
+
+  prove every a: Name, a_mark: Mark, b: Name, b_mark: Mark {
+    if visits.has_meeting(a, a_mark, b, b_mark) {
+      @boxes.row(a) is some(first)
+        and @boxes.row(b) is some(second)
+        and first.mark == a_mark
+        and second.mark == b_mark
+        and route.meet(first.route, second.route)
+    }
+  }
+
+  if visits.find_clash(palette) is some((name, other)) { fail :clash(name, other) }
   @palette = palette
 }

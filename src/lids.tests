@@ -142,3 +142,19 @@ test "a new palette has to suit the lids that are already painted" {
   lids.adopt(palette_of("colors pink green blue red\nsymbols dot\nalike red pink"))
   expect lids.add("c", "dadar@10:00-10:30") == "green-dot"
 }
+
+test "a new palette can make marks alike just if their boxes never meet" {
+  var lids = empty_lids("red blue")
+  _ = lids.add("a", "x@23:50-00:10 x@00:00-00:05 y@10:00-10:10")
+  (stops, do_meet) = each(
+    ("x@00:10-00:20", true),
+    ("z@10:00-10:10 x@23:40-23:50", true),
+    ("y@10:05-10:05", true),
+    ("x@00:11-23:49", false),
+    ("x@10:00-10:10 y@00:00-00:05", false),
+  )
+  _ = lids.put("b", route_of(stops), "blue-dot")
+
+  alike = palette_of("colors red blue\nsymbols dot\nalike red blue")
+  if do_meet { expect lids.adopt(alike) fails :clash("a", "b") } else { lids.adopt(alike) }
+}

@@ -15,8 +15,23 @@ pub type Palette {
 pub Palette is store.Row
 
 fn is_mutual(look_alikes: Map<Mark, List<Mark>>) -> Bool {
+  claim result == every mark, others in look_alikes {
+    every other in others { look_alikes.get(other) is some(theirs) and theirs.has(mark) }
+  }
+
+  // A mark may have a thousand look-alikes, which is too many to search through for each pair.
+  var sets = Map<Mark, Set<Mark>>()
+  for mark, others in look_alikes {
+    invariant every a: Mark, b: Mark {
+      (sets.get(a) is some(set) and set.has(b))
+        == (not _rest.has(a) and look_alikes.get(a) is some(list) and list.has(b))
+    }
+
+    sets[mark] = Set.of(others)
+  }
+
   look_alikes.all((mark, others) => {
-    others.all(other => look_alikes.get(other) is some(theirs) and theirs.has(mark))
+    others.all(other => sets.get(other) is some(theirs) and theirs.has(mark))
   })
 }
 
