@@ -9,9 +9,10 @@ import os
 import pathlib
 import random
 import re
+import socket
 import time
 
-from phones import exchange, launch, numbered, stop_text, timed, write_carriers
+from phones import PORT, exchange, ids, launch, numbered, stop_text, timed, token, write_carriers
 
 SHIPPED = (pathlib.Path(__file__).resolve().parent.parent / "palette.txt").read_text()
 TRAINS = range(6 * 60, 6 * 60 + 3 * int(os.environ.get("TRAINS", 60)), 3)  # when each starts
@@ -76,6 +77,32 @@ def check_new_symbol(marks):
 
     pair = named_pair(restart(SHIPPED + "alike circle cross"))
     assert {marks[box].split("-")[1] for box in pair} == {"circle", "cross"}
+
+
+def through_office(start, position):
+    stops = train(start)
+    stops[position] = OFFICE
+    return " ".join(stops)
+
+
+def ask_beside_another(number, request):
+    """Returns a request's reply, once another carrier's JOIN has been answered in good time."""
+    with socket.socket(socket.AF_INET, socket.SOCK_DGRAM) as first:
+        first.connect(("127.0.0.1", PORT))
+        first.settimeout(30)
+        first.send(f"{token(number)} {number:032} {request}".encode())
+        time.sleep(0.05)
+
+        other = next(ids)
+        began = time.monotonic()
+        [reply] = timed("another's JOIN", [(other, f"JOIN q{other} thane{other}@10:00-10:10")])
+        assert reply[0] == "MARK" and time.monotonic() - began < 1, request
+        return first.recv(4_096).decode().split()[1:]
+
+
+def check_full_office():
+    reply = ask_beside_another(next(ids), f"JOIN late {through_office(6 * 60 - 3, 12)}")
+    assert reply[0] == "PROPOSAL" and len(reply) == 4, reply
 
 
 class Palette:
@@ -163,6 +190,7 @@ try:
     check_most_look_alikes()
     assert restart(SHIPPED) is None
     marks = fill_line()
+    check_full_office()
     check_any_palette(marks)
     check_new_symbol(marks)
 finally:
