@@ -169,6 +169,34 @@ def check_most_look_alikes():
         assert restart(palette.text(), seconds=5) is None
 
 
+def check_any_change(rng):
+    """Draws changes whose routes follow the line, and pass the full office at any point."""
+    for kind in ["JOIN", "MOVE", "REJOIN"]:
+        box = f"drawn{next(ids)}"
+        [[_, _, _, version]] = exchange(numbered([f"JOIN {box} {box}@10:00-10:10"]))
+        if kind == "REJOIN":
+            exchange(numbered([f"LEAVE {box} {version}"]))
+        command = f"JOIN new{box}" if kind == "JOIN" else f"{kind} {box} {version}"
+        start = rng.choice([TRAINS.start - 3, TRAINS.stop, rng.choice(TRAINS)])
+        route = through_office(start, rng.randrange(24))
+        reply = ask_beside_another(next(ids), f"{command} {route}")
+        assert reply[0] == "PROPOSAL" or reply == ["ERR", "no_mark"], reply
+
+
+def check_changes():
+    """Tries the shipped palette, and one in which the circles have all the look-alikes that fit."""
+    rng, crowded = random.Random(1890), Palette()
+    crowded.alike.append(["circle", *crowded.add_symbols(78)])
+    for palette in [SHIPPED, crowded.text()]:
+        assert restart(palette) is None
+        for _ in range(2):
+            check_any_change(rng)
+
+    number = next(ids)
+    assert exchange([(number, f"JOIN last {through_office(TRAINS.stop, 23)}")])[0][0] == "PROPOSAL"
+    assert ask_beside_another(number, "CONFIRM")[0] == "CONFIRMED"
+
+
 def check_any_palette(marks):
     # Each train has the same marks, and they're all at the office too.
     crowd = set(marks.values())
@@ -193,6 +221,7 @@ try:
     check_full_office()
     check_any_palette(marks)
     check_new_symbol(marks)
+    check_changes()
 finally:
     if server:
         server.kill()
