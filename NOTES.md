@@ -44,7 +44,7 @@ None.
 - A proposal doesn't expire. It's outdated for good if, when it's confirmed, one of its boxes has changed, or has joined and left, or one of its marks can no longer be used or is blocked. It's also outdated if at that moment it lists another box's lid while a mark is free, or its moving box could keep its mark with no lid repainted, even if that mark is blocked.
 - A proposal that repaints only the moving box isn't outdated just because a simpler mark has come free.
 - A CONFIRM with a new id uses that id up, so a request that it overtook gets `ERR id_reused`, and has to be sent with another.
-- However many requests one carrier sends at once, another's is answered within about a second. If the flood overflows the socket and that request is lost, it's enough that the phone sends it again.
+- Whatever one carrier sends, and however many at once, another's request is answered within about a second. If the flood overflows the socket and that request is lost, it's enough that the phone sends it again.
 - During a rush of changes from many carriers, another's SHOW, DUE or CHECK is answered within about a second. Each change gets a reply, which is `RETRY unavailable` if its turn hasn't come within 10 seconds.
 - Each carrier has one request worked on at a time. Any other that arrives meanwhile gets `RETRY busy`, even a SHOW or a copy that the network made. That changes nothing, uses up no id, and doesn't count toward the 120 a minute.
 - Where two proposals repaint as many other lids, one in which a moving box keeps its mark, or a returning box gets the one that it left with, is preferred.

@@ -170,7 +170,7 @@ fn try_to_run(edit lids: Lids, command: Command) -> Answer fails Refusal {
 }
 
 fn join(edit lids: Lids, box: Name, journey: Route, left_at: Version?) -> Answer fails Refusal {
-  joined = lids.join(box, journey, left_at) catch :no_mark { return propose(lids, box, journey) }
+  joined = lids.join(box, journey, left_at) catch :no_mark { return make_room(lids, box, journey) }
   marked(box, joined)
 }
 

@@ -267,9 +267,26 @@ fn Lids.find_wearer(self, journey: Route, mark: Mark, ignoring: [Name]) -> Name?
     every other: Name { ignoring.has(other) or not @wears(other, journey, mark) }
   }
 
-  for stop in journey {
-    for row in @boxes.all_with_key(it => it.place_and_mark, (stop.place, mark)) {
-      if route.meet(journey, row.value().route) and not ignoring.has(row.key()) { return row.key() }
+  // Reading a box is the slow part, so each is read once, however many places it shares.
+  var passed = Set<Name>()
+  for done, stop in journey {
+    invariant every name in passed { ignoring.has(name) or not @wears(name, journey, mark) }
+    invariant every name: Name {
+      passed.has(name) or every i in 0..done {
+        not (@boxes.row(name) is some(box)
+          and box.mark == mark
+          and box.route.any(theirs => theirs.place == journey[i].place))
+      }
+    }
+
+    names = @boxes.all_with_key(it => it.place_and_mark, (stop.place, mark)).keys()
+    spec earlier = passed
+    for tried, name in names {
+      invariant every other in earlier { passed.has(other) }
+      invariant every i in 0..tried { passed.has(names[i]) }
+
+      if not passed.add(name) or ignoring.has(name) { continue }
+      if @boxes.get(name) is some(box) and route.meet(journey, box.route) { return name }
     }
   }
 
@@ -281,7 +298,7 @@ pub fn Lids.free_mark(self, box: Name, journey: Route) -> Mark? {
   claim if result is some(mark) { @is_simplest(box, journey, mark) }
   claim (result is not none) == @has_free_mark(box, journey)
 
-  @palette.marks.first_where(mark => @find_clash(journey, mark, [box]) is none)
+  @first_open_mark(box, journey, counts_held: false)
 }
 
 // Returns the simplest free mark that isn't blocked.
@@ -295,16 +312,73 @@ pub fn Lids.usable_mark(self, box: Name, journey: Route) -> Mark fails Refusal {
 
   simplest = @free_mark(box, journey) else fail :no_mark
   lid = @first_blocker(box, journey, simplest) else return simplest
-  usable = @palette.marks.first_where(mark => {
-    @find_clash(journey, mark, [box]) is none and @first_blocker(box, journey, mark) is none
-  })
-
-  usable else fail :unpainted(lid)
+  @first_open_mark(box, journey, counts_held: true) else fail :unpainted(lid)
 }
 
-// Returns every box that stops at a place, at any time.
-pub fn Lids.boxes_at(self, place: Name) -> List<(Name, Lunchbox)> {
-  @boxes.all_by(it => it.place_and_mark).under(place).to_list()
+// Whether a mark is free, and if held marks count, isn't blocked either.
+spec fn Lids.is_open(self, box: Name, journey: Route, mark: Mark, counts_held: Bool) -> Bool {
+  if counts_held { @is_usable(box, journey, mark) } else { @is_free(box, journey, mark) }
+}
+
+// Looking a mark up can be slow, so that's done once for each, however many look like it.
+fn Lids.first_open_mark(self, box: Name, journey: Route, counts_held: Bool) -> Mark? {
+  claim if result is some(mark) {
+    @is_open(box, journey, mark, counts_held) and any at in 0..@palette.marks.size {
+      @palette.marks[at] == mark and every earlier in 0..at {
+        not @is_open(box, journey, @palette.marks[earlier], counts_held)
+      }
+    }
+  } else {
+    every mark in @palette.marks { not @is_open(box, journey, mark, counts_held) }
+  }
+
+  var known = Map<Mark, Bool>()
+  for done, mark in @palette.marks {
+    invariant every other, answer in known {
+      answer == @has_taken(box, journey, other, counts_held)
+    }
+
+    invariant every earlier in 0..done {
+      not @is_open(box, journey, @palette.marks[earlier], counts_held)
+    }
+
+    var is_open = true
+    look_alikes = @palette.marks_like(mark)
+    for tried, look_alike in look_alikes {
+      invariant is_open
+        and every i in 0..tried { not @has_taken(box, journey, look_alikes[i], counts_held) }
+
+      is_open = not known.get_or_insert_by(
+        look_alike,
+        () => @is_taken(box, journey, look_alike, counts_held),
+      )
+      if not is_open { break }
+    }
+
+    if is_open { return mark }
+  }
+
+  none
+}
+
+// Whether another box on this route has exactly this mark, or if held marks count, holds it.
+spec fn Lids.has_taken(self, box: Name, journey: Route, mark: Mark, counts_held: Bool) -> Bool {
+  any other: Name {
+    other != box
+      and (@wears(other, journey, mark) or (counts_held and @holds(other, journey, mark)))
+  }
+}
+
+fn Lids.is_taken(self, box: Name, journey: Route, mark: Mark, counts_held: Bool) -> Bool {
+  claim result == @has_taken(box, journey, mark, counts_held)
+
+  @find_wearer(journey, mark, [box]) is not none
+    or (counts_held and @holders(journey, mark).any(lid => lid != box))
+}
+
+// Returns the name of every box that stops at a place, at any time.
+pub fn Lids.boxes_at(self, place: Name) -> List<Name> {
+  @boxes.all_by(it => it.place_and_mark).under(place).keys()
 }
 
 // Returns a change that gives a box this route and mark, and only applies to the box as it is now.

@@ -13,7 +13,7 @@ import ./route { Route, Stop }
 // Other changes wait for the search, and where there's no room it could go on for hours. So it
 // gives up after this many steps. They're counted, not timed, so that a result can be repeated.
 const max_steps = 10_000_000
-const steps_per_row = 20  // Reading a box from the store costs about this many.
+const steps_per_visitor = 20  // Finding a box at a place costs about this many.
 
 type BoxIndex = Size   // a position in Search.boxes
 type MarkIndex = Size  // a position in the palette
@@ -55,7 +55,7 @@ pub fn search(lids: Lids, box: Name, journey: Route, steps: Int = max_steps) -> 
   claim if result is some(changes) { lids.is_proposal_for(changes, box, journey) }
 
   var state = Search(lids, steps)
-  _ = state.index_of(box, journey, own_mark(lids, box), none)
+  _ = state.add_box(box, journey, own_mark(lids, box), none)
   for other_lids in 1..=max_other_lids {
     if state.complete_chain(1 + other_lids) {
       return proposal_for(lids, box, journey, state.chosen_marks())
@@ -198,6 +198,7 @@ fn Search.boxes_met_by(edit self, box: BoxIndex) -> Set<BoxIndex> {
     }
 
     @steps_left -= visits.size
+    if @steps_left < 0 { break }  // No more marks will be tried, so the rest aren't needed.
   }
 
   met
@@ -208,10 +209,10 @@ fn Search.visits_to(edit self, place: Name) -> Frozen<List<Visit>> {
   if @visits.get(place) is some(known) { return known }
 
   var found = List<Visit>()
-  for (name, lunchbox) in @lids.boxes_at(place) {
-    @steps_left -= steps_per_row
-    box = @index_of(name, lunchbox.route, lunchbox.mark, lunchbox.held)
-    for stop in lunchbox.route {
+  for name in @lids.boxes_at(place) {
+    @steps_left -= steps_per_visitor
+    box = @index_of(name)
+    for stop in @boxes[box].route {
       if stop.place == place and box != newcomer { found.push(Visit { box, stop }) }
     }
   }
@@ -221,8 +222,20 @@ fn Search.visits_to(edit self, place: Name) -> Frozen<List<Visit>> {
   visits
 }
 
-fn Search.index_of(edit self, name: Name, journey: Route, mark: Mark?, held: Mark?) -> BoxIndex {
+// Reading a box is the slow part, so each is read once, however many places it's found at.
+fn Search.index_of(edit self, name: Name) -> BoxIndex {
   if @box_indexes.get(name) is some(known) { return known }
+  stored = @lids.boxes.get(name) else panic("it was found at a place")
+  @add_box(name, stored.route, stored.mark, stored.held)
+}
+
+fn Search.add_box(
+  edit self,
+  name: Name,
+  take journey: Route,
+  mark: Mark?,
+  held: Mark?,
+) -> BoxIndex {
   index = @boxes.size
   @boxes.push(KnownBox {
     name,
