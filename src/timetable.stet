@@ -4,7 +4,8 @@ import ./name { Name }
 import ./palette { Mark, Palette }
 import ./route { Route, Stop }
 
-data Visit { box: Name, stop: Stop }
+// There may be millions, so a box's visits share its name.
+data Visit { box: Frozen<Name>, stop: Stop }
 
 // The visits are found by their box's mark, and then by their place.
 pub type Timetable { visits: Map<Mark, Map<Name, List<Visit>>> = Map() }
@@ -14,7 +15,7 @@ pub fn Timetable.new() -> Timetable { Timetable {} }
 pub spec fn Timetable.lists(self, mark: Mark, place: Name, box: Name, stop: Stop) -> Bool {
   @visits.get(mark) is some(places)
     and places.get(place) is some(visits)
-    and visits.has(Visit { box, stop })
+    and visits.any(visit => visit.box.value == box and visit.stop == stop)
 }
 
 pub fn Timetable.add(edit self, box: Name, mark: Mark, journey: Route) {
@@ -24,6 +25,7 @@ pub fn Timetable.add(edit self, box: Name, mark: Mark, journey: Route) {
         or (worn == mark and place == stop.place and name == box and journey.has(stop)))
   }
 
+  shared_name = Frozen.of(box)
   for done, next in journey {
     invariant every worn: Mark, place: Name, name: Name, stop: Stop {
       @lists(worn, place, name, stop)
@@ -31,7 +33,10 @@ pub fn Timetable.add(edit self, box: Name, mark: Mark, journey: Route) {
           or (worn == mark and place == stop.place and name == box and journey[..done].has(stop)))
     }
 
-    @visits.get_or_insert(mark, Map()).get_or_insert(next.place, []).push(Visit { box, stop: next })
+    @visits
+      .get_or_insert(mark, Map())
+      .get_or_insert(next.place, [])
+      .push(Visit { box: shared_name, stop: next })
   }
 }
 
@@ -89,7 +94,7 @@ fn Timetable.find_meeting(self, a_mark: Mark, b_mark: Mark) -> (Name, Name)? {
     }
 
     b_visits = b_places.get(place) else continue
-    if find_overlap(a_visits, b_visits) is some((a, b)) { return (a.box, b.box) }
+    if find_overlap(a_visits, b_visits) is some((a, b)) { return (a.box.value, b.box.value) }
   }
 
   none
