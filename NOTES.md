@@ -1,7 +1,7 @@
 # Notes
 
 ## Open questions about the spec
-None.
+- **Should a returning lid be able to hold two marks?** The ticket accepts that a lid which was painted but never reported may carry a mark that isn't held. That can also happen with no painting at all. A red lid leaves while it's due for blue, comes back as red and so holds blue, leaves again unreported, and comes back as green. It then holds blue, and is red. The server follows the ticket, and README.md gives this limit too.
 
 ## Rules that must always hold
 1. Two boxes that are at the same sorting place at the same time never carry the same mark, or a listed look-alike.

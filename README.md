@@ -36,7 +36,7 @@ When three quarters of the limit is in use, new changes (apart from a few LEAVEs
 
 **A rush of up to 2,000 carriers, who each send a JOIN at once, holds up no SHOW, DUE or CHECK** for more than about a second. Changes wait their turn, and each gets a reply. At a full station about eight are answered each second, and those that are still waiting after 10 s get `RETRY unavailable`. What limits the rush is the socket's buffer, since a datagram that doesn't fit is lost, and has to be sent again. That figure is for three stops each, and for the 1 MiB buffer that the server asks for. So on Linux set `net.core.rmem_max` to at least that, or with the usual 208 KB expect a fifth as many.
 
-Data from earlier builds opens as it is, and the repaints confirmed in it count as painted. A box that left under one of them has only the marks that it remembered, and one that's already back doesn't become due. Take a backup before you upgrade, since they may refuse the data once this build has used it.
+Data from earlier builds opens as it is, and the repaints confirmed in it count as painted. Those builds didn't remember the mark that a departing box held, and the earliest didn't remember its own mark either. A box that's already back doesn't become due. Take a backup before you upgrade, since they may refuse the data once this build has used it.
 
 ## A repaint, from proposal to `CLEAR`
 1. **Get a proposal.** Rao's box is moving to where it would meet Mehta's, and both are `red-circle`. Nothing has changed yet, so don't paint.
@@ -161,7 +161,7 @@ A mark is *free* for a box if no box that it would meet has that mark or a look-
 - A new palette changes no box, and is accepted just if it has every current and held mark, and the current marks of boxes that meet don't look alike in it.
 
 **Due lids**
-- A lid that isn't away becomes due just when a confirmation lists it for repainting, and it then holds the mark that it had.
+- Unless its box is coming back, a lid becomes due just when a confirmation lists it for repainting, and it then holds the mark that it had.
 - A due lid keeps its route, both marks and its version until a PAINTED or a LEAVE for it is accepted. That DUE lists it is only tested.
 - No box is given a blocked mark, or moves to where its new or kept mark is blocked. Boxes in one proposal may still take each other's old marks.
 - A box that's `CLEAR` looks like no box that it meets, whichever due lids have been painted. **That doesn't cover a new lid that's still to be painted, or a returning one that carries a mark which it doesn't hold.**
@@ -169,7 +169,7 @@ A mark is *free* for a box if no box that it would meet has that mark or a look-
 
 **Boxes that are away**
 - The mark that a box leaves with, and any that it holds, are remembered until it comes back, even under a new palette.
-- A box comes back due if either of those is in the palette and differs from the mark that it's given, whether by `MARK` or by `CONFIRMED`. Which one it holds, and that it's otherwise not due, are only tested.
+- A box comes back due just if either of those is in the palette and differs from the mark that it's given, whether by `MARK` or by `CONFIRMED`. It then holds such a mark. Which one, if both qualify, is only tested.
 
 **JOIN, REJOIN, MOVE, LEAVE and PAINTED,** with a new id and within the carrier's quota
 - The answer is about the box that was named. The route that's stored or proposed is the one that was sent, and the mark and version in a `MARK` are the ones stored.
@@ -191,7 +191,7 @@ A mark is *free* for a box if no box that it would meet has that mark or a look-
 - The first CONFIRM of a carrier's own proposal is accepted just if it still fits and is still needed.
   - It *fits* if none of its boxes has changed or is due, and its marks are in the palette, aren't blocked, and would confuse no boxes that meet.
   - It's *needed* unless the moving box's own mark is free, or it lists other lids while some mark is free. A free mark counts here even if it's blocked. No proposal is offered that isn't needed.
-- Accepting it makes exactly the changes that it lists, and no other box comes, goes or moves.
+- Accepting it makes exactly the changes that it lists, and no other box comes, goes or moves. A returning box may also become due, as above.
 
 **Repeats and delays**
 - A repeated request, other than SHOW, DUE or CHECK, changes nothing and gets its first answer, whatever has happened since. That includes refusals. `RETRY` isn't an answer.

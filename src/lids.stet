@@ -610,6 +610,12 @@ fn Lids.mark_to_give_back(self, box: Name, journey: Route) -> Mark? {
 // Returns the mark that a box has to hold if it joins or comes back with this one. That's another
 // that its lid may still carry, so a new box has none.
 pub fn Lids.held_on_arrival(self, box: Name, given: Mark) -> Mark? {
+  claim if result is some(held) {
+    held != given
+      and @departures.row(box) is some(left)
+      and (left.held == some(held) or left.mark == some(held))
+  }
+
   left = try @departures.get(box)
   if left.held is some(held) and held != given and @palette.marks.has(held) { return held }
   if left.mark is some(mark) and mark != given and @palette.marks.has(mark) { mark } else { none }
