@@ -1,24 +1,19 @@
 # Notes
 
 ## Open questions about the spec
-- **Should a returning lid be able to hold two marks?** The ticket accepts that a lid which was painted but never reported may carry a mark that isn't held. That can also happen with no painting at all. A red lid leaves while it's due for blue, comes back as red and so holds blue, leaves again unreported, and comes back as green. It then holds blue, and is red. The server follows the ticket, and README.md gives this limit too.
+None.
 
 ## Rules that must always hold
-1. Two boxes that are at the same sorting place at the same time never carry the same mark, or a listed look-alike.
-2. The mark on my lid changes only when a carrier confirms a proposal that lists it.
-3. If my phone sends a change again, it gets the answer that it was first given, even by an earlier build, and nothing happens twice.
-4. Nobody is asked to repaint another lid while a mark is free, and a proposal never asks for more than a few.
-5. What the server has told me is still true after a crash or a power cut.
-6. A request that was held up on the way never undoes a newer change.
-7. A move never repaints my lid when I could keep my mark with no other lid repainted.
+1. Two boxes that are at the same sorting place at the same time never carry the same mark, or a listed look-alike. No new palette is accepted that would break this.
+2. Until my box leaves, the mark on its lid changes only when a carrier confirms a proposal that lists it.
+3. No lid is repainted without need. A move never repaints mine when I could keep my mark with no other lid repainted. Nobody is asked to repaint another lid while a mark is free, or an extra one to give a box its old mark back, and a proposal never asks for more than a few.
+4. If my phone sends a change again, it gets the answer that it was first given, even by an earlier build, and nothing happens twice.
+5. A request that was held up on the way never undoes a newer change.
+6. The mark that my box left with is remembered until it comes back.
+7. The server doesn't forget that my lid needs painting. After a confirmed repaint, it's listed as due until it's reported painted or the box leaves. The same goes for a box that comes back with another mark than one that it left with or held, if that one's still in the palette.
 8. While my lid is due, no later change gives its old mark, or a look-alike, to a box that meets it.
 9. A box that's `CLEAR` looks like no box that it meets, whichever due lids have been painted.
-10. A confirmed repaint stays listed, even after a crash, until it's reported painted or the box leaves.
-11. The mark that my box left with is remembered until it comes back, even after a crash.
-12. No extra lid is repainted to give my box its old mark back.
-13. If my box comes back with another mark than it left with, and that one's still in the palette, it stays due until it's reported painted or leaves, even after a crash.
-14. Leaving and coming back never makes the server forget that my lid needs painting, while its marks are in the palette.
-15. No new palette is accepted that makes two boxes that meet look alike.
+10. What the server has told me, and what it has to remember by these rules, survives a crash or a power cut.
 
 ## Other rules
 - Any listed carrier may see or change any box, and report any lid painted.

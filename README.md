@@ -101,6 +101,7 @@ The lid holds the first of these that's in the palette and differs from the mark
 
 **The server can't know every lid, so compare it with the reply as well.**
 - **A lid holds only one mark.** If it was painted but never reported before it left, it may carry a mark that isn't held, and CHECK can then say `CLEAR` for lids that look alike. The same goes for any due lid that left with its new mark already on it. So report a painting before you send LEAVE.
+- **A box that comes back twice without being reported painted can meet that limit too,** even if nobody has painted it. It stays due, but may no longer hold the mark that's really on its lid.
 - A box isn't due for a mark that has been dropped from the palette, or that an earlier build didn't remember.
 
 ## The protocol
