@@ -1405,3 +1405,113 @@ test "a box that an older build brought back isn't due, but one that it only pro
       """)
   })
 }
+
+// ## Edge cases
+
+// Leaves red-dot at x and blue-dot at y, so that no mark is free for a box that meets both.
+fn use_up_both_marks() {
+  expect_replies("""
+    r1 JOIN a x@10:00-10:10 -> MARK a red-dot 1
+    r2 JOIN h y@10:00-10:10 -> MARK h red-dot 2
+    r3 JOIN b y@10:00-10:10 -> MARK b blue-dot 3
+    r4 LEAVE h 2            -> LEFT h
+    """)
+}
+
+test "a moving box that keeps its mark isn't due, but waits for the lid that made room" {
+  with_server(() => {
+    use_up_both_marks()
+    expect_replies("""
+      r5 JOIN m w@10:00-10:10                 -> MARK m red-dot 4
+      r6 MOVE m 4 x@10:00-10:10 y@10:00-10:10 -> PROPOSAL m red-dot a:red-dot:blue-dot
+      r6 CONFIRM                              -> CONFIRMED m red-dot 5 a:red-dot:blue-dot
+      q DUE *                                 -> LIDS * 1 a:red-dot:blue-dot:6
+      q CHECK m                               -> WAIT m a
+      r7 PAINTED m 5                          -> ERR not_due
+      r8 PAINTED a 6                          -> DONE a blue-dot
+      q CHECK m                               -> CLEAR m
+      """)
+  })
+}
+
+test "the mark that a returning lid holds is blocked along its new route" {
+  with_server(() => {
+    expect_replies("""
+      r1 JOIN a x@10:00-10:10                   -> MARK a red-dot 1
+      r2 LEAVE a 1                              -> LEFT a
+      r3 JOIN b x@10:00-10:10                   -> MARK b red-dot 2
+      r4 REJOIN a 1 x@10:00-10:10 y@11:00-11:10 -> MARK a blue-dot 3
+      r5 JOIN c y@11:00-11:10                   -> ERR unpainted a
+      r6 PAINTED a 3                            -> DONE a blue-dot
+      r7 JOIN c y@11:00-11:10                   -> MARK c red-dot 4
+      """)
+  })
+}
+
+// README.md gives this limit. Nobody has painted b, so its lid is still red, like d's.
+test "a box that comes back twice without being reported painted holds only one mark" {
+  with_server(() => {
+    restart_with_palette("colors red blue green\nsymbols dot")
+    expect_replies("""
+      r1 JOIN b x@10:00-10:10      -> MARK b red-dot 1
+      r2 LEAVE b 1                 -> LEFT b
+      r3 JOIN a x@10:00-10:10      -> MARK a red-dot 2
+      r4 REJOIN b 1 x@10:00-10:10  -> MARK b blue-dot 3
+      r5 LEAVE b 3                 -> LEFT b
+      r6 JOIN c x@10:00-10:10      -> MARK c blue-dot 4
+      r7 LEAVE a 2                 -> LEFT a
+      r8 REJOIN b 3 x@10:00-10:10  -> MARK b red-dot 5
+      r9 LEAVE b 5                 -> LEFT b
+      r10 JOIN d x@10:00-10:10     -> MARK d red-dot 6
+      r11 REJOIN b 5 x@10:00-10:10 -> MARK b green-dot 7
+      q DUE *                      -> LIDS * 1 b:blue-dot:green-dot:7
+      q CHECK b                    -> WAIT b b
+      q CHECK d                    -> CLEAR d
+      """)
+  })
+}
+
+test "a malformed request uses up no id, and a stay of 12 hours is accepted either way round" {
+  with_server(() => {
+    expect_replies("""
+      r1 JOIN a x@20:00       -> ERR malformed
+      r1 JOIN a x@20:00-08:00 -> MARK a red-dot 1
+      r2 JOIN b x@08:00-20:00 -> MARK b blue-dot 2
+      """)
+  })
+}
+
+test "a new symbol makes an open proposal needless" {
+  with_server(() => {
+    use_up_both_marks()
+    expect_replies("r5 JOIN n x@10:00-10:10 y@10:00-10:10 -> PROPOSAL n red-dot a:red-dot:blue-dot")
+
+    restart_with_palette("colors red blue\nsymbols dot star")
+    expect_replies("""
+      r5 CONFIRM                            -> ERR outdated
+      r5 JOIN n x@10:00-10:10 y@10:00-10:10 -> PROPOSAL n red-dot a:red-dot:blue-dot
+      r6 JOIN n x@10:00-10:10 y@10:00-10:10 -> MARK n red-star 4
+      """)
+  })
+}
+
+test "a carrier who's given a new token keeps their answers, and the old token gets no reply" {
+  with_server(() => {
+    use_up_both_marks()
+    new_token = "fedcba9876543210"
+    write_file("carriers", "asha 0 {new_token}\n")
+    start([])
+
+    expect send("asha", "q SHOW h") == ""
+    expect send_bytes("asha", "{new_token} r2 JOIN h y@10:00-10:10") == "r2 MARK h red-dot 2"
+    expect send_bytes("asha", "{new_token} q SHOW h") == "q GONE h 2"
+  })
+}
+
+test "a second server can't start on the same data, and the first goes on" {
+  with_server(() => {
+    use_up_both_marks()
+    expect run_command(arguments.replace(":8090", ":8091")).exit_code == 3
+    expect_replies("q SHOW a -> BOX a red-dot 1 x@10:00-10:10")
+  })
+}
