@@ -1,5 +1,7 @@
 // Every box's route and mark. Only this module can change them, and it never lets two boxes that
 // meet have marks that resemble each other.
+part lids/clashes, lids/choosing
+
 import server/store
 import ./name { Name }
 import ./palette { Mark, Palette }
@@ -76,25 +78,6 @@ pub fn Lids.new() -> Lids { Lids {} }
 
 // ## The rule
 
-// Whether the named box could be confused with one that had this route and mark.
-pub spec fn Lids.clashes(self, name: Name, journey: Route, mark: Mark) -> Bool {
-  @boxes.row(name) is some(box)
-    and route.meet(journey, box.route)
-    and @palette.resembles(mark, box.mark)
-}
-
-// Whether no other box stands in the way of the named one having this route and mark.
-pub spec fn Lids.is_free(self, name: Name, journey: Route, mark: Mark) -> Bool {
-  every other: Name { other == name or not @clashes(other, journey, mark) }
-}
-
-// No two boxes that meet have the same mark or look-alikes.
-pub spec fn Lids.are_readable(self) -> Bool {
-  every name: Name {
-    if @boxes.row(name) is some(box) { @is_free(name, box.route, box.mark) }
-  }
-}
-
 // A mark that isn't in the palette would have no look-alikes, and so pass for readable.
 pub spec fn Lids.has_listed_marks(self) -> Bool {
   every name: Name {
@@ -164,18 +147,6 @@ spec fn Lids.confuses_none(self, change: Change, changes: [Change]) -> Bool {
   }
 }
 
-pub spec fn Lids.has_free_mark(self, name: Name, journey: Route) -> Bool {
-  any mark in @palette.marks { @is_free(name, journey, mark) }
-}
-
-// Whether a mark is free, and none that comes before it in the palette is.
-pub spec fn Lids.is_simplest(self, name: Name, journey: Route, mark: Mark) -> Bool {
-  @is_free(name, journey, mark) and any at in 0..@palette.marks.size {
-    @palette.marks[at] == mark
-      and every earlier in 0..at { not @is_free(name, journey, @palette.marks[earlier]) }
-  }
-}
-
 // Whether a proposal still has to repaint lids: its box can't keep a mark that it has, and if it
 // lists other boxes, no mark is free.
 pub spec fn Lids.needs(self, changes: Proposal) -> Bool {
@@ -191,10 +162,6 @@ pub spec fn Lids.repaints_only_for_room(self, before: Lids) -> Bool {
       and not before.can_keep_mark(name, placed.route)
       and (@differs_only_at(before, name) or not before.has_free_mark(name, placed.route))
   }
-}
-
-spec fn Lids.can_keep_mark(self, name: Name, journey: Route) -> Bool {
-  @boxes.row(name) is some(own) and @is_free(name, journey, own.mark)
 }
 
 // ## Versions
@@ -242,140 +209,6 @@ pub proof fn following_is_transitive(first: Lids, second: Lids, third: Lids) {
 
 // ## Finding marks
 
-// Returns a box that would be confused with one that had this route and mark.
-pub fn Lids.find_clash(self, journey: Route, mark: Mark, ignoring: [Name]) -> Name? {
-  claim if result is some(found) { @clashes(found, journey, mark) and not ignoring.has(found) }
-  claim if result is none {
-    every other: Name { ignoring.has(other) or not @clashes(other, journey, mark) }
-  }
-
-  for look_alike in @palette.marks_like(mark) {
-    if @find_wearer(journey, look_alike, ignoring) is some(found) { return found }
-  }
-
-  none
-}
-
-// Whether the named box has exactly this mark, and meets this route.
-spec fn Lids.wears(self, name: Name, journey: Route, mark: Mark) -> Bool {
-  @boxes.row(name) is some(box) and box.mark == mark and route.meet(journey, box.route)
-}
-
-fn Lids.find_wearer(self, journey: Route, mark: Mark, ignoring: [Name]) -> Name? {
-  claim if result is some(found) { @wears(found, journey, mark) and not ignoring.has(found) }
-  claim if result is none {
-    every other: Name { ignoring.has(other) or not @wears(other, journey, mark) }
-  }
-
-  // Reading a box is the slow part, so each is read once, however many places it shares.
-  var passed = Set<Name>()
-  for done, stop in journey {
-    invariant every name in passed { ignoring.has(name) or not @wears(name, journey, mark) }
-    invariant every name: Name {
-      passed.has(name) or every i in 0..done {
-        not (@boxes.row(name) is some(box)
-          and box.mark == mark
-          and box.route.any(theirs => theirs.place == journey[i].place))
-      }
-    }
-
-    names = @boxes.all_with_key(it => it.place_and_mark, (stop.place, mark)).keys()
-    spec earlier = passed
-    for tried, name in names {
-      invariant every other in earlier { passed.has(other) }
-      invariant every i in 0..tried { passed.has(names[i]) }
-
-      if not passed.add(name) or ignoring.has(name) { continue }
-      if @boxes.get(name) is some(box) and route.meet(journey, box.route) { return name }
-    }
-  }
-
-  none
-}
-
-// Returns the simplest mark that the named box could have on this route.
-pub fn Lids.free_mark(self, box: Name, journey: Route) -> Mark? {
-  claim if result is some(mark) { @is_simplest(box, journey, mark) }
-  claim (result is not none) == @has_free_mark(box, journey)
-
-  @first_open_mark(box, journey, counts_held: false)
-}
-
-// Returns the simplest free mark that isn't blocked.
-pub fn Lids.usable_mark(self, box: Name, journey: Route) -> Mark fails Refusal {
-  claim succeeds == @has_usable_mark(box, journey)
-  claim if succeeds { @is_simplest_usable(box, journey, result) }
-  claim (fails :no_mark) == not @has_free_mark(box, journey)
-  claim if fails and @has_free_mark(box, journey) {
-    fails :unpainted(lid) and @blocks_simplest(lid, box, journey)
-  }
-
-  simplest = @free_mark(box, journey) else fail :no_mark
-  lid = @first_blocker(box, journey, simplest) else return simplest
-  @first_open_mark(box, journey, counts_held: true) else fail :unpainted(lid)
-}
-
-// Whether a mark is free, and if held marks count, isn't blocked either.
-spec fn Lids.is_open(self, box: Name, journey: Route, mark: Mark, counts_held: Bool) -> Bool {
-  if counts_held { @is_usable(box, journey, mark) } else { @is_free(box, journey, mark) }
-}
-
-// Looking a mark up can be slow, so that's done once for each, however many look like it.
-fn Lids.first_open_mark(self, box: Name, journey: Route, counts_held: Bool) -> Mark? {
-  claim if result is some(mark) {
-    @is_open(box, journey, mark, counts_held) and any at in 0..@palette.marks.size {
-      @palette.marks[at] == mark and every earlier in 0..at {
-        not @is_open(box, journey, @palette.marks[earlier], counts_held)
-      }
-    }
-  } else {
-    every mark in @palette.marks { not @is_open(box, journey, mark, counts_held) }
-  }
-
-  var known = Map<Mark, Bool>()
-  for done, mark in @palette.marks {
-    invariant every other, answer in known {
-      answer == @has_taken(box, journey, other, counts_held)
-    }
-
-    invariant every earlier in 0..done {
-      not @is_open(box, journey, @palette.marks[earlier], counts_held)
-    }
-
-    var is_open = true
-    look_alikes = @palette.marks_like(mark)
-    for tried, look_alike in look_alikes {
-      invariant is_open
-        and every i in 0..tried { not @has_taken(box, journey, look_alikes[i], counts_held) }
-
-      is_open = not known.get_or_insert_by(
-        look_alike,
-        () => @is_taken(box, journey, look_alike, counts_held),
-      )
-      if not is_open { break }
-    }
-
-    if is_open { return mark }
-  }
-
-  none
-}
-
-// Whether another box on this route has exactly this mark, or if held marks count, holds it.
-spec fn Lids.has_taken(self, box: Name, journey: Route, mark: Mark, counts_held: Bool) -> Bool {
-  any other: Name {
-    other != box
-      and (@wears(other, journey, mark) or (counts_held and @holds(other, journey, mark)))
-  }
-}
-
-fn Lids.is_taken(self, box: Name, journey: Route, mark: Mark, counts_held: Bool) -> Bool {
-  claim result == @has_taken(box, journey, mark, counts_held)
-
-  @find_wearer(journey, mark, [box]) is not none
-    or (counts_held and @holders(journey, mark).any(lid => lid != box))
-}
-
 // Returns the name of every box that stops at a place, at any time.
 pub fn Lids.boxes_at(self, place: Name) -> List<Name> {
   @boxes.all_by(it => it.place_and_mark).under(place).keys()
@@ -409,28 +242,6 @@ pub spec fn Lids.is_blocked(self, box: Name, journey: Route, mark: Mark) -> Bool
 pub spec fn Lids.is_first_blocker(self, lid: Name, box: Name, journey: Route, mark: Mark) -> Bool {
   @blocks(lid, box, journey, mark)
     and every other: Name { lid <= other or not @blocks(other, box, journey, mark) }
-}
-
-// Whether this is the first lid that blocks the simplest free mark.
-pub spec fn Lids.blocks_simplest(self, lid: Name, box: Name, journey: Route) -> Bool {
-  any mark in @palette.marks {
-    @is_simplest(box, journey, mark) and @is_first_blocker(lid, box, journey, mark)
-  }
-}
-
-spec fn Lids.is_usable(self, box: Name, journey: Route, mark: Mark) -> Bool {
-  @is_free(box, journey, mark) and not @is_blocked(box, journey, mark)
-}
-
-pub spec fn Lids.has_usable_mark(self, box: Name, journey: Route) -> Bool {
-  any mark in @palette.marks { @is_usable(box, journey, mark) }
-}
-
-pub spec fn Lids.is_simplest_usable(self, box: Name, journey: Route, mark: Mark) -> Bool {
-  @is_usable(box, journey, mark) and any at in 0..@palette.marks.size {
-    @palette.marks[at] == mark
-      and every earlier in 0..at { not @is_usable(box, journey, @palette.marks[earlier]) }
-  }
 }
 
 // Whether no box has been given a mark, or taken one to a new route, that a due lid then blocked.
