@@ -1,6 +1,6 @@
 // Every box's route and mark. Only this module can change them, and it never lets two boxes that
 // meet have marks that resemble each other.
-part lids/clashes, lids/choosing
+part lids/clashes, lids/due, lids/blocking, lids/choosing
 
 import server/store
 import ./name { Name }
@@ -181,13 +181,6 @@ spec fn Lids.stage(self, name: Name) -> Int {
   if @departures.row(name) is some(left) { 2 * left.version + 1 } else { -1 }
 }
 
-// Whether the named box is as it was, except that its lid is no longer due.
-pub spec fn Lids.has_painted(self, before: Lids, name: Name) -> Bool {
-  before.boxes.row(name) is some(was)
-    and @boxes.row(name) == some(Lunchbox { ..was, held: none })
-    and @departures.row(name) == before.departures.row(name)
-}
-
 // Whether the named box has joined, moved, left or been given a new mark. Painting isn't a change.
 pub spec fn Lids.has_changed(self, before: Lids, name: Name) -> Bool {
   not @has_same_box(before, name) and not @has_painted(before, name)
@@ -219,155 +212,6 @@ pub fn Lids.change_for(self, box: Name, journey: Route, mark: Mark) -> Change {
   left_at = @departures.get(box)?.version
   Change { box, before: @boxes.get(box), route: journey, mark, left_at }
 }
-
-// ## Due lids
-
-pub spec fn Lids.is_due(self, name: Name) -> Bool {
-  @boxes.row(name) is some(box) and box.held is not none
-}
-
-// Whether a due lid meets another box on this route, and holds this mark or a look-alike.
-pub spec fn Lids.blocks(self, lid: Name, box: Name, journey: Route, mark: Mark) -> Bool {
-  lid != box
-    and @boxes.row(lid) is some(due)
-    and due.held is some(held)
-    and route.meet(journey, due.route)
-    and @palette.resembles(mark, held)
-}
-
-pub spec fn Lids.is_blocked(self, box: Name, journey: Route, mark: Mark) -> Bool {
-  any lid: Name { @blocks(lid, box, journey, mark) }
-}
-
-pub spec fn Lids.is_first_blocker(self, lid: Name, box: Name, journey: Route, mark: Mark) -> Bool {
-  @blocks(lid, box, journey, mark)
-    and every other: Name { lid <= other or not @blocks(other, box, journey, mark) }
-}
-
-// Whether no box has been given a mark, or taken one to a new route, that a due lid then blocked.
-pub spec fn Lids.avoids_held_marks(self, before: Lids) -> Bool {
-  every name: Name {
-    if @boxes.row(name) is some(now) {
-      (before.boxes.row(name) is some(was) and was.route == now.route and was.mark == now.mark)
-        or not before.is_blocked(name, now.route, now.mark)
-    }
-  }
-}
-
-// Whether each lid with a new mark holds its old one, no other has come due except by coming back,
-// and each that was due is as it was, or has been painted, or has left.
-pub spec fn Lids.tracks_old_marks(self, before: Lids) -> Bool {
-  every name: Name {
-    if @boxes.row(name) is some(now) {
-      if before.is_due(name) {
-        not @has_changed(before, name)
-      } else if before.boxes.row(name) is some(was) {
-        now.held == if was.mark == now.mark { none } else { some(was.mark) }
-      } else {
-        now.held == before.held_on_arrival(name, now.mark)
-      }
-    }
-  }
-}
-
-// Returns the first other lid, by name, that meets this route and holds this mark or a look-alike.
-fn Lids.first_blocker(self, box: Name, journey: Route, mark: Mark) -> Name? {
-  claim if result is some(lid) { @is_first_blocker(lid, box, journey, mark) }
-  claim (result is not none) == @is_blocked(box, journey, mark)
-
-  holders = @palette.marks_like(mark).flat_map(look_alike => @holders(journey, look_alike))
-  blockers = holders.filter(lid => lid != box)
-  prove every lid: Name {
-    if blockers.has(lid) { @blocks(lid, box, journey, mark) }
-  }
-
-  prove every lid: Name {
-    if @blocks(lid, box, journey, mark) { blockers.has(lid) }
-  }
-
-  blockers.min()
-}
-
-// Whether the named lid holds exactly this mark, and meets this route.
-spec fn Lids.holds(self, name: Name, journey: Route, mark: Mark) -> Bool {
-  @boxes.row(name) is some(box) and box.held == some(mark) and route.meet(journey, box.route)
-}
-
-// Reading a box is the slow part, so each is read once, however many places it shares.
-fn Lids.holders(self, journey: Route, mark: Mark) -> List<Name> {
-  claim every name in result { @holds(name, journey, mark) }
-  claim every name: Name {
-    if @holds(name, journey, mark) { result.has(name) }
-  }
-
-  var nearby = Set<Name>()
-  for stop in journey {
-    nearby.extend(@boxes.all_with_key(it => it.place_and_held, (stop.place, mark)).keys())
-  }
-
-  nearby.keys().filter(name => @boxes.get(name) is some(box) and route.meet(journey, box.route))
-}
-
-spec fn Lids.may_carry(self, name: Name, mark: Mark) -> Bool {
-  @boxes.row(name) is some(box) and (box.mark == mark or box.held == some(mark))
-}
-
-// Whether two boxes meet, and may be carrying these marks, which look alike.
-spec fn Lids.may_be_confused(self, a: Name, a_mark: Mark, b: Name, b_mark: Mark) -> Bool {
-  a != b
-    and @boxes.row(a) is some(first)
-    and @boxes.row(b) is some(second)
-    and route.meet(first.route, second.route)
-    and @may_carry(a, a_mark)
-    and @may_carry(b, b_mark)
-    and @palette.resembles(a_mark, b_mark)
-}
-
-// Whether a lid's old mark is part of a clash between the named box and another.
-spec fn Lids.holds_up(self, lid: Name, name: Name) -> Bool {
-  @boxes.row(lid)?.held is some(held)
-    and if lid == name {
-      any other: Name, mark: Mark { @may_be_confused(name, held, other, mark) }
-    } else {
-      any mark: Mark { @may_be_confused(name, mark, lid, held) }
-    }
-}
-
-// Returns the first due lid whose old mark could make this box look like one that it meets. That
-// may be its own.
-pub fn Lids.lid_to_wait_for(self, name: Name) -> Name? fails Refusal {
-  claim if @boxes.row(name) is none { fails :unknown_box } else { succeeds }
-  claim if succeeds and result is some(lid) {
-    @holds_up(lid, name) and every other: Name { lid <= other or not @holds_up(other, name) }
-  }
-
-  // A box that's clear looks like none that it meets, whichever lids have been painted.
-  claim if succeeds and result is none and @are_readable() {
-    every mine: Mark, other: Name, theirs: Mark { not @may_be_confused(name, mine, other, theirs) }
-  }
-
-  box = @boxes.get(name) else fail :unknown_box
-  var culprits = List<Name>()
-  if @first_blocker(name, box.route, box.mark) is some(lid) { culprits.push(lid) }
-  if box.held is some(held) {
-    if @first_blocker(name, box.route, held) is some(lid) { culprits.extend([lid, name]) }
-    if @find_clash(box.route, held, [name]) is not none { culprits.push(name) }
-  }
-
-  culprits.min()
-}
-
-// Counts the due lids that stop at a place, or with none, all of them.
-pub fn Lids.count_due(self, place: Name?) -> Int {
-  @boxes.count_by(it => it.due_at, due_key(place))
-}
-
-// Returns the first of those lids by name, up to `limit`, whose names come after `after`.
-pub fn Lids.list_due(self, place: Name?, after: Name?, limit: Int) -> List<(Name, Lunchbox)> {
-  @boxes.all_with_key(it => it.due_at, due_key(place)).after(after).limit(limit).to_list()
-}
-
-fn due_key(place: Name?) -> Text { place else everywhere }
 
 // ## Boxes that come back
 
@@ -478,16 +322,6 @@ pub fn Lids.leave(edit self, box: Name, version: Version) fails Refusal {
   Lunchbox { mark, held, .. } = @box_at(box, version)
   @boxes.remove(box)
   @departures.put(box, Departure { version, mark, held })
-}
-
-// Records that a due lid has been painted, and returns its new mark. It keeps its version.
-pub fn Lids.report_painted(edit self, box: Name, version: Version) -> Mark fails Refusal {
-  claim if (old self).are_readable() { @are_readable() }
-
-  found = @box_at(box, version)
-  if found.held is none { fail :not_due }
-  @boxes.put(box, Lunchbox { ..found, held: none })
-  found.mark
 }
 
 // Records that a box once left at this version, unless something newer is known of it.
