@@ -37,15 +37,38 @@ pub fn Lids.adopt(edit self, palette: Frozen<Palette>) fails Misfit {
   spec adopted = Lids { ..old self, palette }
   claim succeeds == (adopted.are_readable() and adopted.has_listed_marks())
 
+  visits = @timetable_under(palette)
+  proof timetable_has_the_meetings(self, visits)
+  if visits.find_clash(palette) is some((name, other)) { fail :clash(name, other) }
+  @palette = palette
+}
+
+// ## The timetable of all the boxes
+
+// Whether it lists each stop of each box under that box's mark, and nothing else.
+spec fn Lids.has_timetable(self, visits: Timetable) -> Bool {
+  every mark: Mark, place: Name, name: Name, stop: Stop {
+    visits.lists(mark, place, name, stop) == (stop.place == place and @makes_stop(name, mark, stop))
+  }
+}
+
+spec fn Lids.makes_stop(self, name: Name, mark: Mark, stop: Stop) -> Bool {
+  @boxes.row(name) is some(box) and box.mark == mark and box.route.has(stop)
+}
+
+// Fails at the first box that has or holds a mark which isn't in this palette. That's checked here
+// so that each box is read only once.
+fn Lids.timetable_under(self, palette: Frozen<Palette>) -> Timetable fails Misfit {
+  claim succeeds == Lids { ..self, palette }.has_listed_marks()
+  claim if succeeds { @has_timetable(result) }
+
   var visits = Timetable()
   for row in @boxes.all() {
     invariant every mark: Mark, place: Name, other: Name, stop: Stop {
       visits.lists(mark, place, other, stop)
         == (stop.place == place
           and not _rest.rows_left().has(other)
-          and @boxes.row(other) is some(done)
-          and done.mark == mark
-          and done.route.has(stop))
+          and @makes_stop(other, mark, stop))
     }
 
     (name, box) = (row.key(), row.value())
@@ -57,33 +80,29 @@ pub fn Lids.adopt(edit self, palette: Frozen<Palette>) fails Misfit {
     visits.add(name, box.mark, box.route)
   }
 
-  prove every mark: Mark, place: Name, name: Name, stop: Stop {
-    visits.lists(mark, place, name, stop)
-      == (stop.place == place
-        and @boxes.row(name) is some(box)
-        and box.mark == mark
-        and box.route.has(stop))
-  }
+  visits
+}
 
-  prove every a: Name, b: Name {
-    if @boxes.row(a) is some(first)
-        and @boxes.row(b) is some(second)
+// Two boxes meet in the timetable just if their routes do.
+proof fn timetable_has_the_meetings(lids: Lids, visits: Timetable) {
+  require lids.has_timetable(visits)
+
+  claim every a: Name, b: Name {
+    if lids.boxes.row(a) is some(first)
+        and lids.boxes.row(b) is some(second)
         and a != b
         and route.meet(first.route, second.route) {
       visits.has_meeting(a, first.mark, b, second.mark)
     }
   }
 
-  prove every a: Name, a_mark: Mark, b: Name, b_mark: Mark {
+  claim every a: Name, a_mark: Mark, b: Name, b_mark: Mark {
     if visits.has_meeting(a, a_mark, b, b_mark) {
-      @boxes.row(a) is some(first)
-        and @boxes.row(b) is some(second)
+      lids.boxes.row(a) is some(first)
+        and lids.boxes.row(b) is some(second)
         and first.mark == a_mark
         and second.mark == b_mark
         and route.meet(first.route, second.route)
     }
   }
-
-  if visits.find_clash(palette) is some((name, other)) { fail :clash(name, other) }
-  @palette = palette
 }
