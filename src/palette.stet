@@ -55,6 +55,58 @@ pub fn Palette.marks_like(self, mark: Mark) -> List<Mark> {
   marks
 }
 
+// ## The simplest mark
+
+// Whether a mark suits, and none that comes before it in the palette does.
+pub spec fn Palette.is_simplest(self, mark: Mark, suits: fn(Mark) -> Bool) -> Bool {
+  suits(mark) and any at in 0..@marks.size {
+    @marks[at] == mark and every earlier in 0..at { not suits(@marks[earlier]) }
+  }
+}
+
+// Returns the simplest mark that resembles none that's in use. Asking about a mark can be slow, so
+// that's done at most once for each, however many look like it.
+pub fn Palette.simplest_unlike(self, is_in_use: pure fn(Mark) -> Bool) -> Mark? {
+  claim if result is some(found) {
+    @is_simplest(found, mark => not @resembles_any(mark, is_in_use)) and every other: Mark {
+      not @resembles(found, other) or says(is_in_use, other, false)
+    }
+  } else {
+    every mark in @marks { @resembles_any(mark, is_in_use) }
+  }
+
+  var known = Map<Mark, Bool>()
+  for done, mark in @marks {
+    invariant every other, answer in known { says(is_in_use, other, answer) }
+    invariant every earlier in 0..done { @resembles_any(@marks[earlier], is_in_use) }
+
+    var is_unlike = true
+    look_alikes = @marks_like(mark)
+    for tried, look_alike in look_alikes {
+      invariant is_unlike and every i in 0..tried { says(is_in_use, look_alikes[i], false) }
+
+      is_unlike = not known.get_or_insert_by(look_alike, () => ask(is_in_use, look_alike))
+      if not is_unlike { break }
+    }
+
+    if is_unlike { return mark }
+  }
+
+  none
+}
+
+spec fn Palette.resembles_any(self, mark: Mark, is_in_use: fn(Mark) -> Bool) -> Bool {
+  any other: Mark { @resembles(mark, other) and says(is_in_use, other, true) }
+}
+
+// The closure may read the store, which may panic. So a claim has to say that the call returned,
+// and it can only say that of a named function, such as `ask`.
+spec fn says(is_in_use: fn(Mark) -> Bool, mark: Mark, answer: Bool) -> Bool {
+  ask(is_in_use, mark) returns _ and ask(is_in_use, mark) == answer
+}
+
+fn ask(is_in_use: pure fn(Mark) -> Bool, mark: Mark) -> Bool { is_in_use(mark) }
+
 // ## The palette file
 
 pub type Invalid =

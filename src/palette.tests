@@ -33,6 +33,14 @@ test "everything on one line looks alike" {
   expect palette.marks_like(each("a-x", "b-x", "c-x")).sorted() == ["a-x", "b-x", "c-x"]
 }
 
+test "the simplest mark that's unlike those in use is found, if there's one" {
+  palette = parse("colors a b c d\nsymbols x\nalike a b\nalike b c")
+  expect palette.simplest_unlike(_ => false) == "a-x"
+  expect palette.simplest_unlike(mark => mark == "a-x") == "c-x"
+  expect palette.simplest_unlike(mark => mark == "b-x") == "d-x"
+  expect palette.simplest_unlike(mark => mark is "b-x" | "d-x") is none
+}
+
 type Third = Int where 0 <= it < 3
 type AlikeLine = colors(Third, Third) | symbols(Third, Third) | marks(Third, Third, Third, Third)
 
