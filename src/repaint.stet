@@ -27,9 +27,9 @@ data Visit { box: BoxIndex, stop: Stop }
 // The boxes that one box meets.
 data Neighbors {
   boxes: Set<BoxIndex>,
-  blocking: List<List<BoxIndex>>,  // for each mark, those whose own resembles it
-  free_marks: List<MarkIndex>,     // the marks that none of them blocks
-  is_barred: List<Bool>,           // for each mark, whether a due lid keeps it from being used
+  clashing: List<List<BoxIndex>>,  // for each mark, those whose own resembles it
+  free_marks: List<MarkIndex>,     // the marks that clash with none of them
+  is_blocked: List<Bool>,          // for each mark, whether one of them holds it or a look-alike
 }
 
 type Search {
@@ -109,10 +109,11 @@ fn Search.complete_chain(edit self, limit: Size) -> Bool {
   for mark in @marks_to_try(box, neighbors, size_before < limit) {
     @steps_left -= 1
     if @steps_left < 0 { return false }
-    if neighbors.blocking[mark].size >= limit or ruled_out.has(mark) { continue }
-    if neighbors.is_barred[mark] { continue }
+    displaced = neighbors.clashing[mark]
+    if displaced.size >= limit or ruled_out.has(mark) { continue }
+    if neighbors.is_blocked[mark] or displaced.any(other => @is_due(other)) { continue }
 
-    for other in neighbors.blocking[mark] { @chain.push_unique(other) }
+    for other in displaced { @chain.push_unique(other) }
     @chosen.push(mark)
     if @chain.size <= limit and @complete_chain(limit) { return true }
     _ = @chosen.pop()
@@ -121,6 +122,8 @@ fn Search.complete_chain(edit self, limit: Size) -> Bool {
 
   false
 }
+
+fn Search.is_due(self, box: BoxIndex) -> Bool { @boxes[box].held is not none }
 
 // Returns the marks that resemble one that's been chosen for a box which this one meets.
 fn Search.marks_ruled_out(self, box: BoxIndex) -> List<MarkIndex> {
@@ -166,25 +169,25 @@ fn Search.chosen_marks(self) -> List<(Name, Mark)> {
 fn Search.neighbors_of(edit self, box: BoxIndex) -> Frozen<Neighbors> {
   if @neighbors.get(box) is some(known) { return known }
 
-  var blocking = List.filled(@marks_like.size, List<BoxIndex>())
-  var is_barred = List.filled(@marks_like.size, false)
+  var clashing = List.filled(@marks_like.size, List<BoxIndex>())
+  var is_blocked = List.filled(@marks_like.size, false)
   boxes = @boxes_met_by(box)
   for other in boxes {
     worn = @boxes[other].mark else panic("only the newcomer can have no mark")
-    for mark in @marks_like[worn] { blocking[mark].push(other) }
+    for mark in @marks_like[worn] { clashing[mark].push(other) }
     @steps_left -= @marks_like[worn].size
     held = @boxes[other].held else continue
-    for mark in @marks_like[worn] + @marks_like[held] { is_barred[mark] = true }
+    for mark in @marks_like[held] { is_blocked[mark] = true }
     @steps_left -= @marks_like[held].size
   }
 
   var free_marks = List<MarkIndex>()
-  for mark, in_the_way in blocking {
+  for mark, in_the_way in clashing {
     if in_the_way.is_empty() { free_marks.push(mark) }
   }
 
-  @steps_left -= blocking.size
-  neighbors = Frozen.of(Neighbors { boxes, blocking, free_marks, is_barred })
+  @steps_left -= clashing.size
+  neighbors = Frozen.of(Neighbors { boxes, clashing, free_marks, is_blocked })
   @neighbors[box] = neighbors
   neighbors
 }

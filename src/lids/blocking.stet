@@ -53,7 +53,8 @@ spec fn Lids.holds(self, name: Name, journey: Route, mark: Mark) -> Bool {
   @boxes.row(name) is some(box) and box.held == some(mark) and route.meet(journey, box.route)
 }
 
-// Reading a box is the slow part, so each is read once, however many places it shares.
+// A reply names the first blocker by name, so unlike `find_wearer`, this can't stop early. It
+// gathers the names first, so that each box is read once, however many places it shares.
 fn Lids.holders(self, journey: Route, mark: Mark) -> List<Name> {
   claim every name in result { @holds(name, journey, mark) }
   claim every name: Name {

@@ -44,6 +44,8 @@ spec fn Lids.wears(self, name: Name, journey: Route, mark: Mark) -> Bool {
   @boxes.row(name) is some(box) and box.mark == mark and route.meet(journey, box.route)
 }
 
+// Any wearer will do, and there usually is one, so this stops at the first that it finds. Gathering
+// the names at every stop first, as `holders` does, would be wasted work on a busy line.
 fn Lids.find_wearer(self, journey: Route, mark: Mark, ignoring: [Name]) -> Name? {
   claim if result is some(found) { @wears(found, journey, mark) and not ignoring.has(found) }
   claim if result is none {
