@@ -155,11 +155,17 @@ fn try_to_run(edit lids: Lids, command: Command) -> Answer fails Refusal {
   }
 
   match command {
-    :join(box, journey) => join(edit lids, box, journey, none)
-    :rejoin(box, version, journey) => join(edit lids, box, journey, version)
-    :move(box, version, journey) => {
-      moved = lids.move(box, version, journey) catch :no_mark { return propose(lids, box, journey) }
-      marked(box, moved)
+    :join(box, journey) => match lids.join(box, journey) {
+      some(placed) => marked(box, placed)
+      none => propose_making_room(lids, box, journey)
+    }
+    :rejoin(box, version, journey) => match lids.rejoin(box, version, journey) {
+      some(placed) => marked(box, placed)
+      none => propose_making_room(lids, box, journey)
+    }
+    :move(box, version, journey) => match lids.move(box, version, journey) {
+      some(placed) => marked(box, placed)
+      none => propose_new_mark(lids, box, journey)
     }
     :leave(box, version) => {
       lids.leave(box, version)
@@ -169,18 +175,16 @@ fn try_to_run(edit lids: Lids, command: Command) -> Answer fails Refusal {
   }
 }
 
-fn join(edit lids: Lids, box: Name, journey: Route, left_at: Version?) -> Answer fails Refusal {
-  joined = lids.join(box, journey, left_at) catch :no_mark { return make_room(lids, box, journey) }
-  marked(box, joined)
-}
+fn marked(name: Name, box: Lunchbox) -> Answer { :marked(name, box.mark, box.version) }
 
-fn propose(lids: Lids, box: Name, journey: Route) -> Answer fails Refusal {
-  // A box that's moving may only need its own lid repainted.
-  mark = lids.usable_mark(box, journey) catch :no_mark { return make_room(lids, box, journey) }
+// A moving box can't keep its mark. If another is free, only its own lid has to be repainted.
+fn propose_new_mark(lids: Lids, box: Name, journey: Route) -> Answer fails Refusal {
+  mark = lids.usable_mark(box, journey) else return propose_making_room(lids, box, journey)
   :proposed([lids.change_for(box, journey, mark)])
 }
 
-fn make_room(lids: Lids, box: Name, journey: Route) -> Answer fails Refusal {
+// No mark is free for the box, so other lids have to be repainted.
+fn propose_making_room(lids: Lids, box: Name, journey: Route) -> Answer fails Refusal {
   changes = repaint.search(lids, box, journey) else fail :no_mark
   if not lids.allows(changes) {
     panic("the search found a proposal that couldn't be confirmed")
@@ -194,8 +198,6 @@ pub fn confirm(edit lids: Lids, changes: Proposal) -> Answer {
   placed = lids.apply(changes) catch reason { return :refused(reason) }
   :confirmed(changes, placed.version)
 }
-
-fn marked(name: Name, box: Lunchbox) -> Answer { :marked(name, box.mark, box.version) }
 
 // ## Requests that are held up
 //

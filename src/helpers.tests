@@ -21,7 +21,8 @@ pub fn lids_with(colors: Str, boxes: [Str], alike: Str = "") -> Lids {
   var lids = empty_lids(colors, alike)
   for line in boxes {
     (box, stops) = line.cut(' ')
-    _ = lids.join(box, route_of(stops else "")) catch _ { panic("a box couldn't join") }
+    joined = lids.join(box, route_of(stops else "")) catch _ { none }
+    if joined is none { panic("a box couldn't join") }
   }
 
   lids

@@ -115,31 +115,25 @@ pub spec fn Lids.differs_only_at(self, before: Lids, name: Name) -> Bool {
 
 // ## Placing a box
 
-// A box that has left comes back only if `left_at` is the version that it had then. Otherwise a
-// request that was sent before it left could undo that.
-pub fn Lids.join(edit self, box: Name, journey: Route, left_at: Version? = none) -> Lunchbox
-    fails Refusal {
+// Gives a new box the simplest usable mark. Returns none, and changes nothing, if no mark is free.
+pub fn Lids.join(edit self, box: Name, journey: Route) -> Lunchbox? fails Refusal {
   claim if (old self).are_readable() { @are_readable() }
 
   if @boxes.has(box) { fail :exists }
-  match (@departures.get(box)?.version, left_at) {
-    (none, none) => {}
-    (none, some(_)) => fail :unknown_box
-    (some(_), none) => fail :has_left
-    (some(actual), some(named)) => if actual != named { fail :changed }
-  }
 
-  mark = @mark_to_give_back(box, journey) else @usable_mark(box, journey)
-  @put(box, journey, mark, @held_on_arrival(box, mark))
+  // This request may have been sent before the box left, and mustn't undo that.
+  if @departures.has(box) { fail :has_left }
+  @put(box, journey, try @usable_mark(box, journey))
 }
 
-// Gives a box a new route, if it can keep its mark there.
-pub fn Lids.move(edit self, box: Name, version: Version, journey: Route) -> Lunchbox fails Refusal {
+// Gives a box a new route. Returns none, and changes nothing, if its mark isn't free there.
+pub fn Lids.move(edit self, box: Name, version: Version, journey: Route) -> Lunchbox?
+    fails Refusal {
   claim if (old self).are_readable() { @are_readable() }
 
   Lunchbox { mark, held, .. } = @box_at(box, version)
   if held is not none { fail :unpainted(box) }
-  if @find_clash(journey, mark, [box]) is not none { fail :no_mark }
+  if @find_clash(journey, mark, [box]) is not none { return none }
   if @first_blocker(box, journey, mark) is some(lid) { fail :unpainted(lid) }
   @put(box, journey, mark)
 }

@@ -1,13 +1,15 @@
 import ./helpers { empty_lids, palette_of, route_of }
 
 // Returns the new box's mark.
-fn Lids.add(edit self, box: Name, stops: Str) -> Mark { @join(box, route_of(stops)).mark }
+fn Lids.add(edit self, box: Name, stops: Str) -> Mark {
+  @join(box, route_of(stops))?.mark else panic("no mark is free")
+}
 
 test "a box gets the simplest mark that resembles none that it meets" {
   var lids = empty_lids("red orange blue", "alike red orange")
   expect lids.add("a", "dadar@10:00-10:30") == "red-dot"
   expect lids.add("b", "fort@09:00-09:10 dadar@10:30-10:40") == "blue-dot"
-  expect lids.add("c", "dadar@10:15-10:35") fails :no_mark
+  expect lids.join("c", route_of("dadar@10:15-10:35")) is none
   expect lids.add("a", "fort@12:00-12:10") fails :exists
 }
 
@@ -16,39 +18,40 @@ test "a mark is used again at another place, or at another time" {
   expect lids.add("a", "dadar@10:00-10:30 dadar@15:00-15:30") == "red-dot"
   expect lids.add("b", "fort@10:00-10:30") == "red-dot"
   expect lids.add("c", "dadar@10:31-14:59") == "red-dot"
-  expect lids.add("d", "dadar@15:30-16:00") fails :no_mark
+  expect lids.join("d", route_of("dadar@15:30-16:00")) is none
 }
 
 test "a box that moves keeps its mark, and frees it on its old route" {
   var lids = empty_lids("red blue")
   for box in ["a", "b"] { _ = lids.add(box, "dadar@10:00-10:30") }
 
-  expect lids.move("b", 2, route_of("dadar@10:05-10:35")).mark == "blue-dot"
-  expect lids.move("b", 3, route_of("fort@10:00-10:30")).mark == "blue-dot"
+  expect lids.move("b", 2, route_of("dadar@10:05-10:35"))?.mark == "blue-dot"
+  expect lids.move("b", 3, route_of("fort@10:00-10:30"))?.mark == "blue-dot"
   expect lids.add("c", "dadar@10:00-10:30") == "blue-dot"
-  expect lids.move("b", 4, route_of("dadar@10:00-10:30")) fails :no_mark
+  expect lids.move("b", 4, route_of("dadar@10:00-10:30")) is none
 }
 
 test "an old version doesn't match a box that has left and joined again" {
   var lids = empty_lids("red")
   _ = lids.add("a", "dadar@10:00-10:30")
   lids.leave("a", 1)
-  expect lids.join("a", route_of("dadar@10:00-10:30"), left_at: 1).mark == "red-dot"
+  expect lids.rejoin("a", 1, route_of("dadar@10:00-10:30"))?.mark == "red-dot"
   expect lids.leave("a", 1) fails :changed
 }
 
 test "a box comes back only at the version that it last left at" {
   var lids = empty_lids("red")
   journey = route_of("dadar@10:00-10:30")
-  expect lids.join("a", journey, left_at: 1) fails :unknown_box
+  expect lids.rejoin("a", 1, journey) fails :unknown_box
   for version in 1..=2 {
-    expect lids.join("a", journey, lids.departures.get("a")?.version).version == version
-    expect lids.join("a", journey, left_at: version) fails :exists
+    placed = if version == 1 { lids.join("a", journey) } else { lids.rejoin("a", 1, journey) }
+    expect placed?.version == version
+    expect lids.rejoin("a", version, journey) fails :exists
     lids.leave("a", version)
   }
 
   expect lids.join("a", journey) fails :has_left
-  expect lids.join("a", journey, left_at: each(1, 3)) fails :changed
+  expect lids.rejoin("a", each(1, 3), journey) fails :changed
 }
 
 test "the mark that a box left with is kept until it comes back" {
@@ -57,10 +60,10 @@ test "the mark that a box left with is kept until it comes back" {
 
   lids.leave("b", 2)
   lids.adopt(palette_of("colors red\nsymbols dot"))
-  expect lids.join("b", route_of("dadar@10:00-10:30"), left_at: 2) fails :no_mark
+  expect lids.rejoin("b", 2, route_of("dadar@10:00-10:30")) is none
   expect lids.departures.get("b") == Departure { version: 2, mark: "blue-dot" }
 
-  _ = lids.join("b", route_of("fort@10:00-10:30"), left_at: 2)
+  expect lids.rejoin("b", 2, route_of("fort@10:00-10:30")) is not none
   expect lids.departures.get("b") is none
 }
 

@@ -4,23 +4,23 @@ import ./name { Name }
 import ./palette { Mark }
 import ./route { Route }
 
-// The most lids that a proposal repaints, apart from that of the box that's joining or moving.
+// The most lids that a proposal repaints, apart from that of the box that it makes room for.
 pub const max_other_lids = 4
 
 pub data Change {
   box: Name,
-  before: Lunchbox?,  // the box as it was when the change was proposed, or none if it's joining
+  before: Lunchbox?,  // the box as it was when this was proposed, or none if it was new or away
   route: Route,
   mark: Mark,
-  left_at: Version? = none,  // if it's rejoining, the version at which it left
+  left_at: Version? = none,  // if it's coming back, the version at which it left
 }
 
-// Returns the lid's old mark, if this change repaints it.
+// Returns the lid's old mark, if this change repaints it. A box that's new or away has none here.
 pub fn Change.replaced_mark(self) -> Mark? {
   if @before is some(was) and was.mark != @mark { was.mark } else { none }
 }
 
-// The first change is to the box that's joining or moving.
+// The first change is to the box that needs room, which is joining, moving or coming back.
 pub type Proposal = List<Change> where 1 <= it.size <= 1 + max_other_lids
 
 // Whether the changes after the first are to boxes that exist, and leave them on their routes.

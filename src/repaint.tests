@@ -53,7 +53,7 @@ fn two_rows(length: Size) -> Lids {
   var lids = lids_at_ten("red blue", [("spacer", "b-0")])
   for row in ["a", "b"] {
     for i in 0..length {
-      _ = lids.join("{row}{i}", route_of(at_ten("{row}-{i} {row}-{i + 1}")))
+      expect lids.join("{row}{i}", route_of(at_ten("{row}-{i} {row}-{i + 1}"))) is not none
     }
   }
 

@@ -75,7 +75,7 @@ test "a long stop that an older build saved is kept, and so is its answer" {
 
 test "a proposal that an older build saved can be confirmed with its long stop" {
   var state = state_with_long_stop()
-  _ = state.lids.join("b", route_of("y@10:00-10:10"))
+  expect state.lids.join("b", route_of("y@10:00-10:10")) is not none
   journey = route_of("x@20:00-09:00")
   changes: Proposal = [state.lids.change_for("b", journey, "blue-dot")]
   command: Command = :move("b", 2, journey)
@@ -87,7 +87,9 @@ test "a proposal that an older build saved can be confirmed with its long stop" 
 
 test "a box that an older build saved with a long stop can still be repainted" {
   var state = state_with_long_stop()
-  for box in ["b", "c"] { _ = state.lids.join(box, route_of("y@10:00-10:10")) }
+  for box in ["b", "c"] {
+    expect state.lids.join(box, route_of("y@10:00-10:10")) is not none
+  }
 
   state.lids.leave("b", 2)
   _ = state.handle(("asha", "r2"), :join("n", route_of("x@09:00-09:10 y@10:00-10:10")))

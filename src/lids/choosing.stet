@@ -37,20 +37,22 @@ fn Lids.free_mark(self, box: Name, journey: Route) -> Mark? {
   @palette.simplest_unlike(mark => @find_wearer(journey, mark, [box]) is not none)
 }
 
-// Returns the simplest usable mark.
-pub fn Lids.usable_mark(self, box: Name, journey: Route) -> Mark fails Refusal {
-  claim succeeds == @has_usable_mark(box, journey)
-  claim if succeeds { @is_simplest_usable(box, journey, result) }
-  claim (fails :no_mark) == not @has_free_mark(box, journey)
-  claim if fails and @has_free_mark(box, journey) {
+// Returns the simplest usable mark, or none if no mark is free. Fails if the free ones are all
+// blocked.
+pub fn Lids.usable_mark(self, box: Name, journey: Route) -> Mark? fails Refusal {
+  claim (succeeds and result is not none) == @has_usable_mark(box, journey)
+  claim if succeeds and result is some(mark) { @is_simplest_usable(box, journey, mark) }
+  claim (succeeds and result is none) == not @has_free_mark(box, journey)
+  claim if fails {
     fails :unpainted(lid) and @blocks_simplest(lid, box, journey)
   }
 
-  simplest = @free_mark(box, journey) else fail :no_mark
+  simplest = try @free_mark(box, journey)
   blocker = @first_blocker(box, journey, simplest) else return simplest
   usable = @palette.simplest_unlike(mark => {
     @find_wearer(journey, mark, [box]) is not none or @holders(journey, mark).any(lid => lid != box)
   })
 
-  usable else fail :unpainted(blocker)
+  if usable is none { fail :unpainted(blocker) }
+  usable
 }

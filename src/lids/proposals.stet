@@ -135,7 +135,7 @@ pub spec fn Lids.has_made(self, changes: [Change], before: Lids) -> Bool {
   }
 }
 
-// Makes all of a proposal's changes or none, and returns the box that joined or moved. It trusts
+// Makes all of a proposal's changes or none, and returns the box that it made room for. It trusts
 // nothing about the proposal, since other boxes may have come and gone since that was made.
 pub fn Lids.apply(edit self, changes: Proposal) -> Lunchbox fails Refusal {
   claim if (old self).are_readable() { @are_readable() }

@@ -38,6 +38,20 @@ pub fn Lids.recall_departure(edit self, box: Name, version: Version) {
 
 // ## Coming back
 
+// Brings a box back, with its old mark if it can have that, and otherwise with the simplest usable
+// one. Returns none, and changes nothing, if no mark is free.
+pub fn Lids.rejoin(edit self, box: Name, left_at: Version, journey: Route) -> Lunchbox?
+    fails Refusal {
+  claim if (old self).are_readable() { @are_readable() }
+
+  if @boxes.has(box) { fail :exists }
+  left = @departures.get(box) else fail :unknown_box
+  if left.version != left_at { fail :changed }
+
+  mark = try (@mark_to_give_back(box, journey) else @usable_mark(box, journey))
+  @put(box, journey, mark, @held_on_arrival(box, mark))
+}
+
 // Whether the named box left with this mark, and could safely take it on this route.
 pub spec fn Lids.can_have_back(self, box: Name, journey: Route, mark: Mark) -> Bool {
   @departures.row(box)?.mark == some(mark)
