@@ -10,19 +10,30 @@ with scenarios
 const arguments = "--listen 127.0.0.1:8090 --data data --palette palette.txt --carriers carriers"
 const carriers: List<Text> = ["asha", "babu", "chand"]
 
+// ## Running the server
+
 fn token_of(carrier: Str) -> Text { "{carrier}-0123456789abcdef" }
 
-fn with_server(scenario: fn()) { with_server_for(carriers, scenario) }
+// `crowd` names more carriers, and `journal` is saved data for the server to start on.
+fn with_server(crowd: [Text] = [], journal: [u8]? = none, scenario: fn()) {
+  tokens = (carriers + crowd).map(carrier => "{carrier} 0 {token_of(carrier)}\n").join("")
+  var files: List<(Str, [u8])> = [
+    ("palette.txt", "colors red blue\nsymbols dot"),
+    ("carriers", tokens),
+  ]
+  if journal is some(saved) {
+    files.extend([("data/state.0", ""), ("data/state.1", saved)])
+  }
 
-fn with_server_for(listed: [Text], scenario: fn()) {
-  tokens = listed.map(carrier => "{carrier} 0 {token_of(carrier)}\n").join("")
-  scenarios.run(
-    main,
-    settings: arguments.words().list(),
-    files: [("palette.txt", "colors red blue\nsymbols dot"), ("carriers", tokens)],
-    scenario,
-  )
+  scenarios.run(main, settings: arguments.words().list(), files: files, scenario)
 }
+
+fn restart_with_palette(text: Str) {
+  write_file("palette.txt", text)
+  start([])
+}
+
+// ## Sending requests
 
 // Returns the reply, which is empty if there wasn't one.
 fn send_bytes(phone: Str, datagram: [u8]) -> Text {
@@ -46,6 +57,46 @@ fn send_until_answered(phone: Str, datagram: Str) -> Text {
     wait(1s)
   }
 }
+
+// Each line is a request, " -> ", and the reply without its id. Asha sends it, unless the line
+// begins with another carrier, as in "babu: ".
+fn expect_replies(lines: Str) {
+  for line in lines.lines() {
+    (sent, some(reply)) = line.cut_text(" -> ") else panic("not a request and a reply")
+    (carrier, request) = match sent.cut_text(": ") {
+      (named, some(rest)) => (named, rest)
+      (_, none) => ("asha", sent)
+    }
+
+    expect send(carrier, request.trim()) == "{request.cut(' ').0} {reply}"
+  }
+}
+
+// ## Setups
+
+// Gives a red-dot and b blue-dot, so that no mark is free for a box that meets both.
+fn give_out_both_marks(a_route: Str = "x@10:00-10:10", b_route: Str = "y@10:00-10:10") {
+  expect_replies("""
+    r1 JOIN a {a_route}     -> MARK a red-dot 1
+    r2 JOIN h y@10:00-10:10 -> MARK h red-dot 2
+    r3 JOIN b {b_route}     -> MARK b blue-dot 3
+    r4 LEAVE h 2            -> LEFT h
+    """)
+}
+
+// Leaves Asha with a proposal that repaints a, because b has the only other mark.
+fn propose_around_b() {
+  give_out_both_marks("x@10:00-10:10 v@12:00-12:10", "y@10:00-10:10 z@11:00-11:10")
+  expect_replies("r5 JOIN n x@10:00-10:10 z@11:00-11:10 -> PROPOSAL n red-dot a:red-dot:blue-dot")
+}
+
+// Leaves a's lid due, with red-dot held at x and v.
+fn make_a_due() {
+  propose_around_b()
+  expect_replies("r5 CONFIRM -> CONFIRMED n red-dot 4 a:red-dot:blue-dot")
+}
+
+// ## Tests
 
 test "a stranger gets no reply, and changes nothing" {
   with_server(() => {
@@ -154,7 +205,7 @@ test "whatever one carrier sends at once, another waits for at most one of their
 // for whatever makes changes slow.
 fn rush(count: Size, kinds: (FloodKind, FloodKind), delay: Duration) {
   crowd = List.filled_by(count, i => "carrier{i}")
-  with_server_for(carriers + crowd, () => {
+  with_server(crowd, () => {
     expect send("chand", "1 JOIN a dadar@10:00-10:30") == "1 MARK a red-dot 1"
     expect send("chand", "2 JOIN b kurla@10:00-10:30") == "2 MARK b red-dot 2"
     set_disk_fault(:slow(delay))
@@ -576,22 +627,12 @@ test "a move that needs a new mark waits for confirmation too" {
   })
 }
 
-// Leaves Asha with a proposal that repaints a, because b has the only other mark.
-fn propose_around_b() {
-  expect send("asha", "r1 JOIN a x@10:00-10:10") == "r1 MARK a red-dot 1"
-  expect send("asha", "r2 JOIN h y@10:00-10:10") == "r2 MARK h red-dot 2"
-  expect send("asha", "r3 JOIN b y@10:00-10:10 z@11:00-11:10") == "r3 MARK b blue-dot 3"
-  expect send("asha", "r4 LEAVE h 2") == "r4 LEFT h"
-  expect send("asha", "r5 JOIN n x@10:00-10:10 z@11:00-11:10")
-    == "r5 PROPOSAL n red-dot a:red-dot:blue-dot"
-}
-
 test "another lid isn't repainted once a mark has come free" {
   with_server(() => {
     propose_around_b()
     expect send("asha", "r6 LEAVE b 3") == "r6 LEFT b"
     expect send("asha", "r5 CONFIRM") == "r5 ERR outdated"
-    expect send("asha", "r7 SHOW a") == "r7 BOX a red-dot 1 x@10:00-10:10"
+    expect send("asha", "r7 SHOW a") == "r7 BOX a red-dot 1 x@10:00-10:10 v@12:00-12:10"
     expect send("asha", "r8 JOIN n x@10:00-10:10 z@11:00-11:10") == "r8 MARK n blue-dot 4"
   })
 }
@@ -734,26 +775,6 @@ test "a shutdown answers a request that's being saved" {
 }
 
 // ## Due lids
-
-// Sends each request as Asha. A line is a request, " -> ", and the reply without its id.
-fn expect_replies(lines: Str) {
-  for line in lines.lines() {
-    (request, some(reply)) = line.cut_text(" -> ") else panic("not a request and a reply")
-    expect send("asha", request.trim()) == "{request.cut(' ').0} {reply}"
-  }
-}
-
-// Leaves a's lid due, with red-dot held at x and v.
-fn make_a_due() {
-  expect_replies("""
-    r1 JOIN a x@10:00-10:10 v@12:00-12:10 -> MARK a red-dot 1
-    r2 JOIN h y@10:00-10:10               -> MARK h red-dot 2
-    r3 JOIN b y@10:00-10:10 z@11:00-11:10 -> MARK b blue-dot 3
-    r4 LEAVE h 2                          -> LEFT h
-    r5 JOIN n x@10:00-10:10 z@11:00-11:10 -> PROPOSAL n red-dot a:red-dot:blue-dot
-    r5 CONFIRM                            -> CONFIRMED n red-dot 4 a:red-dot:blue-dot
-    """)
-}
 
 test "a confirmed repaint is listed where its box stops, until that leaves" {
   with_server(() => {
@@ -901,11 +922,6 @@ test "a box can't move to where its mark is held, until the due box leaves" {
   })
 }
 
-fn restart_with_palette(text: Str) {
-  write_file("palette.txt", text)
-  start([])
-}
-
 test "a moving box takes its old mark along to its new route" {
   with_server(() => {
     restart_with_palette("colors red pink blue green\nsymbols dot\nalike red pink")
@@ -1008,22 +1024,8 @@ test "a palette can't drop a held mark, but can give it a new look-alike" {
 const old_confirmed: [u8] = embed "../test/old_data/confirmed.journal"
 const old_proposed: [u8] = embed "../test/old_data/proposed.journal"
 
-fn with_server_on(journal: [u8], scenario: fn()) {
-  scenarios.run(
-    main,
-    settings: arguments.words().list(),
-    files: [
-      ("palette.txt", "colors red blue\nsymbols dot"),
-      ("carriers", "asha 0 {token_of("asha")}"),
-      ("data/state.0", ""),
-      ("data/state.1", journal),
-    ],
-    scenario,
-  )
-}
-
 test "a repaint that an older build confirmed counts as painted" {
-  with_server_on(old_confirmed, () => {
+  with_server(journal: old_confirmed, () => {
     expect_replies("""
       q DUE *                 -> LIDS * 0
       r5 CONFIRM              -> CONFIRMED n red-dot 4 a:red-dot:blue-dot
@@ -1034,7 +1036,7 @@ test "a repaint that an older build confirmed counts as painted" {
 }
 
 test "a repaint that an older build proposed is due once it's confirmed" {
-  with_server_on(old_proposed, () => {
+  with_server(journal: old_proposed, () => {
     expect_replies("""
       q DUE *    -> LIDS * 0
       r5 CONFIRM -> CONFIRMED n red-dot 4 a:red-dot:blue-dot
@@ -1053,6 +1055,30 @@ fn send_both_away() {
     r3 LEAVE b 2            -> LEFT b
     r4 LEAVE a 1            -> LEFT a
     """)
+}
+
+// Sends b away while it's due to be repainted from red-dot to blue-dot.
+fn leave_while_due() {
+  expect_replies("""
+    r1 JOIN a x@10:00-10:10   -> MARK a red-dot 1
+    r2 JOIN b y@10:00-10:10   -> MARK b red-dot 2
+    r3 MOVE b 2 x@10:00-10:10 -> PROPOSAL b blue-dot b:red-dot:blue-dot
+    r3 CONFIRM                -> CONFIRMED b blue-dot 3 b:red-dot:blue-dot
+    r4 LEAVE b 3              -> LEFT b
+    """)
+}
+
+// Makes each of Asha's changes in turn. One of them first meets a fault, and is then sent again.
+fn expect_replies_whatever_fails(steps: [(Str, Str)]) {
+  failing = each(0..steps.size)
+  for index, (request, answer) in steps {
+    if index == failing {
+      reply = simulate(() => send_aside("asha", request))
+      expect reply == "" or reply == "{request.cut(' ').0} RETRY unavailable" or reply == answer
+    }
+
+    expect send("asha", request) == answer
+  }
 }
 
 test "boxes that come back get their own marks, even after a crash" {
@@ -1192,16 +1218,10 @@ test "whatever fails as a box leaves or comes back, it gets its old mark" {
   with_server(() => {
     for box in ["a", "b"] { _ = send("asha", "{box} JOIN {box} x@10:00-10:10") }
 
-    steps = [("1 LEAVE b 2", "1 LEFT b"), ("2 REJOIN b 2 y@11:00-11:10", "2 MARK b blue-dot 3")]
-    failing = each(0, 1)
-    for index, (request, answer) in steps {
-      if index == failing {
-        reply = simulate(() => send_aside("asha", request))
-        expect reply is "" | "1 RETRY unavailable" | "2 RETRY unavailable" or reply == answer
-      }
-
-      expect send("asha", request) == answer
-    }
+    expect_replies_whatever_fails([
+      ("1 LEAVE b 2", "1 LEFT b"),
+      ("2 REJOIN b 2 y@11:00-11:10", "2 MARK b blue-dot 3"),
+    ])
   })
 }
 
@@ -1211,7 +1231,7 @@ const old_joined: [u8] = embed "../test/old_data/joined.journal"
 const old_left: [u8] = embed "../test/old_data/left.journal"
 
 test "a box that left under an older build comes back as a new one would" {
-  with_server_on(old_left, () => {
+  with_server(journal: old_left, () => {
     if each(false, true) {
       expect_replies("r9 LEAVE a 1 -> LEFT a")
       kill()
@@ -1227,7 +1247,7 @@ test "a box that left under an older build comes back as a new one would" {
 }
 
 test "a box that joined under an older build, and left under this one, gets its old mark" {
-  with_server_on(old_joined, () => {
+  with_server(journal: old_joined, () => {
     expect_replies("""
       r3 LEAVE b 2                -> LEFT b
       r4 REJOIN b 2 y@11:00-11:10 -> MARK b blue-dot 3
@@ -1258,17 +1278,6 @@ test "a box whose mark was taken while it was away is due until it's painted" {
       q CHECK b                   -> CLEAR b
       """)
   })
-}
-
-// Sends b away while it's due to be repainted from red-dot to blue-dot.
-fn leave_while_due() {
-  expect_replies("""
-    r1 JOIN a x@10:00-10:10   -> MARK a red-dot 1
-    r2 JOIN b y@10:00-10:10   -> MARK b red-dot 2
-    r3 MOVE b 2 x@10:00-10:10 -> PROPOSAL b blue-dot b:red-dot:blue-dot
-    r3 CONFIRM                -> CONFIRMED b blue-dot 3 b:red-dot:blue-dot
-    r4 LEAVE b 3              -> LEFT b
-    """)
 }
 
 test "a box that left unpainted comes back due, but not once it has been painted" {
@@ -1356,16 +1365,10 @@ test "a box that a proposal brings back with another mark is due from the confir
 test "whatever fails as an unpainted box leaves or comes back, it's due once it's back" {
   with_server(() => {
     make_a_due()
-    steps = [("1 LEAVE a 5", "1 LEFT a"), ("2 REJOIN a 5 w@09:00-09:10", "2 MARK a blue-dot 6")]
-    failing = each(0, 1)
-    for index, (request, answer) in steps {
-      if index == failing {
-        reply = simulate(() => send_aside("asha", request))
-        expect reply is "" | "1 RETRY unavailable" | "2 RETRY unavailable" or reply == answer
-      }
-
-      expect send("asha", request) == answer
-    }
+    expect_replies_whatever_fails([
+      ("1 LEAVE a 5", "1 LEFT a"),
+      ("2 REJOIN a 5 w@09:00-09:10", "2 MARK a blue-dot 6"),
+    ])
 
     expect_replies("q DUE * -> LIDS * 1 a:red-dot:blue-dot:6")
   })
@@ -1378,7 +1381,7 @@ const old_left_due: [u8] = embed "../test/old_data/left_due.journal"
 const old_returning: [u8] = embed "../test/old_data/returning.journal"
 
 test "a box that left due under an older build is due only if it gets another mark" {
-  with_server_on(old_left_due, () => {
+  with_server(journal: old_left_due, () => {
     if each(false, true) {
       expect_replies("""
         r5 REJOIN b 3 x@10:00-10:10 -> MARK b blue-dot 4
@@ -1396,7 +1399,7 @@ test "a box that left due under an older build is due only if it gets another ma
 }
 
 test "a box that an older build brought back isn't due, but one that it only proposed to is" {
-  with_server_on(old_returning, () => {
+  with_server(journal: old_returning, () => {
     expect_replies("""
       r10 REJOIN f 5 w@10:00-10:10 -> MARK f blue-dot 7
       q DUE *                      -> LIDS * 0
@@ -1408,19 +1411,9 @@ test "a box that an older build brought back isn't due, but one that it only pro
 
 // ## Edge cases
 
-// Leaves red-dot at x and blue-dot at y, so that no mark is free for a box that meets both.
-fn use_up_both_marks() {
-  expect_replies("""
-    r1 JOIN a x@10:00-10:10 -> MARK a red-dot 1
-    r2 JOIN h y@10:00-10:10 -> MARK h red-dot 2
-    r3 JOIN b y@10:00-10:10 -> MARK b blue-dot 3
-    r4 LEAVE h 2            -> LEFT h
-    """)
-}
-
 test "a moving box that keeps its mark isn't due, but waits for the lid that made room" {
   with_server(() => {
-    use_up_both_marks()
+    give_out_both_marks()
     expect_replies("""
       r5 JOIN m w@10:00-10:10                 -> MARK m red-dot 4
       r6 MOVE m 4 x@10:00-10:10 y@10:00-10:10 -> PROPOSAL m red-dot a:red-dot:blue-dot
@@ -1483,7 +1476,7 @@ test "a malformed request uses up no id, and a stay of 12 hours is accepted eith
 
 test "a new symbol makes an open proposal needless" {
   with_server(() => {
-    use_up_both_marks()
+    give_out_both_marks()
     expect_replies("r5 JOIN n x@10:00-10:10 y@10:00-10:10 -> PROPOSAL n red-dot a:red-dot:blue-dot")
 
     restart_with_palette("colors red blue\nsymbols dot star")
@@ -1497,7 +1490,7 @@ test "a new symbol makes an open proposal needless" {
 
 test "a carrier who's given a new token keeps their answers, and the old token gets no reply" {
   with_server(() => {
-    use_up_both_marks()
+    give_out_both_marks()
     new_token = "fedcba9876543210"
     write_file("carriers", "asha 0 {new_token}\n")
     start([])
@@ -1510,7 +1503,7 @@ test "a carrier who's given a new token keeps their answers, and the old token g
 
 test "a second server can't start on the same data, and the first goes on" {
   with_server(() => {
-    use_up_both_marks()
+    give_out_both_marks()
     expect run_command(arguments.replace(":8090", ":8091")).exit_code == 3
     expect_replies("q SHOW a -> BOX a red-dot 1 x@10:00-10:10")
   })
