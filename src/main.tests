@@ -12,10 +12,10 @@ const carriers: List<Text> = ["asha", "babu", "chand"]
 
 // ## Running the server
 
-fn token_of(carrier: Str) -> Text { "{carrier}-0123456789abcdef" }
+pub fn token_of(carrier: Str) -> Text { "{carrier}-0123456789abcdef" }
 
 // `crowd` names more carriers, and `journal` is saved data for the server to start on.
-fn with_server(crowd: [Text] = [], journal: [u8]? = none, scenario: fn()) {
+pub fn with_server(crowd: [Text] = [], journal: [u8]? = none, scenario: fn()) {
   tokens = (carriers + crowd).map(carrier => "{carrier} 0 {token_of(carrier)}\n").join("")
   var files: List<(Str, [u8])> = [
     ("palette.txt", "colors red blue\nsymbols dot"),
@@ -36,12 +36,14 @@ fn restart_with_palette(text: Str) {
 // ## Sending requests
 
 // Returns the reply, which is empty if there wasn't one.
-fn send_bytes(phone: Str, datagram: [u8]) -> Text {
+pub fn send_bytes(phone: Str, datagram: [u8]) -> Text {
   udp_connect_to(phone, 8090)
   write_bytes(phone, datagram, 10s).bytes().utf8_lossy().trim_end()
 }
 
-fn send(carrier: Str, request: Str) -> Text { send_bytes(carrier, "{token_of(carrier)} {request}") }
+pub fn send(carrier: Str, request: Str) -> Text {
+  send_bytes(carrier, "{token_of(carrier)} {request}")
+}
 
 // Sends from another socket, so that a late or second copy of the reply isn't read as the reply to
 // the carrier's next request.
@@ -50,7 +52,7 @@ fn send_aside(carrier: Str, request: Str) -> Text {
 }
 
 // Sends a datagram again a second after each RETRY, as a phone does.
-fn send_until_answered(phone: Str, datagram: Str) -> Text {
+pub fn send_until_answered(phone: Str, datagram: Str) -> Text {
   loop {
     reply = send_bytes(phone, datagram)
     if reply.words().get(1) != "RETRY" { return reply }
@@ -60,7 +62,7 @@ fn send_until_answered(phone: Str, datagram: Str) -> Text {
 
 // Each line is a request, " -> ", and the reply without its id. Asha sends it, unless the line
 // begins with another carrier, as in "babu: ".
-fn expect_replies(lines: Str) {
+pub fn expect_replies(lines: Str) {
   for line in lines.lines() {
     (sent, some(reply)) = line.cut_text(" -> ") else panic("not a request and a reply")
     (carrier, request) = match sent.cut_text(": ") {
@@ -75,7 +77,7 @@ fn expect_replies(lines: Str) {
 // ## Setups
 
 // Gives a red-dot and b blue-dot, so that no mark is free for a box that meets both.
-fn give_out_both_marks(a_route: Str = "x@10:00-10:10", b_route: Str = "y@10:00-10:10") {
+pub fn give_out_both_marks(a_route: Str = "x@10:00-10:10", b_route: Str = "y@10:00-10:10") {
   expect_replies("""
     r1 JOIN a {a_route}     -> MARK a red-dot 1
     r2 JOIN h y@10:00-10:10 -> MARK h red-dot 2
@@ -97,199 +99,6 @@ fn make_a_due() {
 }
 
 // ## Tests
-
-test "a stranger gets no reply, and changes nothing" {
-  with_server(() => {
-    expect send("stranger", "1 JOIN a dadar@10:00-10:30") == ""
-    expect send_bytes("stranger", "1 JOIN a dadar@10:00-10:30") == ""
-    expect send_bytes("stranger", [0xff, 0, 1]) == ""
-    expect send("asha", "1 SHOW a") == "1 ERR unknown_box"
-  })
-}
-
-test "a datagram that's too long is dropped, and isn't read as a shorter route" {
-  with_server(() => {
-    start = "{token_of("asha")} 1 JOIN a dadar@10:00-10:30"
-    end = "fort@11:00-11:30"
-    expect send_bytes("asha", start.pad_end(each(4_097 - end.size, 4_096)) + end) == ""
-    expect send_bytes("asha", start.pad_end(4_096 - end.size) + end) == "1 MARK a red-dot 1"
-    expect send("asha", "s SHOW a") == "s BOX a red-dot 1 dadar@10:00-10:30 fort@11:00-11:30"
-  })
-}
-
-test "a carrier is told when a request is malformed" {
-  with_server(() => {
-    for request in ["", "PAINT a", "JOIN a", "JOIN a dadar@10:00", "SHOW a b", "SHOW a:b"] {
-      expect send("asha", "1 {request}") == "1 ERR malformed"
-    }
-
-    for request in ["MOVE a dadar@10:00-10:30", "LEAVE a -1", "LEAVE a {"9".repeat(30)}"] {
-      expect send("asha", "1 {request}") == "1 ERR malformed"
-    }
-
-    for request in ["REJOIN a dadar@10:00-10:30", "REJOIN a 1"] {
-      expect send("asha", "1 {request}") == "1 ERR malformed"
-    }
-
-    for request in [
-      "DUE",
-      "DUE x*",
-      "DUE x *",
-      "DUE x a b",
-      "PAINTED a",
-      "PAINTED a 1 red-dot",
-      "CHECK *",
-    ] {
-      expect send("asha", "1 {request}") == "1 ERR malformed"
-    }
-  })
-}
-
-test "a carrier who sends too fast is slowed, and the others aren't" {
-  with_server(() => {
-    replies = List.filled_by(200, _ => send("asha", "1 SHOW a"))
-    expect replies[..120].all(reply => reply == "1 ERR unknown_box")
-    expect replies.has("1 RETRY too_fast")
-    expect send("babu", "1 SHOW a") == "1 ERR unknown_box"
-
-    wait(1s)
-    expect send("asha", "1 SHOW a") == "1 ERR unknown_box"
-  })
-}
-
-table FloodKind | request: Str {
-  join          | "JOIN new dadar@10:00-10:30"
-  move          | "MOVE a 1 fort@11:00-11:30"
-  leave         | "LEAVE a 1"
-  rejoin        | "REJOIN a 1 fort@11:00-11:30"
-  painted       | "PAINTED a 1"
-  confirm       | "CONFIRM"
-  show          | "SHOW a"
-  due           | "DUE *"
-  check         | "CHECK a"
-  malformed     | "PAINT a"
-}
-
-// Work takes no time here, so a slow disk stands in for whatever makes a change slow.
-test "whatever one carrier sends at once, another waits for at most one of their changes" (
-  kinds: (FloodKind, FloodKind),
-  count: u8,
-  are_copies: Bool,
-) {
-  set_time_limit(120s)
-  with_server(() => {
-    expect send("chand", "1 JOIN a dadar@10:00-10:30") == "1 MARK a red-dot 1"
-    expect send("chand", "2 JOIN b kurla@10:00-10:30") == "2 MARK b red-dot 2"
-    set_disk_fault(:slow(2s))
-    _ = tasks.all(
-      () => tasks.map_index(count, i => {
-        kind = if i % 2 == 0 { kinds.0 } else { kinds.1 }
-        send_bytes(
-          "flood-{i}",
-          "{token_of("asha")} {if are_copies { 0 } else { i }} {kind.request}",
-        )
-      }),
-      () => {
-        wait(100ms)
-        began = checkpoint().at
-        expect send("babu", "s SHOW b") == "s BOX b red-dot 2 kurla@10:00-10:30"
-        expect checkpoint().at - began < 1_000
-        expect send("babu", "1 LEAVE b 2") == "1 LEFT b"
-        expect checkpoint().at - began < 5_000
-      },
-    )
-  })
-}
-
-// Has this many carriers each send one request at once, while a disk that takes `delay` stands in
-// for whatever makes changes slow.
-fn rush(count: Size, kinds: (FloodKind, FloodKind), delay: Duration) {
-  crowd = List.filled_by(count, i => "carrier{i}")
-  with_server(crowd, () => {
-    expect send("chand", "1 JOIN a dadar@10:00-10:30") == "1 MARK a red-dot 1"
-    expect send("chand", "2 JOIN b kurla@10:00-10:30") == "2 MARK b red-dot 2"
-    set_disk_fault(:slow(delay))
-    _ = tasks.all(
-      () => tasks.map_index(count, i => {
-        kind = if i % 2 == 0 { kinds.0 } else { kinds.1 }
-        udp_connect_to(crowd[i], 8090)
-        reply = write_bytes(crowd[i], "{token_of(crowd[i])} r {kind.request}", 60s)
-        expect reply.bytes().starts_with("r ")
-      }),
-      () => for (request, reply) in [
-        ("CHECK b", "CLEAR b"),
-        ("SHOW b", "BOX b red-dot 2 kurla@10:00-10:30"),
-        ("DUE *", "LIDS * 0"),
-      ] {
-        wait(100ms)
-        began = checkpoint().at
-        expect send("babu", "q {request}") == "q {reply}"
-        expect checkpoint().at - began < 1_000
-      },
-    )
-  })
-}
-
-test "however many carriers send at once, each gets a reply, and questions don't wait" (
-  count: u8,
-  kinds: (FloodKind, FloodKind),
-  outlasts_timeout: Bool,
-) {
-  set_time_limit(120s)
-  rush(count, kinds, if outlasts_timeout { 15s } else { 2s })
-}
-
-test "a rush of changes holds up no question, and one that runs out of time gets a reply" {
-  set_time_limit(120s)
-  rush(each(1, 300), (:join, :confirm), each(2s, 15s))
-}
-
-test "a request that gets RETRY busy changes nothing, and uses up no id and no allowance" {
-  with_server(() => {
-    set_disk_fault(:slow(2s))
-    (first, others) = tasks.all(
-      () => send("asha", "1 JOIN a dadar@10:00-10:30"),
-      () => {
-        wait(100ms)
-        datagram = "{token_of("asha")} 2 JOIN b dadar@10:00-10:30"
-        tasks.map_index(200, i => send_bytes("other-{i}", datagram))
-      },
-    )
-    expect first == "1 MARK a red-dot 1" and others.all(reply => reply == "2 RETRY busy")
-
-    set_disk_fault(:ok)
-    expect send("asha", "2 JOIN c dadar@10:00-10:30") == "2 MARK c blue-dot 2"
-    for _ in 0..100 { expect send("asha", "s SHOW b") == "s ERR unknown_box" }
-  })
-}
-
-test "a carrier who sends 20 JOINs at once, and retries, has each made once" {
-  with_server(() => {
-    replies = tasks.map_index(20, i => {
-      send_until_answered("phone-{i}", "{token_of("asha")} r{i} JOIN b{i} p{i}@10:00-10:10")
-    })
-
-    versions = List.filled_by(20, i => replies[i].strip_prefix("r{i} MARK b{i} red-dot ")?.to_int())
-    expect every version in 1..=20 { versions.has(version) }
-  })
-}
-
-test "a box that hasn't joined is unknown" {
-  with_server(() => { expect send("asha", "1 SHOW a") == "1 ERR unknown_box" })
-}
-
-test "a stop of over 12 hours is refused, since its times may have been swapped" {
-  with_server(() => {
-    expect send("asha", "r1 JOIN a x@10:30-10:00") == "r1 ERR long_stop"
-    expect send("asha", "r1 JOIN a x@10:00-10:30") == "r1 ERR id_reused"
-    expect send("asha", "r2 JOIN a x@10:00-10:30") == "r2 MARK a red-dot 1"
-    expect send("asha", "r3 JOIN b x@10:15-10:20") == "r3 MARK b blue-dot 2"
-    expect send("asha", "r4 JOIN c y@20:00-08:00") == "r4 MARK c red-dot 3"
-    expect send("asha", "r5 JOIN d w@09:00-09:10 y@20:00-08:01") == "r5 ERR long_stop"
-    expect send("asha", "r6 MOVE a 99 x@06:00-18:01") == "r6 ERR long_stop"
-    expect send("asha", "r7 JOIN d y@18:00-23:59 y@00:00-09:00") == "r7 MARK d blue-dot 4"
-  })
-}
 
 test "marks that were given survive a power failure" {
   with_server(() => {
@@ -452,22 +261,6 @@ test "a mark isn't given to a repeat, or shown, before it's on disk" {
       },
     )
     expect (first, repeat, shown) == ("", "1 RETRY busy", "s ERR unknown_box")
-  })
-}
-
-test "a carrier whose request has timed out is busy only until it has been saved" {
-  with_server(() => {
-    set_disk_fault(:slow(15s))
-    expect send("asha", "1 JOIN a dadar@10:00-10:30") == ""
-
-    wait(1s)
-    expect send("asha", "1 JOIN a dadar@10:00-10:30") == "1 RETRY busy"
-
-    set_disk_fault(:ok)
-    wait(20s)
-    late_reply = send_bytes("asha", "")
-    expect late_reply == "1 MARK a red-dot 1"
-    expect send("asha", "1 JOIN a dadar@10:00-10:30") == "1 MARK a red-dot 1"
   })
 }
 
@@ -1464,16 +1257,6 @@ test "a box that comes back twice without being reported painted holds only one 
   })
 }
 
-test "a malformed request uses up no id, and a stay of 12 hours is accepted either way round" {
-  with_server(() => {
-    expect_replies("""
-      r1 JOIN a x@20:00       -> ERR malformed
-      r1 JOIN a x@20:00-08:00 -> MARK a red-dot 1
-      r2 JOIN b x@08:00-20:00 -> MARK b blue-dot 2
-      """)
-  })
-}
-
 test "a new symbol makes an open proposal needless" {
   with_server(() => {
     give_out_both_marks()
@@ -1485,19 +1268,6 @@ test "a new symbol makes an open proposal needless" {
       r5 JOIN n x@10:00-10:10 y@10:00-10:10 -> PROPOSAL n red-dot a:red-dot:blue-dot
       r6 JOIN n x@10:00-10:10 y@10:00-10:10 -> MARK n red-star 4
       """)
-  })
-}
-
-test "a carrier who's given a new token keeps their answers, and the old token gets no reply" {
-  with_server(() => {
-    give_out_both_marks()
-    new_token = "fedcba9876543210"
-    write_file("carriers", "asha 0 {new_token}\n")
-    start([])
-
-    expect send("asha", "q SHOW h") == ""
-    expect send_bytes("asha", "{new_token} r2 JOIN h y@10:00-10:10") == "r2 MARK h red-dot 2"
-    expect send_bytes("asha", "{new_token} q SHOW h") == "q GONE h 2"
   })
 }
 
