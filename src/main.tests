@@ -8,7 +8,7 @@ import server/scenarios {
 with scenarios
 
 const arguments = "--listen 127.0.0.1:8090 --data data --palette palette.txt --carriers carriers"
-const carriers: List<Text> = ["asha", "babu", "chand"]
+pub const carriers: List<Text> = ["asha", "babu", "chand"]
 
 // ## Running the server
 
@@ -47,7 +47,7 @@ pub fn send(carrier: Str, request: Str) -> Text {
 
 // Sends from another socket, so that a late or second copy of the reply isn't read as the reply to
 // the carrier's next request.
-fn send_aside(carrier: Str, request: Str) -> Text {
+pub fn send_aside(carrier: Str, request: Str) -> Text {
   send_bytes("aside", "{token_of(carrier)} {request}")
 }
 
@@ -99,186 +99,6 @@ fn make_a_due() {
 }
 
 // ## Tests
-
-test "marks that were given survive a power failure" {
-  with_server(() => {
-    expect send("asha", "1 JOIN A Dadar@10:00-10:30") == "1 MARK a red-dot 1"
-
-    power_loss()
-    start([])
-    expect send("asha", "2 SHOW a") == "2 BOX a red-dot 1 dadar@10:00-10:30"
-    expect send("asha", "3 JOIN b dadar@10:20-10:40") == "3 MARK b blue-dot 2"
-  })
-}
-
-test "boxes that join at once get different marks" {
-  with_server(() => {
-    replies = simulate(only: [], () => {
-      tasks.map(carriers, phone => send(phone, "1 JOIN {phone} dadar@10:00-10:30"))
-    })
-
-    marks = replies.filter_map(reply => reply.words().get(3))
-    expect marks.sorted() == ["blue-dot", "red-dot"] and replies.has("1 ERR no_mark")
-  })
-}
-
-test "a repeated request gets its first answer, even after a power failure" {
-  with_server(() => {
-    expect send("asha", "1 JOIN a dadar@10:00-10:30") == "1 MARK a red-dot 1"
-    expect send("asha", "1 JOIN a dadar@10:00-10:30") == "1 MARK a red-dot 1"
-
-    power_loss()
-    start([])
-    expect send("asha", "1 JOIN a dadar@10:00-10:30") == "1 MARK a red-dot 1"
-    expect send("asha", "2 JOIN a dadar@10:00-10:30") == "2 ERR exists"
-  })
-}
-
-test "a late copy of a request that was refused is refused again" {
-  with_server(() => {
-    expect send("asha", "1 LEAVE a 1") == "1 ERR unknown_box"
-    expect send("asha", "2 JOIN a dadar@10:00-10:30") == "2 MARK a red-dot 1"
-    expect send("asha", "1 LEAVE a 1") == "1 ERR unknown_box"
-    expect send("asha", "3 LEAVE a 1") == "3 LEFT a"
-    expect send("asha", "2 JOIN a dadar@10:00-10:30") == "2 MARK a red-dot 1"
-    expect send("asha", "4 SHOW a") == "4 GONE a 1"
-  })
-}
-
-test "a move that was held up doesn't undo a newer one" {
-  with_server(() => {
-    expect send("asha", "1 JOIN a dadar@10:00-10:30") == "1 MARK a red-dot 1"
-    expect send("babu", "1 MOVE a 1 fort@11:00-11:30") == "1 MARK a red-dot 2"
-    expect send("asha", "2 MOVE a 1 kurla@09:00-09:30") == "2 ERR changed"
-    expect send("asha", "3 SHOW a") == "3 BOX a red-dot 2 fort@11:00-11:30"
-  })
-}
-
-test "a join that was held up doesn't bring back a box that has left" {
-  with_server(() => {
-    expect send("babu", "1 JOIN a dadar@10:00-10:30") == "1 MARK a red-dot 1"
-    expect send("babu", "2 LEAVE a 1") == "2 LEFT a"
-
-    power_loss()
-    start([])
-    expect send("asha", "1 JOIN a dadar@10:00-10:30") == "1 ERR has_left"
-    expect send("asha", "s SHOW a") == "s GONE a 1"
-  })
-}
-
-test "a box that has left can rejoin, but not by a request that was held up" {
-  with_server(() => {
-    expect send("babu", "1 JOIN a dadar@10:00-10:30") == "1 MARK a red-dot 1"
-    expect send("babu", "2 LEAVE a 1") == "2 LEFT a"
-    expect send("babu", "3 REJOIN a 1 fort@11:00-11:30") == "3 MARK a red-dot 2"
-    expect send("babu", "s SHOW a") == "s BOX a red-dot 2 fort@11:00-11:30"
-    expect send("babu", "4 LEAVE a 2") == "4 LEFT a"
-
-    expect send("asha", "1 REJOIN a 1 fort@11:00-11:30") == "1 ERR changed"
-    expect send("asha", "s SHOW a") == "s GONE a 2"
-  })
-}
-
-test "an id stands for one request of one carrier" {
-  with_server(() => {
-    expect send("asha", "1 JOIN a dadar@10:00-10:30") == "1 MARK a red-dot 1"
-    expect send("asha", "1 JOIN b dadar@10:00-10:30") == "1 ERR id_reused"
-    expect send("babu", "1 JOIN b dadar@10:00-10:30") == "1 MARK b blue-dot 2"
-  })
-}
-
-test "copies of a request that arrive at once get the same mark" {
-  with_server(() => {
-    datagram = "{token_of("asha")} 1 JOIN a dadar@10:00-10:30"
-    replies = simulate(only: [], () => {
-      tasks.map_index(3, i => send_until_answered("copy-{i}", datagram))
-    })
-
-    expect replies.all(reply => reply == "1 MARK a red-dot 1")
-  })
-}
-
-test "a mark that can't be saved isn't given, and earlier answers still are" {
-  with_server(() => {
-    expect send("asha", "1 JOIN a dadar@10:00-10:30") == "1 MARK a red-dot 1"
-    set_disk_fault(:full)
-    expect send("asha", "2 JOIN b dadar@10:00-10:30") == "2 RETRY unavailable"
-    expect send("asha", "3 SHOW b") == "3 ERR unknown_box"
-    expect send("asha", "1 JOIN a dadar@10:00-10:30") == "1 MARK a red-dot 1"
-
-    set_disk_fault(:ok)
-    expect send("asha", "2 JOIN b dadar@10:00-10:30") == "2 MARK b blue-dot 2"
-  })
-}
-
-// This runs many times, with a crash, a power loss or a bad disk at each write and sync in turn.
-test "whatever fails, a mark that was given is kept, and a retry gets it" {
-  with_server(() => {
-    reply = simulate(() => send_aside("asha", "1 JOIN a dadar@10:00-10:30"))
-
-    was_saved = send("babu", "1 SHOW a") != "1 ERR unknown_box"
-    expect reply is "" | "1 RETRY unavailable" or (reply == "1 MARK a red-dot 1" and was_saved)
-    expect send("asha", "1 JOIN a dadar@10:00-10:30") == "1 MARK a red-dot 1"
-    expect send("babu", "2 JOIN b dadar@10:00-10:30") == "2 MARK b blue-dot 2"
-  })
-}
-
-test "whatever fails, a move or a departure is saved together with its answer" {
-  with_server(() => {
-    before = "s BOX a red-dot 1 dadar@10:00-10:30"
-    (request, answer, after) = each(
-      ("2 MOVE a 1 fort@11:00-11:30", "2 MARK a red-dot 2", "s BOX a red-dot 2 fort@11:00-11:30"),
-      ("2 LEAVE a 1", "2 LEFT a", "s GONE a 1"),
-    )
-    expect send("asha", "1 JOIN a dadar@10:00-10:30") == "1 MARK a red-dot 1"
-    reply = simulate(() => send_aside("asha", request))
-
-    shown = send("babu", "s SHOW a")
-    expect shown == before or shown == after
-    expect reply is "" | "2 RETRY unavailable" or (reply == answer and shown == after)
-    expect send("asha", request) == answer and send("babu", "s SHOW a") == after
-  })
-}
-
-// A repeat and a SHOW write nothing, so they could report a change that's still on its way to disk.
-test "a mark isn't given to a repeat, or shown, before it's on disk" {
-  with_server(() => {
-    datagram = "{token_of("asha")} 1 JOIN a dadar@10:00-10:30"
-    set_disk_fault(:slow(1s))
-    (first, repeat, shown, _) = tasks.all(
-      () => send_bytes("first", datagram),
-      () => {
-        wait(100ms)
-        send_bytes("repeat", datagram)
-      },
-      () => {
-        wait(100ms)
-        send("babu", "s SHOW a")
-      },
-      () => {
-        wait(500ms)
-        power_loss()
-      },
-    )
-    expect (first, repeat, shown) == ("", "1 RETRY busy", "s ERR unknown_box")
-  })
-}
-
-test "of a move and a departure that name the same version at once, only one is made" {
-  with_server(() => {
-    expect send("asha", "1 JOIN a dadar@10:00-10:30") == "1 MARK a red-dot 1"
-    (moved, left) = simulate(only: [], () => {
-      tasks.all(
-        () => send("asha", "2 MOVE a 1 fort@11:00-11:30"),
-        () => send("babu", "1 LEAVE a 1"),
-      )
-    })
-
-    outcome = (moved, left, send("chand", "s SHOW a"))
-    expect outcome == ("2 MARK a red-dot 2", "1 ERR changed", "s BOX a red-dot 2 fort@11:00-11:30")
-      or outcome == ("2 ERR unknown_box", "1 LEFT a", "s GONE a 1")
-  })
-}
 
 // Leaves red-dot at dadar and blue-dot at fort, so that no mark is free for a box that meets both.
 fn use_up_marks() {
