@@ -28,7 +28,7 @@ pub fn with_server(crowd: [Text] = [], journal: [u8]? = none, scenario: fn()) {
   scenarios.run(main, settings: arguments.words().list(), files: files, scenario)
 }
 
-fn restart_with_palette(text: Str) {
+pub fn restart_with_palette(text: Str) {
   write_file("palette.txt", text)
   start([])
 }
@@ -87,7 +87,7 @@ pub fn give_out_both_marks(a_route: Str = "x@10:00-10:10", b_route: Str = "y@10:
 }
 
 // Leaves Asha with a proposal that repaints a, because b has the only other mark.
-fn propose_around_b() {
+pub fn propose_around_b() {
   give_out_both_marks("x@10:00-10:10 v@12:00-12:10", "y@10:00-10:10 z@11:00-11:10")
   expect_replies("r5 JOIN n x@10:00-10:10 z@11:00-11:10 -> PROPOSAL n red-dot a:red-dot:blue-dot")
 }
@@ -99,229 +99,6 @@ fn make_a_due() {
 }
 
 // ## Tests
-
-// Leaves red-dot at dadar and blue-dot at fort, so that no mark is free for a box that meets both.
-fn use_up_marks() {
-  expect send("babu", "1 JOIN a dadar@10:00-10:30") == "1 MARK a red-dot 1"
-  expect send("babu", "2 JOIN b fort@11:00-11:10") == "2 MARK b red-dot 2"
-  expect send("babu", "3 JOIN c fort@11:10-11:30") == "3 MARK c blue-dot 3"
-}
-
-// Leaves Asha with a proposal for such a box.
-fn make_proposal() {
-  use_up_marks()
-  expect send("asha", crossing) == "p PROPOSAL d red-dot a:red-dot:blue-dot"
-}
-
-const crossing = "p JOIN d dadar@10:00-10:30 fort@11:20-11:30"
-const confirmed = "p CONFIRMED d red-dot 4 a:red-dot:blue-dot"
-
-test "nothing changes until a proposal is confirmed, and then only once" {
-  with_server(() => {
-    make_proposal()
-    expect send("asha", "s SHOW a") == "s BOX a red-dot 1 dadar@10:00-10:30"
-    expect send("asha", "s SHOW d") == "s ERR unknown_box"
-
-    for _ in 0..2 { expect send("asha", "p CONFIRM") == confirmed }
-    expect send("asha", "s SHOW a") == "s BOX a blue-dot 5 dadar@10:00-10:30"
-    expect send("asha", "s SHOW d") == "s BOX d red-dot 4 dadar@10:00-10:30 fort@11:20-11:30"
-  })
-}
-
-test "a repeated request gets its first mark after the lid is repainted" {
-  with_server(() => {
-    make_proposal()
-    expect send("asha", "p CONFIRM") == confirmed
-    expect send("babu", "1 JOIN a dadar@10:00-10:30") == "1 MARK a red-dot 1"
-    expect send("asha", crossing) == "p PROPOSAL d red-dot a:red-dot:blue-dot"
-  })
-}
-
-test "a carrier can confirm only a proposal that they were given" {
-  with_server(() => {
-    make_proposal()
-    for id in ["p", "1"] {
-      expect send("babu", "{id} CONFIRM") == "{id} ERR no_proposal"
-    }
-  })
-}
-
-test "a late copy of a confirmation that was refused repaints nothing" {
-  with_server(() => {
-    use_up_marks()
-    expect send("asha", "p CONFIRM") == "p ERR no_proposal"
-
-    power_loss()
-    start([])
-    expect send("asha", crossing) == "p ERR id_reused"
-    expect send("asha", "p CONFIRM") == "p ERR no_proposal"
-    expect send("asha", "s SHOW a") == "s BOX a red-dot 1 dadar@10:00-10:30"
-  })
-}
-
-test "a confirmation that races its own request keeps the answer that it got" {
-  with_server(() => {
-    use_up_marks()
-    replies = simulate(only: [], () => {
-      tasks.all(
-        () => send_until_answered("asha", "{token_of("asha")} {crossing}"),
-        () => send_until_answered("aside", "{token_of("asha")} p CONFIRM"),
-      )
-    })
-
-    expect replies == ("p PROPOSAL d red-dot a:red-dot:blue-dot", confirmed)
-      or replies == ("p ERR id_reused", "p ERR no_proposal")
-    expect (send("asha", crossing), send("asha", "p CONFIRM")) == replies
-  })
-}
-
-test "a proposal is outdated once one of its boxes changes, or another is in its way" {
-  with_server(() => {
-    make_proposal()
-    change = each(
-      "MOVE a 1 kurla@09:00-09:10",
-      "LEAVE a 1",
-      "JOIN d kurla@09:00-09:10",
-      "JOIN e dadar@10:30-10:40",
-    )
-    _ = send("chand", "1 {change}")
-    expect send("asha", "p CONFIRM") == "p ERR outdated"
-
-    _ = send("chand", "2 LEAVE e 4")
-    expect send("asha", "p CONFIRM") == "p ERR outdated"
-  })
-}
-
-test "a confirmation that was held up doesn't bring back a box that has left" {
-  with_server(() => {
-    make_proposal()
-    expect send("chand", "1 JOIN d kurla@09:00-09:10") == "1 MARK d red-dot 4"
-    expect send("chand", "2 LEAVE d 4") == "2 LEFT d"
-    expect send("asha", "p CONFIRM") == "p ERR outdated"
-    expect send("asha", "s SHOW d") == "s GONE d 4"
-  })
-}
-
-test "a proposal for a box that rejoins holds until that box has come and gone again" {
-  with_server(() => {
-    make_proposal()
-    expect send("chand", "1 JOIN d kurla@09:00-09:10") == "1 MARK d red-dot 4"
-    expect send("chand", "2 LEAVE d 4") == "2 LEFT d"
-    expect send("asha", "q REJOIN d 4 dadar@10:00-10:30 fort@11:20-11:30")
-      == "q PROPOSAL d red-dot a:red-dot:blue-dot"
-
-    if each(false, true) {
-      expect send("chand", "3 REJOIN d 4 kurla@09:00-09:10") == "3 MARK d red-dot 5"
-      expect send("chand", "4 LEAVE d 5") == "4 LEFT d"
-      expect send("asha", "q CONFIRM") == "q ERR outdated"
-    } else {
-      expect send("asha", "q CONFIRM") == "q CONFIRMED d red-dot 5 a:red-dot:blue-dot"
-    }
-  })
-}
-
-test "a proposal isn't outdated by a box that has nothing to do with it" {
-  with_server(() => {
-    make_proposal()
-    expect send("chand", "1 JOIN e kurla@09:00-09:10") == "1 MARK e red-dot 4"
-    expect send("asha", "p CONFIRM") == "p CONFIRMED d red-dot 5 a:red-dot:blue-dot"
-  })
-}
-
-test "a move that needs a new mark waits for confirmation too" {
-  with_server(() => {
-    expect send("asha", "1 JOIN a dadar@10:00-10:30") == "1 MARK a red-dot 1"
-    expect send("asha", "2 JOIN b fort@11:00-11:10") == "2 MARK b red-dot 2"
-    expect send("asha", "3 MOVE b 2 dadar@10:00-10:10")
-      == "3 PROPOSAL b blue-dot b:red-dot:blue-dot"
-    expect send("asha", "s SHOW b") == "s BOX b red-dot 2 fort@11:00-11:10"
-    expect send("asha", "3 CONFIRM") == "3 CONFIRMED b blue-dot 3 b:red-dot:blue-dot"
-    expect send("asha", "s SHOW b") == "s BOX b blue-dot 3 dadar@10:00-10:10"
-  })
-}
-
-test "another lid isn't repainted once a mark has come free" {
-  with_server(() => {
-    propose_around_b()
-    expect send("asha", "r6 LEAVE b 3") == "r6 LEFT b"
-    expect send("asha", "r5 CONFIRM") == "r5 ERR outdated"
-    expect send("asha", "r7 SHOW a") == "r7 BOX a red-dot 1 x@10:00-10:10 v@12:00-12:10"
-    expect send("asha", "r8 JOIN n x@10:00-10:10 z@11:00-11:10") == "r8 MARK n blue-dot 4"
-  })
-}
-
-test "a proposal holds if a mark comes free and is taken again" {
-  with_server(() => {
-    propose_around_b()
-    expect send("asha", "r6 LEAVE b 3") == "r6 LEFT b"
-    expect send("asha", "r7 JOIN g w@12:00-12:10") == "r7 MARK g red-dot 4"
-    expect send("asha", "r8 JOIN c z@11:00-11:10 w@12:00-12:10") == "r8 MARK c blue-dot 5"
-    expect send("asha", "r5 CONFIRM") == "r5 CONFIRMED n red-dot 6 a:red-dot:blue-dot"
-  })
-}
-
-test "a confirmation keeps its answer if a mark comes free afterward" {
-  with_server(() => {
-    propose_around_b()
-    expect send("asha", "r5 CONFIRM") == "r5 CONFIRMED n red-dot 4 a:red-dot:blue-dot"
-    expect send("asha", "r6 LEAVE b 3") == "r6 LEFT b"
-
-    kill()
-    start([])
-    expect send("asha", "r5 CONFIRM") == "r5 CONFIRMED n red-dot 4 a:red-dot:blue-dot"
-  })
-}
-
-test "a moving box isn't repainted once it could keep its mark" {
-  with_server(() => {
-    expect send("asha", "r1 JOIN a x@10:00-10:10") == "r1 MARK a red-dot 1"
-    expect send("asha", "r2 JOIN b y@10:00-10:10") == "r2 MARK b red-dot 2"
-    expect send("asha", "r3 MOVE b 2 x@10:00-10:10") == "r3 PROPOSAL b blue-dot b:red-dot:blue-dot"
-    expect send("asha", "r4 LEAVE a 1") == "r4 LEFT a"
-    expect send("asha", "r3 CONFIRM") == "r3 ERR outdated"
-    expect send("asha", "r5 MOVE b 2 x@10:00-10:10") == "r5 MARK b red-dot 3"
-  })
-}
-
-test "a move's proposal holds if only a simpler mark has come free" {
-  with_server(() => {
-    write_file("palette.txt", "colors red blue green\nsymbols dot")
-    start([])
-    expect send("asha", "1 JOIN a x@10:00-10:10") == "1 MARK a red-dot 1"
-    expect send("asha", "2 JOIN b x@10:00-10:10") == "2 MARK b blue-dot 2"
-    expect send("asha", "3 JOIN c y@10:00-10:10") == "3 MARK c red-dot 3"
-    expect send("asha", "4 JOIN d y@10:00-10:10") == "4 MARK d blue-dot 4"
-    expect send("asha", "5 MOVE d 4 x@10:00-10:10") == "5 PROPOSAL d green-dot d:blue-dot:green-dot"
-    expect send("asha", "6 LEAVE a 1") == "6 LEFT a"
-    expect send("asha", "5 CONFIRM") == "5 CONFIRMED d green-dot 5 d:blue-dot:green-dot"
-  })
-}
-
-test "of a confirmation and a join that want the same mark at once, only one gets it" {
-  with_server(() => {
-    make_proposal()
-    replies = simulate(only: [], () => {
-      tasks.all(() => send("asha", "p CONFIRM"), () => send("chand", "1 JOIN e dadar@10:30-10:40"))
-    })
-
-    expect replies == (confirmed, "1 ERR no_mark")
-      or replies == ("p ERR outdated", "1 MARK e blue-dot 4")
-  })
-}
-
-test "whatever fails, a proposal is carried out whole or not at all" {
-  with_server(() => {
-    make_proposal()
-    reply = simulate(() => send_aside("asha", "p CONFIRM"))
-
-    has_joined = send("babu", "s SHOW d") != "s ERR unknown_box"
-    expect send("babu", "s SHOW a").contains("blue-dot") == has_joined
-    expect send("babu", "s DUE *")
-      == if has_joined { "s LIDS * 1 a:red-dot:blue-dot:5" } else { "s LIDS * 0" }
-    expect reply is "" | "p RETRY unavailable" or (reply == confirmed and has_joined)
-    expect send("asha", "p CONFIRM") == confirmed
-  })
-}
 
 test "the server doesn't start with a palette that would confuse two painted lids" {
   with_server(() => {
@@ -1073,20 +850,6 @@ test "a box that comes back twice without being reported painted holds only one 
       q DUE *                      -> LIDS * 1 b:blue-dot:green-dot:7
       q CHECK b                    -> WAIT b b
       q CHECK d                    -> CLEAR d
-      """)
-  })
-}
-
-test "a new symbol makes an open proposal needless" {
-  with_server(() => {
-    give_out_both_marks()
-    expect_replies("r5 JOIN n x@10:00-10:10 y@10:00-10:10 -> PROPOSAL n red-dot a:red-dot:blue-dot")
-
-    restart_with_palette("colors red blue\nsymbols dot star")
-    expect_replies("""
-      r5 CONFIRM                            -> ERR outdated
-      r5 JOIN n x@10:00-10:10 y@10:00-10:10 -> PROPOSAL n red-dot a:red-dot:blue-dot
-      r6 JOIN n x@10:00-10:10 y@10:00-10:10 -> MARK n red-star 4
       """)
   })
 }
