@@ -1,6 +1,6 @@
 // Proposals, from when they're offered until they're confirmed or outdated.
 import tasks
-import server/scenarios { kill, power_loss, start, write_file }
+import server/scenarios { kill, power_loss, start }
 import ../main {
   expect_replies, give_out_both_marks, propose_around_b, restart_with_palette, send, send_aside,
   send_until_answered, token_of, with_server,
@@ -249,8 +249,7 @@ test "a moving box isn't repainted once it could keep its mark" {
 
 test "a move's proposal holds if only a simpler mark has come free" {
   with_server(() => {
-    write_file("palette.txt", "colors red blue green\nsymbols dot")
-    start([])
+    restart_with_palette("colors red blue green\nsymbols dot")
     expect_replies("""
       1 JOIN a x@10:00-10:10   -> MARK a red-dot 1
       2 JOIN b x@10:00-10:10   -> MARK b blue-dot 2
