@@ -109,13 +109,44 @@ fn with_lid(world: World, box: Size, lid: Lid?) -> World {
   changed
 }
 
-// A proposal as the phone read it: each box that it changes, how many times that had changed, and
-// what it would be.
-data Offer { id: Int, changes: List<(Size, Int, Lid)> }
+// One box in a proposal: how many times it had changed, and what it would become.
+data Change { box: Size, times_changed: Int, after: Lid }
 
-// A request as the phone wrote it, when its box had changed this many times. A LEAVE or a
-// PAINTED has no stays.
-data Written { id: Int, box: Size, times_changed: Int, text: Text, stays: List<Stay> }
+// A proposal as the phone read it. The first change is to the box that was asked about.
+data Offer { id: Int, changes: List<Change> }
+
+type Request =
+  | join(stays: List<Stay>)
+  | rejoin(version: Int, stays: List<Stay>)
+  | move(version: Int, stays: List<Stay>)
+  | leave(version: Int)
+  | painted(version: Int)
+
+fn Request.word(self) -> Str {
+  match self {
+    :join(..) => "JOIN"
+    :rejoin(..) => "REJOIN"
+    :move(..) => "MOVE"
+    :leave(..) => "LEAVE"
+    :painted(..) => "PAINTED"
+  }
+}
+
+fn Request.arguments(self) -> Text {
+  match self {
+    :join(stays) => text_of(stays)
+    :rejoin(version, stays) | :move(version, stays) => "{version} {text_of(stays)}"
+    :leave(version) | :painted(version) => "{version}"
+  }
+}
+
+fn Request.has_long_stay(self) -> Bool {
+  self is :join(stays) | :rejoin(_, stays) | :move(_, stays)
+    and stays.any(stay => stay.minutes > 12 * 60)
+}
+
+// A request as the phone wrote it, when its box had changed this many times.
+data Written { id: Int, box: Size, times_changed: Int, request: Request }
 
 type HeldUp = request(Written) | confirmation(Offer)
 
@@ -159,7 +190,8 @@ fn Run.send(edit self, request: Str) -> Text {
   reply
 }
 
-fn Run.paint(edit self, box: Size, lid: Lid) {
+// Gives a box this route and mark, with a new version. It's due if its lid may carry another mark.
+fn Run.place(edit self, box: Size, lid: Lid) {
   @last_version += 1
   earlier = @world[box] else @away.get(box)
   old_mark =
@@ -170,60 +202,77 @@ fn Run.paint(edit self, box: Size, lid: Lid) {
   @times_changed[box] += 1
 }
 
-// Returns the start of a JOIN, a REJOIN or a MOVE, whichever the box needs.
-fn Run.command_to_place(self, box: Size) -> Text {
-  if @world[box] is some(lid) { return "MOVE {box} {lid.version}" }
-  if @away.get(box) is some(lid) { "REJOIN {box} {lid.version}" } else { "JOIN {box}" }
+fn Run.write(self, id: Int, box: Size, take request: Request) -> Written {
+  Written { id, box, times_changed: @times_changed[box], request }
 }
 
+// Writes a JOIN, a REJOIN or a MOVE, whichever the box needs.
 fn Run.write_placing(self, id: Int, box: Size, edit rng: random.Rng) -> Written {
   stays = List.filled_by(2 + rng.below(2), _ => {
     stay = Stay { place: rng.below(place_count), start: rng.below(4) - 2, minutes: rng.below(4) }
     if rng.below(50) == 0 { with_times_swapped(stay) } else { stay }
   })
 
-  text = "{@command_to_place(box)} {text_of(stays)}"
-  Written { id, box, times_changed: @times_changed[box], text, stays }
+  if @world[box] is some(lid) { return @write(id, box, :move(lid.version, stays)) }
+  if @away.get(box) is some(lid) { return @write(id, box, :rejoin(lid.version, stays)) }
+  @write(id, box, :join(stays))
 }
 
-// `kind` is LEAVE or PAINTED.
-fn Run.write_report(self, kind: Str, id: Int, box: Size) -> Written? {
-  text = "{kind} {box} {try @world[box]?.version}"
-  Written { id, box, times_changed: @times_changed[box], text, stays: [] }
+fn Run.write_leave(self, id: Int, box: Size) -> Written? {
+  @write(id, box, :leave(try @world[box]?.version))
 }
 
-fn Run.deliver(edit self, request: Written) {
-  box = request.box
-  reply = @send("{request.id} {request.text}")
-  if request.stays.any(stay => stay.minutes > 12 * 60) {
+fn Run.write_painted(self, id: Int, box: Size) -> Written? {
+  @write(id, box, :painted(try @world[box]?.version))
+}
+
+fn Run.deliver(edit self, written: Written) {
+  Written { id, box, times_changed, request } = written
+  reply = @send("{id} {request.word()} {box} {request.arguments()}")
+  if request.has_long_stay() {
     expect reply == "ERR long_stop"
-  } else if request.times_changed != @times_changed[box] {
-    kind = request.text.cut(' ').0
-    expect reply == match (kind, @world[box]) {
-      ("JOIN" | "REJOIN", some(_)) => "ERR exists"
-      ("JOIN", none) => "ERR has_left"
-      ("REJOIN", none) | (_, some(_)) => "ERR changed"
-      else => "ERR unknown_box"
-    }
-
-    if @world[box] is none { @late_for_gone_box.add(kind) }
-  } else if request.text.starts_with("PAINTED") {
-    edit lid = @world[box] else panic("it hasn't changed")
-    expect reply
-      == if lid.old_mark is none { "ERR not_due" } else { "DONE {box} {marks[lid.mark]}" }
-    if lid.old_mark is not none { @on_lid[box] = lid.mark }
-    lid.old_mark = none
-  } else if request.stays.is_empty() {
-    expect reply == "LEFT {box}"
-    lid = @world[box] else panic("it hasn't changed")
-    @away[box] = lid
-
-    // README.md gives this limit: the lid already has its new mark, and nobody has reported that.
-    if lid.old_mark is not none and @on_lid.get(box) == lid.mark { @on_lid.swap_remove(box) }
-    @world[box] = none
-    @times_changed[box] += 1
+  } else if times_changed != @times_changed[box] {
+    @expect_too_late(box, request, reply)
   } else {
-    @expect_placed(request.id, box, request.stays, reply)
+    match request {
+      :join(stays) | :rejoin(_, stays) | :move(_, stays) => @expect_placed(id, box, stays, reply)
+      :leave(_) => @expect_leave(box, reply)
+      :painted(_) => @expect_painted(box, reply)
+    }
+  }
+}
+
+// The box has changed since the request was written.
+fn Run.expect_too_late(edit self, box: Size, request: Request, reply: Str) {
+  is_gone = @world[box] is none
+  expect reply == match request {
+    :join(..) => if is_gone { "ERR has_left" } else { "ERR exists" }
+    :rejoin(..) => if is_gone { "ERR changed" } else { "ERR exists" }
+    :move(..) | :leave(..) | :painted(..) => if is_gone { "ERR unknown_box" } else { "ERR changed" }
+  }
+
+  if is_gone { @late_for_gone_box.add(request.word()) }
+}
+
+fn Run.expect_leave(edit self, box: Size, reply: Str) {
+  expect reply == "LEFT {box}"
+  lid = @world[box] else panic("it hasn't changed")
+  @away[box] = lid
+
+  // README.md gives this limit: the lid already has its new mark, and nobody has reported that.
+  if lid.old_mark is not none and @on_lid.get(box) == lid.mark { @on_lid.swap_remove(box) }
+  @world[box] = none
+  @times_changed[box] += 1
+}
+
+fn Run.expect_painted(edit self, box: Size, reply: Str) {
+  edit lid = @world[box] else panic("it hasn't changed")
+  if lid.old_mark is none {
+    expect reply == "ERR not_due"
+  } else {
+    expect reply == "DONE {box} {marks[lid.mark]}"
+    @on_lid[box] = lid.mark
+    lid.old_mark = none
   }
 }
 
@@ -246,7 +295,7 @@ fn Run.expect_placed(edit self, id: Int, box: Size, stays: List<Stay>, reply: St
       @returns.add(:blocked)
     } else {
       @returns.add(if free[0].mark == own { :simplest } else { :not_simplest })
-      @paint(box, options[own])
+      @place(box, options[own])
       expect reply == "MARK {box} {marks[own]} {@last_version}"
       return
     }
@@ -263,7 +312,7 @@ fn Run.expect_placed(edit self, id: Int, box: Size, stays: List<Stay>, reply: St
   }
 
   if usable is some(lid) and (before is none or can_keep_own) {
-    @paint(box, lid)
+    @place(box, lid)
     expect reply == "MARK {box} {marks[lid.mark]} {@last_version}"
     return
   }
@@ -283,11 +332,11 @@ fn Run.expect_placed(edit self, id: Int, box: Size, stays: List<Stay>, reply: St
   // A box that's moving or coming back keeps its mark, unless that would take more of the others'
   // lids.
   if usable is some(lid) {
-    expect offer.changes[0].2.mark == lid.mark
+    expect offer.changes[0].after.mark == lid.mark
   } else if (before else @away.get(box)) is some(own) {
     can_keep =
       fewest_repaints(others, paintings.filter(painted => painted[box] == own.mark)) == fewest
-    expect (offer.changes[0].2.mark == own.mark) == can_keep
+    expect (offer.changes[0].after.mark == own.mark) == can_keep
   }
 
   @repaint_counts.add(offer.changes.size - 1)
@@ -299,8 +348,8 @@ fn mark_named(name: Str) -> Size { marks.find_where(mark => mark == name) else p
 fn Run.read_offer(self, id: Int, box: Size, stays: List<Stay>, reply: Str) -> Offer {
   words = reply.words().list()
   expect words[0] == "PROPOSAL" and words[1] == "{box}"
-  var changes = List<(Size, Int, Lid)>(), listed = words[3..]
-  changes.push((box, @times_changed[box], Lid { stays, mark: mark_named(words[2]), version: 0 }))
+  var changes = List<Change>(), listed = words[3..]
+  changes.push(@change_to(box, Lid { stays, mark: mark_named(words[2]), version: 0 }))
   if @world[box] is some(own) and marks[own.mark] != words[2] {
     expect listed[0] == "{box}:{marks[own.mark]}:{words[2]}"
     listed = listed[1..]
@@ -311,43 +360,49 @@ fn Run.read_offer(self, id: Int, box: Size, stays: List<Stay>, reply: Str) -> Of
     other: Size = name.to_int() else panic("not a box")
     lid = @world[other] else panic("not a box")
     expect from == marks[lid.mark] and from != to and lid.old_mark is none
-    changes.push((other, @times_changed[other], Lid { ..lid, mark: mark_named(to) }))
+    changes.push(@change_to(other, Lid { ..lid, mark: mark_named(to) }))
   }
 
   Offer { id, changes }
 }
 
+fn Run.change_to(self, box: Size, take after: Lid) -> Change {
+  Change { box, times_changed: @times_changed[box], after }
+}
+
 fn Run.world_after(self, offer: Offer) -> World {
   var world = @world
-  for (box, _, after) in offer.changes { world[box] = after }
+  for change in offer.changes { world[change.box] = change.after }
   world
 }
 
 fn Run.is_blocked(self, offer: Offer) -> Bool {
   pairs = meetings(@world_after(offer))
-  offer.changes.any(((box, _, lid)) => first_blocker(@world, pairs, box, lid.mark) is not none)
+  offer.changes.any(
+    change => first_blocker(@world, pairs, change.box, change.after.mark) is not none
+  )
 }
 
 // Whether the box could now be put on its route with its own mark, or without the others' lids.
 fn Run.is_needless(self, offer: Offer) -> Bool {
-  (box, _, offered) = offer.changes[0]
+  Change { box, after, .. } = offer.changes[0]
   any mark in 0..marks.size {
-    is_readable(with_lid(@world, box, Lid { ..offered, mark }))
+    is_readable(with_lid(@world, box, Lid { ..after, mark }))
       and (@world[box]?.mark == mark or offer.changes.size > 1)
   }
 }
 
 fn Run.confirm(edit self, offer: Offer) {
   reply = @send("{offer.id} CONFIRM")
-  is_current = offer.changes.all(((box, times, _)) => @times_changed[box] == times)
+  is_current = offer.changes.all(change => @times_changed[change.box] == change.times_changed)
   fits = is_current and is_readable(@world_after(offer)) and not @is_blocked(offer)
   if fits and not @is_needless(offer) {
     expect reply.starts_with("CONFIRMED")
-    for (box, _, after) in offer.changes { @paint(box, after) }
+    for change in offer.changes { @place(change.box, change.after) }
   } else {
     expect reply == "ERR outdated"
-    (box, times, _) = offer.changes[0]
-    if @world[box] is none and @times_changed[box] >= times + 2 {
+    Change { box, times_changed, .. } = offer.changes[0]
+    if @world[box] is none and @times_changed[box] >= times_changed + 2 {
       @late_for_gone_box.add("CONFIRM")
     }
   }
@@ -356,9 +411,9 @@ fn Run.confirm(edit self, offer: Offer) {
 fn Run.take_step(edit self, id: Int, edit rng: random.Rng) {
   box: Size = rng.below(box_count)
   choice = rng.below(14)
-  if choice == 0 and @write_report("LEAVE", id, box) is some(leave) {
+  if choice == 0 and @write_leave(id, box) is some(leave) {
     @deliver(leave)
-  } else if choice >= 10 and @write_report("PAINTED", id, box) is some(report) {
+  } else if choice >= 10 and @write_painted(id, box) is some(report) {
     @deliver(report)
   } else if choice == 1 and rng.choice(@history) is some((request, reply)) {
     expect @reply_to(request) == reply
@@ -374,7 +429,7 @@ fn Run.take_step_with_delays(edit self, id: Int, edit rng: random.Rng) {
   box: Size = rng.below(box_count)
   match rng.below(11) {
     0 => @held_up.push(:request(@write_placing(id, box, edit rng)))
-    1 => if @write_report("LEAVE", id, box) is some(leave) { @held_up.push(:request(leave)) }
+    1 => if @write_leave(id, box) is some(leave) { @held_up.push(:request(leave)) }
     2 => if @offers.pop() is some(offer) { @held_up.push(:confirmation(offer)) }
     3 | 4 => if not @held_up.is_empty() {
       match @held_up.remove(rng.below(@held_up.size)) {
@@ -382,7 +437,7 @@ fn Run.take_step_with_delays(edit self, id: Int, edit rng: random.Rng) {
         :confirmation(offer) => @confirm(offer)
       }
     }
-    5 => if @write_report("PAINTED", id, box) is some(report) { @held_up.push(:request(report)) }
+    5 => if @write_painted(id, box) is some(report) { @held_up.push(:request(report)) }
     else => @take_step(id, edit rng)
   }
 }
