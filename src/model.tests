@@ -14,6 +14,8 @@ const palette_file = "colors red pink white blue\nsymbols dot\nalike red pink\na
 
 fn look_alike(a: Size, b: Size) -> Bool { a == b or (a < 3 and b < 3 and (a - b).abs() == 1) }
 
+// ## Boxes and their lids
+
 // `start` is in minutes from midnight, and may be just before it.
 data Stay { place: Int, start: Int, minutes: Int }
 
@@ -109,6 +111,8 @@ fn with_lid(world: World, box: Size, lid: Lid?) -> World {
   changed
 }
 
+// ## What a phone writes and reads
+
 // One box in a proposal: how many times it had changed, and what it would become.
 data Change { box: Size, times_changed: Int, after: Lid }
 
@@ -149,6 +153,8 @@ fn Request.has_long_stay(self) -> Bool {
 data Written { id: Int, box: Size, times_changed: Int, request: Request }
 
 type HeldUp = request(Written) | confirmation(Offer)
+
+// ## The server and the model, side by side
 
 // What a REJOIN found of its box's old mark.
 type Return = simplest | not_simplest | taken | blocked
@@ -226,6 +232,8 @@ fn Run.write_painted(self, id: Int, box: Size) -> Written? {
   @write(id, box, :painted(try @world[box]?.version))
 }
 
+// ## The reply that each request has to get
+
 fn Run.deliver(edit self, written: Written) {
   Written { id, box, times_changed, request } = written
   reply = @send("{id} {request.word()} {box} {request.arguments()}")
@@ -235,7 +243,9 @@ fn Run.deliver(edit self, written: Written) {
     @expect_too_late(box, request, reply)
   } else {
     match request {
-      :join(stays) | :rejoin(_, stays) | :move(_, stays) => @expect_placed(id, box, stays, reply)
+      :join(stays) => @expect_join(@placing(id, box, stays), reply)
+      :rejoin(_, stays) => @expect_rejoin(@placing(id, box, stays), reply)
+      :move(_, stays) => @expect_move(@placing(id, box, stays), reply)
       :leave(_) => @expect_leave(box, reply)
       :painted(_) => @expect_painted(box, reply)
     }
@@ -276,76 +286,124 @@ fn Run.expect_painted(edit self, box: Size, reply: Str) {
   }
 }
 
-fn Run.expect_placed(edit self, id: Int, box: Size, stays: List<Stay>, reply: Str) {
-  before = @world[box]
-  if before?.old_mark is not none {
-    expect reply == "ERR unpainted {box}"
-    return
+// ## JOIN, REJOIN and MOVE
+
+// A request to put a box on a route, with what it would find there.
+data Placing {
+  id: Int,
+  box: Size,
+  stays: List<Stay>,
+  pairs: List<(Size, Size)>,  // the boxes that would then meet
+  free: List<Size>,           // the marks that are free for it, simplest first
+}
+
+fn Run.placing(self, id: Int, box: Size, stays: List<Stay>) -> Placing {
+  var free = List<Size>()
+  for mark in 0..marks.size {
+    if is_readable(with_lid(@world, box, Lid { stays, mark, version: 0 })) { free.push(mark) }
   }
 
-  options = List.filled_by(marks.size, mark => Lid { stays, mark, version: 0 })
-  free = options.filter(lid => is_readable(with_lid(@world, box, lid)))
-  pairs = meetings(with_lid(@world, box, options[0]))
+  pairs = meetings(with_lid(@world, box, Lid { stays, mark: 0, version: 0 }))
+  Placing { id, box, stays, pairs, free }
+}
 
-  // A box that comes back gets its old mark, unless it could then be taken for another.
-  if @away.get(box)?.mark is some(own) {
-    if not free.has(options[own]) {
-      @returns.add(:taken)
-    } else if first_blocker(@world, pairs, box, own) is not none {
-      @returns.add(:blocked)
-    } else {
-      @returns.add(if free[0].mark == own { :simplest } else { :not_simplest })
-      @place(box, options[own])
-      expect reply == "MARK {box} {marks[own]} {@last_version}"
-      return
+fn Run.blocker(self, placing: Placing, mark: Size) -> Size? {
+  first_blocker(@world, placing.pairs, placing.box, mark)
+}
+
+fn Run.simplest_usable(self, placing: Placing) -> Size? {
+  placing.free.first_where(mark => @blocker(placing, mark) is none)
+}
+
+fn Run.expect_join(edit self, placing: Placing, reply: Str) {
+  match @simplest_usable(placing) {
+    some(mark) => @expect_mark(placing, mark, reply)
+    none => @expect_without_usable_mark(placing, reply)
+  }
+}
+
+// A box that comes back gets its old mark, unless it could then be taken for another.
+fn Run.expect_rejoin(edit self, placing: Placing, reply: Str) {
+  own = @away[placing.box].mark
+  if not placing.free.has(own) {
+    @returns.add(:taken)
+    @expect_join(placing, reply)
+  } else if @blocker(placing, own) is not none {
+    @returns.add(:blocked)
+    @expect_join(placing, reply)
+  } else {
+    @returns.add(if placing.free[0] == own { :simplest } else { :not_simplest })
+    @expect_mark(placing, own, reply)
+  }
+}
+
+// A moving box has to make do with its own mark if that's free, and otherwise with any that is.
+fn Run.expect_move(edit self, placing: Placing, reply: Str) {
+  own = @world[placing.box] else panic("it hasn't changed")
+  if own.old_mark is not none {
+    expect reply == "ERR unpainted {placing.box}"
+  } else if placing.free.has(own.mark) {
+    match @blocker(placing, own.mark) {
+      some(lid) => { expect reply == "ERR unpainted {lid}" }
+      none => @expect_mark(placing, own.mark, reply)
     }
+  } else if @simplest_usable(placing) is some(mark) {
+    expect @expect_proposal(placing, 0, reply) == mark
+  } else {
+    @expect_without_usable_mark(placing, reply)
   }
+}
 
-  // A box has to make do with its own mark if that's free, and otherwise with any that is.
-  can_keep_own = free.any(lid => before?.mark == lid.mark)
-  choices = free.filter(lid => not can_keep_own or before?.mark == lid.mark)
-  usable = choices.first_where(lid => first_blocker(@world, pairs, box, lid.mark) is none)
-  if choices.first() is some(simplest) and usable is none {
-    blocker = first_blocker(@world, pairs, box, simplest.mark) else panic("it's blocked")
-    expect reply == "ERR unpainted {blocker}"
-    return
+fn Run.expect_mark(edit self, placing: Placing, mark: Size, reply: Str) {
+  @place(placing.box, Lid { stays: placing.stays, mark, version: 0 })
+  expect reply == "MARK {placing.box} {marks[mark]} {@last_version}"
+}
+
+fn Run.expect_without_usable_mark(edit self, placing: Placing, reply: Str) {
+  if placing.free.first() is some(simplest) {
+    expect reply == "ERR unpainted {@blocker(placing, simplest) else panic("it's blocked")}"
+  } else {
+    @expect_fewest_repaints(placing, reply)
   }
+}
 
-  if usable is some(lid) and (before is none or can_keep_own) {
-    @place(box, lid)
-    expect reply == "MARK {box} {marks[lid.mark]} {@last_version}"
-    return
-  }
-
+// No mark is free, so this tries every way to paint the lids.
+fn Run.expect_fewest_repaints(edit self, placing: Placing, reply: Str) {
+  Placing { box, pairs, .. } = placing
   others = with_lid(@world, box, none)
   paintings = readable_paintings(pairs).filter(painted => spares_due_lids(others, pairs, painted))
-  fewest = fewest_repaints(others, paintings)
-  if (fewest else 5) > 4 {
+  fewest = fewest_repaints(others, paintings) else 5
+  if fewest > 4 {
     expect reply == "ERR no_mark"
     return
   }
 
-  offer = @read_offer(id, box, stays, reply)
-  expect offer.changes.size - 1 == fewest and is_readable(@world_after(offer))
-  expect not @is_blocked(offer)
+  offered = @expect_proposal(placing, fewest, reply)
 
   // A box that's moving or coming back keeps its mark, unless that would take more of the others'
   // lids.
-  if usable is some(lid) {
-    expect offer.changes[0].after.mark == lid.mark
-  } else if (before else @away.get(box)) is some(own) {
-    can_keep =
-      fewest_repaints(others, paintings.filter(painted => painted[box] == own.mark)) == fewest
-    expect (offer.changes[0].after.mark == own.mark) == can_keep
-  }
+  own = (@world[box] else @away.get(box)) else return
+  with_own = paintings.filter(painted => painted[box] == own.mark)
+  expect (offered == own.mark) == (fewest_repaints(others, with_own) == fewest)
+}
 
-  @repaint_counts.add(offer.changes.size - 1)
+// ## Proposals
+
+// Keeps the proposal for a later CONFIRM, and returns the mark that it gives the box.
+fn Run.expect_proposal(edit self, placing: Placing, other_lids: Int, reply: Str) -> Size {
+  offer = @read_offer(placing, reply)
+  expect offer.changes.size - 1 == other_lids and is_readable(@world_after(offer))
+  expect not @is_blocked(offer)
+
+  @repaint_counts.add(other_lids)
   @offers.push(offer)
+  offer.changes[0].after.mark
 }
 
 fn mark_named(name: Str) -> Size { marks.find_where(mark => mark == name) else panic("no mark") }
 
-fn Run.read_offer(self, id: Int, box: Size, stays: List<Stay>, reply: Str) -> Offer {
+fn Run.read_offer(self, placing: Placing, reply: Str) -> Offer {
+  Placing { id, box, stays, .. } = placing
   words = reply.words().list()
   expect words[0] == "PROPOSAL" and words[1] == "{box}"
   var changes = List<Change>(), listed = words[3..]
@@ -408,6 +466,8 @@ fn Run.confirm(edit self, offer: Offer) {
   }
 }
 
+// ## Random steps
+
 fn Run.take_step(edit self, id: Int, edit rng: random.Rng) {
   box: Size = rng.below(box_count)
   choice = rng.below(14)
@@ -441,6 +501,8 @@ fn Run.take_step_with_delays(edit self, id: Int, edit rng: random.Rng) {
     else => @take_step(id, edit rng)
   }
 }
+
+// ## SHOW, DUE and CHECK
 
 fn Run.shown(self, box: Size) -> Text {
   if @away.get(box) is some(lid) { return "GONE {box} {lid.version}" }
@@ -504,6 +566,8 @@ fn Run.expect_same_boxes(self) {
     expect protocol.format_check(@state.lids, "{box}") == @checked(box, pairs)
   }
 }
+
+// ## Tests
 
 test "every reply and every lid agrees with the model" {
   set_time_limit(120s)
