@@ -1,54 +1,26 @@
 #!/usr/bin/env python3
 """Has one carrier flood a full station, and then many rush it, and times another's requests.
 
-PROGRAM is the server's path, and PORT is a free port. RUSH sets how many carriers rush. It writes
-its files in the current folder, which should be empty.
+RUSH sets how many carriers rush. phones.py has the other settings.
 """
 import itertools
 import os
-import pathlib
 import random
-import socket
-import subprocess
 import threading
 import time
 
-PORT = int(os.environ["PORT"])
-PALETTE = pathlib.Path(__file__).resolve().parent.parent / "palette.txt"
+from phones import SHIPPED_PALETTE, Phone, ids, start
+
 RUSH = int(os.environ.get("RUSH", 150))
 CARRIERS = RUSH + 100
 
 rng = random.Random(1890)
-ids = itertools.count()
 unused_carriers = iter(range(CARRIERS))
 
 
-def token(carrier):
-    return f"{carrier:032}"
-
-
-class Phone:
-    """The phone of a carrier who has sent nothing yet."""
-
-    def __init__(self):
-        self.token = token(next(unused_carriers))
-        self.socket = socket.socket(socket.AF_INET, socket.SOCK_DGRAM)
-        self.socket.connect(("127.0.0.1", PORT))
-        self.socket.settimeout(30)
-
-    def send(self, number, request):
-        self.socket.send(f"{self.token} {number} {request}".encode())
-
-    def ask(self, request, number=None):
-        """Sends a request once, and returns its reply's words."""
-        number = next(ids) if number is None else number
-        self.send(number, request)
-        return self.receive(number)
-
-    def receive(self, number):
-        answered, *words = self.socket.recv(4_096).decode().split()
-        assert int(answered) == number
-        return words
+def new_phone():
+    """Returns the phone of a carrier who has sent nothing yet."""
+    return Phone(next(unused_carriers))
 
 
 def through_dadar():
@@ -65,7 +37,7 @@ def report_painted(phone):
 
 def fill_dadar():
     """Returns a route for which there's no mark."""
-    phones = [Phone() for _ in range(8)]  # One carrier would be too fast.
+    phones = [new_phone() for _ in range(8)]  # One carrier would be too fast.
     for box, phone in enumerate(itertools.cycle(phones)):
         number, route = next(ids), through_dadar()
         reply = phone.ask(f"JOIN b{box} {route}", number)
@@ -86,13 +58,13 @@ def expect_quickly(label, phone, request, kind):
 
 
 def check_another_carrier(label):
-    phone = Phone()
+    phone = new_phone()
     expect_quickly(label, phone, "SHOW b0", "BOX")
     expect_quickly(label, phone, f"JOIN quiet{next(ids)} thane@10:00-10:10", "MARK")
 
 
 def check_burst_of_joins():
-    phone = Phone()
+    phone = new_phone()
     for box in range(120):
         phone.send(next(ids), f"JOIN extra{box} {through_dadar()}")
     check_another_carrier("120 JOINs at once")
@@ -100,18 +72,18 @@ def check_burst_of_joins():
 
 def check_steady_flood(kind, full_route):
     """Keeps sending requests that each need a search, so that a new one is always waiting."""
-    phone, box = Phone(), f"own{next(ids)}"
+    phone, box = new_phone(), f"own{next(ids)}"
     version = phone.ask(f"JOIN {box} {box}@10:00-10:10")[3]
     if kind == "REJOIN":
         assert phone.ask(f"LEAVE {box} {version}") == ["LEFT", box]
-    start = "JOIN extra" if kind == "JOIN" else f"{kind} {box} {version}"
-    assert phone.ask(f"{start} {full_route}") == ["ERR", "no_mark"]
+    command = "JOIN extra" if kind == "JOIN" else f"{kind} {box} {version}"
+    assert phone.ask(f"{command} {full_route}") == ["ERR", "no_mark"]
     is_over = threading.Event()
 
     def flood():
         while not is_over.wait(0.01):
             for _ in range(rng.randrange(100)):
-                phone.send(next(ids), f"{start} {full_route}")
+                phone.send(next(ids), f"{command} {full_route}")
 
     sender = threading.Thread(target=flood)
     sender.start()
@@ -126,11 +98,11 @@ def check_steady_flood(kind, full_route):
 
 def check_rush():
     """Has many carriers each send one JOIN that needs a search, while another asks questions."""
-    rush = [(Phone(), next(ids)) for _ in range(RUSH)]
+    rush = [(new_phone(), next(ids)) for _ in range(RUSH)]
     for phone, number in rush:
         phone.send(number, f"JOIN rush{number} {through_dadar()}")
 
-    asker = Phone()
+    asker = new_phone()
     for request, kind in [("CHECK b0", "CLEAR"), ("SHOW b0", "BOX"), ("DUE *", "LIDS")] * 8:
         expect_quickly("a rush", asker, request, kind)
         time.sleep(0.5)
@@ -142,20 +114,13 @@ def check_rush():
 
 def check_never_busy():
     """Sends each request the moment that the last one's reply has come."""
-    phone = Phone()
+    phone = new_phone()
     for box in range(100):
         assert phone.ask(f"JOIN steady{box} place{box}@10:00-10:10")[0] == "MARK"
 
 
-with open("carriers", "w") as file:
-    file.writelines(f"carrier{carrier} 0 {token(carrier)}\n" for carrier in range(CARRIERS))
-
-options = ["--listen", f"127.0.0.1:{PORT}", "--data", "data", "--carriers", "carriers"]
-server = subprocess.Popen(
-    [os.environ["PROGRAM"], *options, "--palette", PALETTE], stdout=subprocess.PIPE
-)
+server = start(SHIPPED_PALETTE, CARRIERS)
 try:
-    assert server.stdout.readline().startswith(b"listening")
     full_route = fill_dadar()
     check_never_busy()
     check_burst_of_joins()

@@ -1,20 +1,21 @@
 #!/usr/bin/env python3
 """Times the built server on a busy line, where boxes share stations at different times of day.
 
-PROGRAM is the server's path, and PORT is a free port. TRAINS sets how many trains there are, up to
-200, with 100 boxes on each. It writes its files in the current folder, which should be empty.
+TRAINS sets how many trains there are, up to 200, with 100 boxes on each. phones.py has the other
+settings.
 """
 import itertools
 import os
 import pathlib
 import random
 import re
-import socket
 import time
 
-from phones import PORT, exchange, ids, launch, numbered, stop_text, timed, token, write_carriers
+from phones import (
+    SHIPPED_PALETTE, Phone, carrier_for, comes_up, exchange, ids, launch, numbered, stop_text,
+    timed,
+)
 
-SHIPPED = (pathlib.Path(__file__).resolve().parent.parent / "palette.txt").read_text()
 TRAINS = range(6 * 60, 6 * 60 + 3 * int(os.environ.get("TRAINS", 60)), 3)  # when each starts
 OFFICE = "office@12:30-12:45"
 
@@ -34,11 +35,10 @@ def restart(palette, seconds=10):
     if server:
         server.terminate()
         server.wait()
-    pathlib.Path("palette").write_text(palette)
     began = time.monotonic()
     with open("log", "w") as log:
-        server = launch(stderr=log)
-    is_serving = server.stdout.readline().startswith(b"listening")
+        server = launch(palette, stderr=log)
+    is_serving = comes_up(server)
     took = time.monotonic() - began
     print(f"{'started' if is_serving else 'refused'} in {took:.2f} s", flush=True)
     assert took < seconds, palette
@@ -68,14 +68,14 @@ def named_pair(refusal):
 
 
 def check_new_symbol(marks):
-    assert restart(SHIPPED) is None
+    assert restart(SHIPPED_PALETTE) is None
     shows = numbered(f"SHOW {box}" for box in marks)
     before = exchange(shows)
     for added in ["symbols kite", "symbols kite\nalike kite flag"]:
-        assert restart(SHIPPED + added) is None
+        assert restart(SHIPPED_PALETTE + added) is None
         assert exchange(shows) == before
 
-    pair = named_pair(restart(SHIPPED + "alike circle cross"))
+    pair = named_pair(restart(SHIPPED_PALETTE + "alike circle cross"))
     assert {marks[box].split("-")[1] for box in pair} == {"circle", "cross"}
 
 
@@ -87,17 +87,15 @@ def through_office(start, position):
 
 def ask_beside_another(number, request):
     """Returns a request's reply, once another carrier's JOIN has been answered in good time."""
-    with socket.socket(socket.AF_INET, socket.SOCK_DGRAM) as first:
-        first.connect(("127.0.0.1", PORT))
-        first.settimeout(30)
-        first.send(f"{token(number)} {number:032} {request}".encode())
-        time.sleep(0.05)
+    first = Phone(carrier_for(number))
+    first.send(number, request)
+    time.sleep(0.05)
 
-        other = next(ids)
-        began = time.monotonic()
-        [reply] = timed("another's JOIN", [(other, f"JOIN q{other} thane{other}@10:00-10:10")])
-        assert reply[0] == "MARK" and time.monotonic() - began < 1, request
-        return first.recv(4_096).decode().split()[1:]
+    other = next(ids)
+    began = time.monotonic()
+    [reply] = timed("another's JOIN", [(other, f"JOIN q{other} thane{other}@10:00-10:10")])
+    assert reply[0] == "MARK" and time.monotonic() - began < 1, request
+    return first.receive(number)
 
 
 def check_full_office():
@@ -109,7 +107,7 @@ class Palette:
     """The shipped palette, to be edited."""
 
     def __init__(self):
-        lines = [line.split() for line in SHIPPED.splitlines() if line]
+        lines = [line.split() for line in SHIPPED_PALETTE.splitlines() if line]
         self.colors = [word for kind, *words in lines if kind == "colors" for word in words]
         self.symbols = [word for kind, *words in lines if kind == "symbols" for word in words]
         self.alike = [words for kind, *words in lines if kind == "alike"]
@@ -187,7 +185,7 @@ def check_changes():
     """Tries the shipped palette, and one in which the circles have all the look-alikes that fit."""
     rng, crowded = random.Random(1890), Palette()
     crowded.alike.append(["circle", *crowded.add_symbols(78)])
-    for palette in [SHIPPED, crowded.text()]:
+    for palette in [SHIPPED_PALETTE, crowded.text()]:
         assert restart(palette) is None
         for _ in range(2):
             check_any_change(rng)
@@ -213,10 +211,9 @@ def check_any_palette(marks):
     assert outcomes == {None, False, True}, "the palettes have to reach every outcome"
 
 
-write_carriers()
 try:
     check_most_look_alikes()
-    assert restart(SHIPPED) is None
+    assert restart(SHIPPED_PALETTE) is None
     marks = fill_line()
     check_full_office()
     check_any_palette(marks)

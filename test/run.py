@@ -1,8 +1,7 @@
 #!/usr/bin/env python3
 """Runs the built server on real sockets, with the largest requests and a city's worth of boxes.
 
-PROGRAM is the server's path, and PORT is a free port. BOXES sets the size of the city. It writes
-its files in the current folder, which should be empty.
+BOXES sets the size of the city. phones.py has the other settings.
 """
 import collections
 import itertools
@@ -10,7 +9,7 @@ import os
 import random
 import time
 
-from phones import exchange, numbered, phone, start, stop_text, timed, write_carriers
+from phones import exchange, numbered, shared_socket, start, stop_text, timed
 
 BOXES = int(os.environ.get("BOXES", 10_000))
 
@@ -18,6 +17,7 @@ BOXES = int(os.environ.get("BOXES", 10_000))
 WORDS = ["".join(pair) for pair in itertools.product("abcdefgh", repeat=2)]
 COLORS = [word + "c" * 13 for word in WORDS[:16]]
 SYMBOLS = [word + "s" * 13 for word in WORDS]
+PALETTE = f"colors {' '.join(COLORS)}\nsymbols {' '.join(SYMBOLS)}\nalike {COLORS[0]} {COLORS[1]}"
 DISTINCT_MARKS = 15 * 64
 HUB = "h" * 32
 
@@ -126,13 +126,9 @@ def check_readable(routes, marks):
         assert all(a[1] < b[0] for a, b in zip(times, times[1:])), where
 
 
-with open("palette", "w") as file:
-    print("colors", *COLORS, "\nsymbols", *SYMBOLS, "\nalike", *COLORS[:2], file=file)
-write_carriers()
-
-server = start()
+server = start(PALETTE)
 try:
-    phone.send(b"x" * 65_000)
+    shared_socket.send(b"x" * 65_000)
     check_longest_routes()
     check_proposal()
     check_rejoin()
@@ -149,7 +145,7 @@ try:
 
     server.kill()
     server.wait()
-    server = start()
+    server = start(PALETTE)
     assert timed("repeats after a kill", joins) == answers
     shown = timed("shows", numbered(f"SHOW b{box}" for box in range(BOXES)))
     assert [words[1:4] for words in shown] == [words[1:] for words in answers]
@@ -159,7 +155,7 @@ try:
     assert all(words[0] == "LEFT" for words in left)
     server.kill()
     server.wait()
-    server = start()
+    server = start(PALETTE)
     check_returns(shown)
 
     server.terminate()
