@@ -213,8 +213,8 @@ Each proposal from the search is checked to have at most four other lids, to lis
 - Opening an earlier build's data, the text of the protocol, reading the files at startup, the limit on each carrier's pace, and requests that arrive together.
 - One carrier's flood of requests keeps another waiting for under a second. After 120 JOINs for a full station, another carrier's SHOW took 0.01 s and their JOIN 0.1 s. Each further carrier with a search in progress adds about 0.1 s to a change. A burst of 3,000 datagrams on the same machine overflowed the socket's buffer, and a request that's lost there has to be sent again.
 - A rush of carriers. With 150 JOINs for a full station CHECK took 0.01 s, and with 2,000 it took 0.06 s, and each JOIN got a reply. Of 4,000, over a third were lost from the socket's buffer.
-- A busy line. slow/line.sh has 20,000 boxes of 24 stops that share twelve stations at different times. A JOIN along it that ended in a search kept another carrier's waiting for 0.2 s, or 0.5 s on a busy machine, and a start with a new palette took under 1 s. A change's time grows with the boxes that use its places, at any time of day. With ten such lines, a JOIN that crossed them all took 1.2 s, and one that crossed two already made the search give up. A new palette then took 5 s.
-- Size. With slow/city.sh's 200,000 boxes, a JOIN took about 1 ms and the server used about 130 MB. A search that gave up took about 0.2 s. All 200,000 left in 10 s, and came back to their old marks in 13 s. With another 20,000 lids due at one hub, DUE took under 0.01 s and CHECK 0.01 s. CHECK reads each due lid at its box's places that holds a mark like the box's, so its time grows with those.
+- A busy line. The line in slow/full_size.sh has 20,000 boxes of 24 stops that share twelve stations at different times. A JOIN along it that ended in a search kept another carrier's waiting for 0.2 s, or 0.5 s on a busy machine, and a start with a new palette took under 1 s. A change's time grows with the boxes that use its places, at any time of day. With ten such lines, a JOIN that crossed them all took 1.2 s, and one that crossed two already made the search give up. A new palette then took 5 s.
+- Size. With slow/full_size.sh's 200,000 boxes, a JOIN took about 1 ms and the server used about 130 MB. A search that gave up took about 0.2 s. All 200,000 left in 10 s, and came back to their old marks in 13 s. With another 20,000 lids due at one hub, DUE took under 0.01 s and CHECK 0.01 s. CHECK reads each due lid at its box's places that holds a mark like the box's, so its time grows with those.
 
 ## The code
 In src/, **lids** holds the boxes and the rules about their marks and due lids, using **route** and **palette**, and a **timetable** of all the boxes to check a new palette. **repaint** searches for a **proposal**, which lids checks again when it's confirmed. **commands** decides each answer and says what that has to be, and **state** keeps the answers and has the rules on every change. **protocol** and **server** handle the datagrams.

@@ -44,6 +44,10 @@ def check_proposal():
     [confirmed] = exchange([(number, "CONFIRM")])
     assert confirmed[0] == "CONFIRMED" and confirmed[4:] == proposal[3:], confirmed
 
+    box, _, mark = confirmed[4].split(":")
+    [[_, _, _, version, *_]] = exchange(numbered([f"SHOW {box}"]))
+    assert exchange(numbered([f"PAINTED {box} {version}"])) == [["DONE", box, mark]]
+
 
 def check_rejoin():
     """Brings back a box from check_longest_routes, by the longest request that there is."""
@@ -55,26 +59,32 @@ def check_rejoin():
     assert rejoined[:3] == ["MARK", box, mark] and int(rejoined[3]) > int(version), rejoined
 
 
-def repaint(moves):
-    """Confirms each MOVE's proposal. Returns each box's entry in a list of due lids."""
-    moves = numbered(moves)
+def make_due(boxes, stops):
+    """Moves each new box to a stop where its mark is taken. Returns the entries that DUE lists."""
+    joined = exchange(numbered(f"JOIN {box} {box}@06:00-06:00" for box in boxes))
+    moves = numbered(f"MOVE {words[1]} {words[3]} {stop}" for words, stop in zip(joined, stops))
     assert all(words[0] == "PROPOSAL" and len(words) == 4 for words in exchange(moves))
     confirmed = exchange([(number, "CONFIRM") for number, _ in moves])
     assert all(words[0] == "CONFIRMED" for words in confirmed)
     return [f"{words[4]}:{words[3]}" for words in confirmed]
 
 
-def make_due_lids():
+def make_due_at_hub():
     """Crowds a hub with lids that all hold the first mark. Returns their entries, by name."""
     minutes = range(min(BOXES // 100, 24 * 60))
     stops = [stop_text(HUB, minute, minute) for minute in minutes]
     exchange(numbered(f"JOIN first{minute} {stops[minute]}" for minute in minutes))
     due = []
     while len(due) < BOXES // 10:
-        boxes = [f"d{len(due) + minute:031}" for minute in minutes]
-        joined = exchange(numbered(f"JOIN {box} {box}@06:00-06:00" for box in boxes))
-        due += repaint(f"MOVE {words[1]} {words[3]} {stop}" for words, stop in zip(joined, stops))
+        due += make_due([f"d{len(due) + minute:031}" for minute in minutes], stops)
     return due
+
+
+def make_due_elsewhere():
+    """Makes one lid due that doesn't stop at the hub, and is last by name. Returns its entry."""
+    stop = "depot@10:00-10:10"
+    exchange(numbered([f"JOIN first-at-depot {stop}"]))
+    return make_due(["elsewhere"], [stop])[0]
 
 
 def quickly(request):
@@ -84,11 +94,12 @@ def quickly(request):
     return reply
 
 
-def check_due_lids(due):
+def check_due_lids(due, elsewhere):
     names = [entry.split(":")[0] for entry in due]
     assert quickly(f"DUE {HUB}") == ["LIDS", HUB, str(len(due)), *due[:10]]
     assert quickly(f"DUE {HUB} {names[-11]}") == ["LIDS", HUB, str(len(due)), *due[-10:]]
-    assert quickly("DUE * d")[2:] == [str(len(due) + 1), *due[:10]]  # check_proposal left one due.
+    assert quickly("DUE * d")[2:] == [str(len(due) + 1), *due[:10]]
+    assert quickly(f"DUE * {names[-1]}")[3:] == [elsewhere]
     assert quickly("CHECK first0") == ["WAIT", "first0", names[0]]
     assert quickly(f"CHECK {names[-1]}")[:2] == ["WAIT", names[-1]]
     assert quickly("CHECK b0") == ["CLEAR", "b0"]
@@ -141,7 +152,7 @@ try:
     answers = timed("the city joins", joins)
     assert all(words[0] == "MARK" for words in answers)
     check_readable(routes, [words[2] for words in answers])
-    due = make_due_lids()
+    due, elsewhere = make_due_at_hub(), make_due_elsewhere()
 
     server.kill()
     server.wait()
@@ -149,7 +160,7 @@ try:
     assert timed("repeats after a kill", joins) == answers
     shown = timed("shows", numbered(f"SHOW b{box}" for box in range(BOXES)))
     assert [words[1:4] for words in shown] == [words[1:] for words in answers]
-    check_due_lids(due)
+    check_due_lids(due, elsewhere)
 
     left = timed("the city leaves", numbered(f"LEAVE {words[1]} {words[3]}" for words in shown))
     assert all(words[0] == "LEFT" for words in left)
