@@ -24,12 +24,18 @@ const newcomer: BoxIndex = 0  // the box that's joining, moving or coming back
 data KnownBox { name: Name, route: Route, mark: MarkIndex?, held: MarkIndex? }
 data Visit { box: BoxIndex, stop: Stop }
 
+// What stands in the way of one box having one mark.
+data Obstacles {
+  clashing: List<BoxIndex> = [],  // the boxes that it meets whose own marks resemble that one
+  has_due_clash: Bool = false,    // whether one of those is due, and so can't be displaced
+  is_blocked: Bool = false,       // whether a due lid that it meets holds the mark or a look-alike
+}
+
 // The boxes that one box meets.
 data Neighbors {
   boxes: Set<BoxIndex>,
-  clashing: List<List<BoxIndex>>,  // for each mark, those whose own resembles it
-  free_marks: List<MarkIndex>,     // the marks that clash with none of them
-  is_blocked: List<Bool>,          // for each mark, whether one of them holds it or a look-alike
+  obstacles: List<Obstacles>,   // for each mark
+  free_marks: List<MarkIndex>,  // the marks that clash with none of them
 }
 
 type Search {
@@ -109,11 +115,10 @@ fn Search.complete_chain(edit self, limit: Size) -> Bool {
   for mark in @marks_to_try(box, neighbors, size_before < limit) {
     @steps_left -= 1
     if @steps_left < 0 { return false }
-    displaced = neighbors.clashing[mark]
-    if displaced.size >= limit or ruled_out.has(mark) { continue }
-    if neighbors.is_blocked[mark] or displaced.any(other => @is_due(other)) { continue }
+    Obstacles { clashing, has_due_clash, is_blocked } = neighbors.obstacles[mark]
+    if clashing.size >= limit or has_due_clash or is_blocked or ruled_out.has(mark) { continue }
 
-    for other in displaced { @chain.push_unique(other) }
+    for other in clashing { @chain.push_unique(other) }
     @chosen.push(mark)
     if @chain.size <= limit and @complete_chain(limit) { return true }
     _ = @chosen.pop()
@@ -122,8 +127,6 @@ fn Search.complete_chain(edit self, limit: Size) -> Bool {
 
   false
 }
-
-fn Search.is_due(self, box: BoxIndex) -> Bool { @boxes[box].held is not none }
 
 // Returns the marks that resemble one that's been chosen for a box which this one meets.
 fn Search.marks_ruled_out(self, box: BoxIndex) -> List<MarkIndex> {
@@ -169,25 +172,25 @@ fn Search.chosen_marks(self) -> List<(Name, Mark)> {
 fn Search.neighbors_of(edit self, box: BoxIndex) -> Frozen<Neighbors> {
   if @neighbors.get(box) is some(known) { return known }
 
-  var clashing = List.filled(@marks_like.size, List<BoxIndex>())
-  var is_blocked = List.filled(@marks_like.size, false)
+  var obstacles = List.filled_by(@marks_like.size, _ => Obstacles {})
   boxes = @boxes_met_by(box)
   for other in boxes {
     worn = @boxes[other].mark else panic("only the newcomer can have no mark")
-    for mark in @marks_like[worn] { clashing[mark].push(other) }
+    for mark in @marks_like[worn] { obstacles[mark].clashing.push(other) }
     @steps_left -= @marks_like[worn].size
     held = @boxes[other].held else continue
-    for mark in @marks_like[held] { is_blocked[mark] = true }
+    for mark in @marks_like[worn] { obstacles[mark].has_due_clash = true }
+    for mark in @marks_like[held] { obstacles[mark].is_blocked = true }
     @steps_left -= @marks_like[held].size
   }
 
   var free_marks = List<MarkIndex>()
-  for mark, in_the_way in clashing {
-    if in_the_way.is_empty() { free_marks.push(mark) }
+  for mark, in_the_way in obstacles {
+    if in_the_way.clashing.is_empty() { free_marks.push(mark) }
   }
 
-  @steps_left -= clashing.size
-  neighbors = Frozen.of(Neighbors { boxes, clashing, free_marks, is_blocked })
+  @steps_left -= obstacles.size
+  neighbors = Frozen.of(Neighbors { boxes, obstacles, free_marks })
   @neighbors[box] = neighbors
   neighbors
 }
