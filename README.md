@@ -1,8 +1,10 @@
 # Marks for lunchbox lids
-A UDP server that gives each lunchbox a short mark, such as `red-circle`, which resembles that of no box it will meet at a sorting place. If no mark is free, it proposes a few lids to repaint, changes them once the carrier confirms, and keeps track of them until they're painted.
+Mumbai's lunchbox carriers sort boxes by a short *mark* that's painted on each lid, such as `red-circle`. This UDP server gives out those marks. A carrier's phone sends it a box's daily *route*, which is a list of *stops*, each with a sorting place and the times that the box is there. Two boxes *meet* if they're at one place in the same minute, and the server never gives them the same mark, or marks that look alike.
 
-## Running it
-The carriers file has a line for each carrier, with a name, a 0 and a random token. palette.txt lists the colors, the symbols and their look-alikes. Both are read at startup. Answers are kept under the carrier's name, so if you change a name, change its token too, or a repeated request would be run again.
+The marks and their look-alikes are listed in a *palette*, simplest first. A mark is *free* for a box if no box that it meets has that mark or a look-alike. If none is free, the server proposes a few lids to repaint, and keeps track of them until they're painted.
+
+## Trying it
+Run these blocks in order, in one bash shell at the top of this project, with no `data` folder left from an earlier try. The first lists one carrier with a secret *token*, and starts the server with the sample palette.
 
 ```bash
 stet build
@@ -10,211 +12,166 @@ token=$(od -An -N16 -tx1 /dev/urandom | tr -d ' \n')
 echo "asha 0 $token" > carriers
 tmp/main --listen 127.0.0.1:7400 --data data --palette palette.txt --carriers carriers &
 sleep 1
-
 exec 3<> /dev/udp/127.0.0.1/7400
 ask() { echo "$token $*" >&3; timeout 2 head -n 1 <&3; }
+```
+
+### New boxes
+Each request begins with an *id* that the phone picks, and the reply, shown here after `#`, repeats it. The number after a mark is the box's *version*, which the next change to that box has to name. Khan's box meets Mehta's at Fort, so it needs another mark, but Rao's meets neither.
+
+```bash
 ask r1 JOIN mehta andheri@09:40-09:55 fort@11:30-11:50  # r1 MARK mehta red-circle 1
 ask r2 JOIN khan dadar@10:10-10:25 fort@11:45-12:00     # r2 MARK khan blue-circle 2
 ask r3 JOIN rao kurla@10:00-10:15                       # r3 MARK rao red-circle 3
 ```
 
-The next two sections go on from here, and `kill $!` stops the server.
-
-Nothing is encrypted, so phones should reach the server over a VPN or a private mobile network.
-
-**Settle the look-alikes before any lids are painted.** The server won't start with a palette that makes painted lids clash, and it names only one pair of boxes at each start. The one in palette.txt is a guess that carriers should look over. It tells about 108 boxes apart at one place and time, so name a larger station as several sorting places, such as its crates.
-
-**Allow 120 MB of memory for each carrier,** or more if their requests are long. Every answer is kept in memory for good, and a carrier may use 100,000 ids. The figures to allow are twice what was measured, since the store should stay under half of the limit. That's the machine's or the container's memory, unless you set it, as in `STET_MEMORY=8G`.
-
-| A carrier's 100,000 requests | Took | Allow |
-|-|-|-|
-| JOINs with six stops and short names | 60 MB | 120 MB |
-| JOINs with 24 stops and the longest names | 250 MB | 500 MB |
-| MOVEs that each get a proposal for five such boxes | 2.1 GB | 4.2 GB, and about twice that if they're confirmed |
-
-When three quarters of the limit is in use, new changes (apart from a few LEAVEs) get `RETRY unavailable`, whichever carrier sends them, and the log says that memory is full. Nothing that was saved is lost, and SHOW and repeats are still answered. A restart doesn't free that memory, so start the server again with a higher limit.
-
-**A rush of up to 2,000 carriers, who each send a JOIN at once, holds up no SHOW, DUE or CHECK** for more than about a second. Changes wait their turn, and each gets a reply. At a full station about eight are answered each second, and those that are still waiting after 10 s get `RETRY unavailable`. What limits the rush is the socket's buffer, since a datagram that doesn't fit is lost, and has to be sent again. That figure is for three stops each, and for the 1 MiB buffer that the server asks for. So on Linux set `net.core.rmem_max` to at least that, or with the usual 208 KB expect a fifth as many.
-
-Data from earlier builds opens as it is, and the repaints confirmed in it count as painted. Those builds didn't remember the mark that a departing box held, and the earliest didn't remember its own mark either. A box that's already back doesn't become due. Take a backup before you upgrade, since they may refuse the data once this build has used it.
-
-## A repaint, from proposal to `CLEAR`
-1. **Get a proposal.** Rao's box is moving to where it would meet Mehta's, and both are `red-circle`. Nothing has changed yet, so don't paint.
-   ```bash
-   ask r4 MOVE rao 3 andheri@09:50-10:05  # r4 PROPOSAL rao blue-circle rao:red-circle:blue-circle
-   ```
-2. **Confirm it,** with the same id. Each lid in the list is now *due*. Its new mark counts, and its old one is *held*, so no later change gives that or a look-alike to a box that meets it.
-   ```bash
-   ask r4 CONFIRM       # r4 CONFIRMED rao blue-circle 4 rao:red-circle:blue-circle
-   ```
-3. **Check each box before you send it out.** Rao's lid may still be red, so it and Mehta's both have to wait for it.
-   ```bash
-   ask q1 CHECK rao     # q1 WAIT rao rao
-   ask q2 CHECK mehta   # q2 WAIT mehta rao
-   ```
-4. **Find the lids to paint.** Any carrier can list those that stop at a place, with their old marks, new marks and versions.
-   ```bash
-   ask q3 DUE andheri   # q3 LIDS andheri 1 rao:red-circle:blue-circle:4
-   ```
-5. **Paint the lid, and then report it,** with that version and a new id. A report can't be taken back.
-   ```bash
-   ask r5 PAINTED rao 4 # r5 DONE rao blue-circle
-   ```
-6. **Check again.** If `WAIT` names another lid, that needs painting too.
-   ```bash
-   ask q4 CHECK mehta   # q4 CLEAR mehta
-   ```
-
-**Report lids promptly, since those left due can cause `no_mark`.** A due lid takes up two marks, its box can't move, and no proposal can list it. So after `ERR no_mark`, look for due lids along the route, or by `DUE *`.
-
-## A box that comes back
-**A returning box gets the mark that it last left with,** on any route, even if a simpler one is free. `SHOW` gives the version to send.
+### A repaint
+Rao's box is moving to where it would meet Mehta's, so the server makes a *proposal*, which lists each lid to repaint as `box:old-mark:new-mark`. That changes and reserves nothing until the carrier confirms it, under the same id.
 
 ```bash
-ask r6 LEAVE khan 2                      # r6 LEFT khan
-ask q5 SHOW khan                         # q5 GONE khan 2
-ask r7 REJOIN khan 2 sion@10:00-10:15    # r7 MARK khan blue-circle 5
+ask r4 MOVE rao 3 andheri@09:50-10:05  # r4 PROPOSAL rao blue-circle rao:red-circle:blue-circle
+ask r4 CONFIRM                         # r4 CONFIRMED rao blue-circle 4 rao:red-circle:blue-circle
 ```
 
-Its mark isn't reserved while it's away, though. The REJOIN is answered like a new box's JOIN, usually with the simplest mark that it can have, if:
-- a box that it would meet now has that mark or a look-alike, or is due and still holds one
-- the palette no longer has the mark
-- it left before the server began to remember marks.
-
-If no mark is free, its proposal gives it the old one wherever that repaints no more of the other lids.
-
-**CHECK a returning box before it goes out, and report its painting.** If its lid may carry another mark than it's given, it's due from the `MARK` or `CONFIRMED`. That reply doesn't say so, or list its own lid among the repaints, but `DUE` lists it.
+The new mark now counts, and Rao's lid is *due* to be painted. It may still be red, so it *holds* its old mark, which is *blocked*, along with its look-alikes, for every box that it meets. Check each box before you send it out. Here Mehta's has to wait until Rao's has been painted and reported.
 
 ```bash
-ask r8 LEAVE khan 5                      # r8 LEFT khan
-ask r9 REJOIN khan 5 andheri@10:00-10:15 # r9 MARK khan red-circle 6
-ask q6 CHECK khan                        # q6 WAIT khan khan
-ask q7 DUE andheri                       # q7 LIDS andheri 1 khan:blue-circle:red-circle:6
-ask r10 PAINTED khan 6                   # r10 DONE khan red-circle
+ask q1 CHECK mehta    # q1 WAIT mehta rao
+ask q2 DUE andheri    # q2 LIDS andheri 1 rao:red-circle:blue-circle:4
+ask r5 PAINTED rao 4  # r5 DONE rao blue-circle
+ask q3 CHECK mehta    # q3 CLEAR mehta
 ```
 
-`CLEAR` only means that it can't be confused today, so look at `DUE` too. Send `PAINTED` once the lid has the new mark, even if it already had.
+### A box that comes back
+A box that has left reserves nothing, but it gets its old mark back on any route where that's still free and isn't blocked. Otherwise it's treated as a new box, and its lid is due from the `MARK` or `CONFIRMED`, though that reply doesn't say so. A box that left while it was due comes back due too.
 
-The lid holds the first of these that's in the palette and differs from the mark that it's given:
-1. the mark that it held, if it left while it was due
-2. the mark that it left with. If it was due, that's the *new* mark from that repaint.
+```bash
+ask r6 LEAVE khan 2                       # r6 LEFT khan
+ask r7 REJOIN khan 2 sion@10:00-10:15     # r7 MARK khan blue-circle 5
+ask r8 LEAVE khan 5                       # r8 LEFT khan
+ask r9 REJOIN khan 5 andheri@10:00-10:15  # r9 MARK khan red-circle 6
+ask q4 DUE andheri                        # q4 LIDS andheri 1 khan:blue-circle:red-circle:6
+ask r10 PAINTED khan 6                    # r10 DONE khan red-circle
+kill $!
+```
 
-**The server can't know every lid, so compare it with the reply as well.**
-- **A lid holds only one mark.** If it was painted but never reported before it left, it may carry a mark that isn't held, and CHECK can then say `CLEAR` for lids that look alike. The same goes for any due lid that left with its new mark already on it. So report a painting before you send LEAVE.
-- **A box that comes back twice without being reported painted can meet that limit too,** even if nobody has painted it. It stays due, but may no longer hold the mark that's really on its lid.
-- A box isn't due for a mark that has been dropped from the palette, or that an earlier build didn't remember.
+## Warnings for carriers
+- **Send a MOVE or a LEAVE only once the box is home.** It frees the old route at once, so another box there may be given the same mark that day.
+- **Spell each place the same way every time, use the 24-hour clock, and allow for lateness in each stop.** The server takes two spellings for two places and 01:05 for the night, and it adds no margin. Any such slip can give one mark to two boxes that really meet.
+- **Paint only after `CONFIRMED`, and then report it promptly,** even if the lid already had its new mark. A report can't be taken back. A due lid takes up two marks, its box can't move and no proposal can list it, so due lids can leave a new box with no mark.
+- **Look at DUE as well as CHECK,** since a box that's `CLEAR` may still be due. A new box is never due, though its lid needs painting.
+- **Compare a returning box's lid with the reply, since a lid holds only one mark.** If it carries a mark that it doesn't hold, CHECK can say `CLEAR` for lids that look alike. That can happen in three ways:
+  - It left while it was due, with its new mark already on it. So report a painting before you send LEAVE.
+  - It came back twice without being reported painted, even if nobody painted it. Say that a red lid comes back as blue, then as red, and then as green. It stays due, but it holds only blue, though it's still red.
+  - Its mark has been dropped from the palette, or it left under a build that didn't remember the mark.
 
 ## The protocol
-A request is one datagram of words, `TOKEN ID REQUEST`, and its reply is `ID REPLY`. The phone picks a new id for each JOIN, MOVE, LEAVE, REJOIN or PAINTED, and never uses it for another. **It sends the same datagram again until it gets a reply other than `RETRY`.** Replies can come late or twice, so it ignores those with another id. It sends CONFIRM only once it has the `PROPOSAL`, and from then on ignores further copies of that, since they have the same id.
+A request is one datagram of words, `TOKEN ID REQUEST`, and its reply is `ID REPLY`. The phone picks a new id for each JOIN, MOVE, LEAVE, REJOIN or PAINTED, and never uses it for another. **It sends the same datagram again until it gets a reply other than `RETRY`.** Replies can come late or twice, so it ignores those with another id. It sends CONFIRM only once it has the `PROPOSAL`, and from then on ignores further copies of that.
 
 | Request | Reply |
 |-|-|
 | `JOIN box stop…` | `MARK box mark version`, or `PROPOSAL box mark repaint…` |
 | `MOVE box version stop…` | The same. `MARK` means that the box keeps its mark |
+| `REJOIN box version stop…` | The same. It brings back a box that left at that version |
 | `CONFIRM`, with the id that got the proposal | `CONFIRMED box mark version repaint…` |
 | `LEAVE box version` | `LEFT box` |
-| `REJOIN box version stop…` | As for JOIN, but with the box's old mark if it can have that. It brings back a box that left at that version |
-| `SHOW box` | `BOX box mark version stop…`, or `GONE box version` if it has left |
 | `PAINTED box version` | `DONE box mark`. The lid is no longer due, and keeps its version |
+| `SHOW box` | `BOX box mark version stop…`, or `GONE box version` if it has left |
 | `DUE place`, or `DUE *` for everywhere | `LIDS place count box:old-mark:new-mark:version…`. It counts all the due lids that stop there, and lists the first ten by name, in ASCII order |
 | `DUE place box` | The same, but it lists the first ten after that name, which needn't be a box's |
 | `CHECK box` | `CLEAR box`, or `WAIT box lid` if a due lid's old mark could make this box look like one that it meets. `lid` is the first of those by name, and may be the box's own |
 
-- A stop is `place@HH:MM-HH:MM`, and a route has 1 to 24 of them. Include the way home.
-- A stop may last up to 12 hours, and may run over midnight. Send a longer stay as two stops.
-- A repaint is `box:old-mark:new-mark`. A proposal changes nothing and reserves nothing, so paint only after `CONFIRMED`.
-- A box gets a new version whenever it moves or a repaint of it is confirmed.
+- A stop is `place@HH:MM-HH:MM`, and includes both of those minutes. A route has 1 to 24 stops, and should include the way home.
+- A stop may last up to 12 hours, and runs over midnight if it ends earlier than it begins. Send a longer stay as two stops.
+- A repaint is `box:old-mark:new-mark`. A returning box's own lid isn't listed among them.
+- A box gets a new version whenever it moves, comes back or has a repaint confirmed.
 - SHOW, DUE and CHECK change nothing, and use up no id.
 - Ids, boxes and places have 1 to 32 letters, digits, `-`, `_` or `.`. Capitals in them are read, and sent back, as small letters.
 - A datagram gets no reply if its token or id is invalid, or if it isn't UTF-8 or has over 4,096 bytes.
 
 | Other replies | Meaning |
 |-|-|
-| `ERR malformed` | The request can't be understood |
+| `ERR malformed` | The request can't be understood. It uses up no id |
 | `ERR long_stop` | A stop ends more than 12 hours after it begins, perhaps because its times were swapped. This comes before the next four refusals, and uses up the id as they do |
 | `ERR exists`, `ERR unknown_box` | A box already has that name, or none has |
 | `ERR has_left` | A box of that name has left, perhaps since this JOIN was sent. If it's really coming back, send REJOIN |
-| `ERR changed` | That isn't the box's current version, which `SHOW` gives |
-| `ERR unpainted lid` | That lid is due. It's the moving box's own, or its old mark blocks the mark that the box would get. Once it's reported painted, send the request again with a new id |
+| `ERR changed` | That isn't the box's current version, which SHOW gives |
+| `ERR unpainted lid` | That lid is due. It's the moving box's own, or it blocks the mark that the box would get. Once it's reported painted, send the request again with a new id |
 | `ERR not_due` | The lid isn't waiting to be painted. Someone may have reported it already |
-| `ERR no_mark` | No mark is free, and no way was found to free one by repainting up to four other lids. Due lids may be the cause |
+| `ERR no_mark` | No mark is free, and no way was found to free one by repainting up to four other lids. Look for due lids along the route |
 | `ERR no_proposal` | This carrier got no proposal under that id. If the id was new, it's now used up |
-| `ERR outdated` | The proposal no longer fits, or a due lid now blocks one of its marks, or its repainting is no longer needed. Send its request again with a new id |
+| `ERR outdated` | The proposal no longer fits, or is no longer needed. Send its request again with a new id |
 | `ERR id_reused` | This carrier has used that id for a different request |
-| `ERR quota` | This carrier has used 100,000 ids, and needs a new name and a new token in the carriers file |
-| `RETRY busy` | An earlier request from this carrier, or a copy of this one, is still being worked on. A carrier who sends each datagram once, and waits for its reply before the next, never gets this |
+| `ERR quota` | This carrier has used 100,000 ids, and needs a new name and a new token |
+| `RETRY busy` | An earlier request from this carrier, or a copy of this one, is still being worked on. A carrier who sends each datagram once, and waits for its reply, never gets this |
 | `RETRY too_fast` | This carrier is sending over 120 requests a minute |
 | `RETRY unavailable` | The change may or may not have been saved, as when it has waited its turn for 10 s. A retry will tell |
 
-## What's proved
-These limits apply to every rule below:
-- **The rules are about the marks that the server has stored.** Unless a lid is due, the server assumes that its stored mark is the one painted on it. A new box isn't due, though its lid needs painting.
-- Reading requests and the palette file, writing replies as text, and surviving a crash are only tested.
-- The libraries for the store and for tokens are taken on trust. A panic isn't ruled out, and it saves nothing and gets no reply.
+## Operating the server
+The server reads the carriers file and the palette only when it starts. It exits with 2 for a bad setting or palette, 3 if another server is using its data, 4 if that's damaged, and 1 for any other failure.
 
-A mark is *free* for a box if no box that it would meet has that mark or a look-alike. It's *blocked* if a due lid that the box would meet still holds that mark or a look-alike. It can be both.
+### Carriers
+Each line of the carriers file has a name, a 0 and a token. Any listed carrier may see or change any box.
+- **A short token can be guessed,** since the server accepts one and doesn't slow guesses down. Make each from 16 random bytes, as the example does.
+- Nothing is encrypted, so phones should reach the server over a VPN or a private mobile network.
+- Answers are kept under the carrier's name, so you can replace a token. But if you change a name, change its token too, or a repeated request would be run again.
+
+### The palette
+palette.txt shows the format, and is a guess that carriers should look over. A palette makes at most 1,024 marks, and a color's or a symbol's name has at most 15 small letters. The sample tells about 108 boxes apart at one place and time, so name a larger station as several places, such as its crates.
+
+**Settle the look-alikes before any lids are painted.** The server won't start with a palette that drops a mark in use, or makes two boxes that meet look alike, and it names only one such box or pair at each start. That box has to LEAVE under the old palette and REJOIN under the new. A held mark can't be dropped either, until its lid has been reported painted or has left.
+
+### The data
+- **A mistyped `--data` starts an empty server,** which gives out marks that are already on lids. After the first start, set `DATA_THERE=1` in the environment, so that it refuses to start without its data.
+- **A backup must be a whole copy, since one that's cut short can open with boxes missing.** Stop the server, copy the whole data folder, and check that the copy finished.
+- Take a backup before you upgrade. Data from earlier builds opens as it is, but they may refuse it once this build has used it.
+
+### Memory and load
+**Allow 120 MB of memory for each carrier,** since every request and its answer are kept for good, even after the box has left. That covers 100,000 JOINs with six stops each. Allow 500 MB if they're the longest that JOINs can be, and 4.2 GB if each request gets the largest proposal, or twice that if those are confirmed.
+
+The limit is the machine's or the container's memory, unless you set one, as in `STET_MEMORY=8G`. When three quarters of it is in use, the log says that memory is full, and new changes, apart from a few LEAVEs, get `RETRY unavailable`. Nothing is lost, and SHOW and repeats are still answered. Start the server again with a higher limit.
+
+Changes are made one at a time, and at a place with no free mark that's about eight a second. A change also takes longer the more boxes use its places, at any time of day, and can take over a second if 200,000 do. The socket's 1 MiB buffer holds a rush of about 2,000 short requests, and any more are lost and have to be sent again. On Linux, set `net.core.rmem_max` to at least that size, or expect a fifth as many.
+
+## What's proved
+The compiler proves these rules for every input. They're about the marks that the server has stored, so unless a lid is due, they assume that its stored mark is the one painted on it. The libraries that save the data and check tokens are taken on trust. A bug could still end a request early, which then saves nothing and gets no reply.
 
 **Marks**
-- Two boxes that are at one place in the same minute never have the same mark or look-alikes.
-- Every box's mark, and every held mark, is in the palette.
-- A box's mark changes only in a confirmation, unless the box leaves and comes back. A REJOIN may give it another mark without one.
-- Lids are repainted only when a box joins or comes back, or moves and can't keep its mark. No other lid is repainted if, at that moment, a mark is free for that box. That a proposal lists no more lids than it needs is only tested, and only for when it's offered.
-- A new palette changes no box, and is accepted just if it has every current and held mark, and the current marks of boxes that meet don't look alike in it.
+- Two boxes that meet never have the same mark or look-alikes, and every current or held mark is in the palette. A new palette changes no box, and is accepted just if this stays true.
+- A box's mark changes only in a confirmation, unless the box leaves and comes back.
+- Lids are repainted only when a box joins or comes back, or moves and can't keep its mark. No other lid is repainted if a mark is free for that box.
+- No box is given a blocked mark, or moves to where its mark is blocked. Boxes in one proposal may still take each other's old marks.
 
 **Due lids**
-- Unless its box is coming back, a lid becomes due just when a confirmation lists it for repainting, and it then holds the mark that it had.
-- A due lid keeps its route, both marks and its version until a PAINTED or a LEAVE for it is accepted. That DUE lists it is only tested.
-- No box is given a blocked mark, or moves to where its new or kept mark is blocked. Boxes in one proposal may still take each other's old marks.
-- A box that's `CLEAR` looks like no box that it meets, whichever due lids have been painted. **That doesn't cover a new lid that's still to be painted, or a returning one that carries a mark which it doesn't hold.**
-- `WAIT` is said only if a due lid's old mark could make the box look like one that it meets, and it names the first such lid by name.
+- Unless its box is coming back, a lid becomes due just when a confirmation lists it, and it then holds the mark that it had. It keeps its route, both marks and its version until a PAINTED or a LEAVE for it is accepted.
+- The mark that a box leaves with, and any that it holds, are remembered until it comes back. It comes back due just if one of those is in the palette and differs from the mark that it's given, and it then holds such a mark.
+- A box that's `CLEAR` looks like no box that it meets, whichever due lids have been painted. **That doesn't cover a new lid that's still to be painted, or a returning one that carries a mark which it doesn't hold.** `WAIT` is said only as the protocol describes.
 
-**Boxes that are away**
-- The mark that a box leaves with, and any that it holds, are remembered until it comes back, even under a new palette.
-- A box comes back due just if either of those is in the palette and differs from the mark that it's given, whether by `MARK` or by `CONFIRMED`. It then holds such a mark. Which one, if both qualify, is only tested.
+**Changes,** with a new id and within the carrier's quota
+- The answer is about the box and the route that were sent, and gives the mark and version that are stored. No other box changes, and a proposal or a refusal changes none.
+- A request gets `long_stop` just if a stop lasts over 12 hours, which catches swapped times in any stay of under 12 hours.
+- A JOIN is refused if its name has been used, a REJOIN unless its box left at that version, and the others unless their box is there at that version. Otherwise a LEAVE is accepted, and so is a PAINTED just if its lid is due.
+- A JOIN, REJOIN or MOVE that passes those tests is decided in the order that NOTES.md lists. So a box keeps its mark, or gets it back, where it can, and otherwise gets the simplest that's free and isn't blocked, if there's one.
+- A proposal gives the true old marks of its other boxes, leaves them on their routes, and is needed when it's offered. Its first CONFIRM is accepted just if it still fits and is needed, as NOTES.md defines those. That makes exactly the changes that it lists, though a returning box may also become due.
 
-**JOIN, REJOIN, MOVE, LEAVE and PAINTED,** with a new id and within the carrier's quota
-- The answer is about the box that was named. The route that's stored or proposed is the one that was sent, and the mark and version in a `MARK` are the ones stored.
-- No other box is added, removed or changed. A proposal or a refusal changes no box at all.
-- A request gets `long_stop` just if one of its stops lasts over 12 hours. That catches swapped times in any stay of under 12 hours.
-- A JOIN needs a name that no box has had. A REJOIN needs a box that's away, and the version that it left at. The others need a box that isn't away, and its current version. A request is refused without that. With it, and with no long stop:
-  - A LEAVE is accepted.
-  - A PAINTED is accepted if the lid is due, and otherwise gets `not_due`. `DONE` gives the stored mark, and only ends the lid's being due.
-  - A REJOIN gets the mark that was stored when its box left, whenever that's in the palette, is free and isn't blocked.
-  - A JOIN, or any other REJOIN, gets the simplest free mark that isn't blocked, whenever there's one.
-  - A moving box that's due gets `unpainted`.
-  - Any other moving box keeps its mark if that's free on its new route and isn't blocked. If it's free but blocked, `unpainted` names the first lid that blocks it.
-  - A moving box whose mark isn't free is offered the simplest free mark that isn't blocked, whenever there's one, and no other lid is repainted.
-  - If a box needs a mark and all the free ones are blocked, `unpainted` names the first lid that blocks the simplest.
-  - If no mark is free, the answer is a proposal or `no_mark`. That the search finds a proposal is only tested.
+**Repeats, delays and datagrams**
+- A repeated change or CONFIRM does nothing and gets its first answer, whatever has happened since. That includes refusals, but `RETRY` isn't an answer.
+- A request or a confirmation that was right when it was sent, but was held up, changes nothing if one of its boxes has since joined, moved, left or been given a new mark.
+- Only a datagram with a listed token is run, under that carrier's name. The reply goes only to the sender, whole and under the request's id.
+- The change that's made is the one that was parsed, and it's answered only once it has been reported as saved. A request that gets `RETRY busy` or `RETRY too_fast` hasn't been run.
 
-**Proposals**
-- A proposal gives the true old marks of its other boxes, and leaves them on their routes.
-- The first CONFIRM of a carrier's own proposal is accepted just if it still fits and is still needed.
-  - It *fits* if none of its boxes has changed or is due, and its marks are in the palette, aren't blocked, and would confuse no boxes that meet.
-  - It's *needed* unless the moving box's own mark is free, or it lists other lids while some mark is free. A free mark counts here even if it's blocked. No proposal is offered that isn't needed.
-- Accepting it makes exactly the changes that it lists, and no other box comes, goes or moves. A returning box may also become due, as above.
-
-**Repeats and delays**
-- A repeated request, other than SHOW, DUE or CHECK, changes nothing and gets its first answer, whatever has happened since. That includes refusals. `RETRY` isn't an answer.
-- A box never goes back to a version that it has had, or to never having joined. So a request or a confirmation that was right when it was sent, but was held up, changes nothing if one of its boxes has since joined, moved, left or been given a new mark. For a box that left under a build without REJOIN, this rests on finding its LEAVE at startup, which is only tested.
-
-**Datagrams**
-- Only a datagram with a listed token is run or answered. It's run under that carrier's name. A reply goes only to the sender, whole and under the request's id. That every such datagram gets a reply is only tested.
-- The change that's made is the one that was parsed, and its answer is given only once the store has reported it as saved.
-- A request that's turned away with `RETRY busy` or `RETRY too_fast` hasn't been run. When that happens is only tested.
-
-## What's checked at run time
-Each proposal from the search is checked to have at most four other lids, to list no box twice, and to fit when it's offered.
+Proposals that repaint other lids come from a search. Each is also checked at run time, to have at most four other lids, to list no box twice, and to fit when it's offered.
 
 ## What's only tested
-- The search finds a proposal if there is one, repaints the fewest lids, and lets a moving or returning box keep its mark if that repaints no more of the others. These are compared with a brute-force model, on nine boxes. In a crowded area, the search stops after a fixed amount of work, and may miss a proposal that exists. In two trials with crowded stations, 50 times the work found one for 1 of 80 boxes that had been refused.
-- Which of `exists`, `has_left`, `unknown_box` and `changed` a request is refused with, and what SHOW and DUE say.
+- The search finds a proposal if there is one, repaints the fewest lids as things stand when it's offered, and lets a moving or returning box keep its mark if that repaints no more of the others. These are compared with a brute-force model, on nine boxes. **In a crowded area the search stops after a fixed amount of work, and may miss a proposal that exists.**
 - Answers survive a crash, a power cut or a failing disk, and each change is saved with its answer, whole or not at all.
-- Opening an earlier build's data, the text of the protocol, reading the files at startup, the limit on each carrier's pace, and requests that arrive together.
-- One carrier's flood of requests keeps another waiting for under a second. After 120 JOINs for a full station, another carrier's SHOW took 0.01 s and their JOIN 0.1 s. Each further carrier with a search in progress adds about 0.1 s to a change. A burst of 3,000 datagrams on the same machine overflowed the socket's buffer, and a request that's lost there has to be sent again.
-- A rush of carriers. With 150 JOINs for a full station CHECK took 0.01 s, and with 2,000 it took 0.06 s, and each JOIN got a reply. Of 4,000, over a third were lost from the socket's buffer.
-- A busy line. The line in slow/full_size.sh has 20,000 boxes of 24 stops that share twelve stations at different times. A JOIN along it that ended in a search kept another carrier's waiting for 0.2 s, or 0.5 s on a busy machine, and a start with a new palette took under 1 s. A change's time grows with the boxes that use its places, at any time of day. With ten such lines, a JOIN that crossed them all took 1.2 s, and one that crossed two already made the search give up. A new palette then took 5 s.
-- Size. With slow/full_size.sh's 200,000 boxes, a JOIN took about 1 ms and the server used about 130 MB. A search that gave up took about 0.2 s. All 200,000 left in 10 s, and came back to their old marks in 13 s. With another 20,000 lids due at one hub, DUE took under 0.01 s and CHECK 0.01 s. CHECK reads each due lid at its box's places that holds a mark like the box's, so its time grows with those.
+- Requests, replies and the files at startup are read and written correctly. An earlier build's data opens, and the boxes that left under it are found, which the rule on late requests relies on.
+- SHOW and DUE say the right things, a wrong name or version gets the right refusal, and a returning lid holds the right one of two marks.
+- Every request with a listed token gets a reply, even when many arrive together, and `RETRY` comes just when the protocol says.
+- Whatever one carrier sends, another's request is answered within about a second, and so is a SHOW, DUE or CHECK during a rush of changes from many.
+- A city of 200,000 boxes is served, and a server with 20,000 boxes on one railway line starts with a new palette, or refuses it, within seconds.
 
 ## The code
-In src/, **lids** holds the boxes and the rules about their marks and due lids, using **route** and **palette**, and a **timetable** of all the boxes to check a new palette. **repaint** searches for a **proposal**, which lids checks again when it's confirmed. **commands** decides each answer and says what that has to be, and **state** keeps the answers and has the rules on every change. **protocol** and **server** handle the datagrams.
+In src/, a datagram goes from **server** through **protocol** to **state**, which keeps the answers and has the rules on every change. **commands** decides each answer, and says what that has to be. **lids** holds the boxes, and has a part in src/lids/ for each subject. It uses **route**, **palette** and, to check a new palette, **timetable**. **repaint** searches for a **proposal**.
+
+`stet prove --thorough` proves the rules, and `stet test --thorough --scripts` runs the tests. Those in src/scenes/ run the whole server on a simulated network and disk, src/model.tests has the model, and the scripts in test/ time the built server. Run slow/full_size.sh by hand for the largest sizes.
